@@ -1,0 +1,38 @@
+// handover --listen HOST:PORT
+//
+// Takes uploads over TCP, works out what makes each site's gateway cut connections, and tells
+// callers to move to a fresh one just beforehand. README.md has the settings and the protocol.
+import cli
+import net
+import system
+import tasks
+import server/listener
+import server/saved_state
+import ./access { Access }
+import ./state { database }
+import ./talk
+
+data Options is cli.Cli {
+  listen: net.Address,  // where sites and staff connect
+}
+
+fn run_listener(address: net.Address, callers: Access) {
+  has_listened = listener.serve(
+    address.host,
+    address.port,
+    talk.options,
+    port => Console.line("listening on {address.line_with_port(port)}"),
+    connection => talk.handle_connection(edit connection, callers),
+    talk.send_goodbye,
+  )
+  if not has_listened { tasks.quit(1) }
+}
+
+fn main() {
+  system.private_file_modes()
+  options = cli.read<Options>("handover")
+  callers = access.from_env()
+  with saved_state.Store = database.open() {
+    database.upkeep().run(() => run_listener(options.listen, callers))
+  }
+}

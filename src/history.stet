@@ -1,0 +1,75 @@
+// What's recorded about one connection: how far it got, and whether it ended in a cut.
+import server/store
+
+// Each site's connections are numbered from 1.
+pub type ConnectionId = distinct Int
+
+// How far a connection had got when it was last heard from. A gateway cuts silently, so a socket
+// that's still open proves nothing beyond that moment.
+pub data Meter {
+  stamp: Size,  // Orders these moments across all connections, even if the clock is set back.
+  age_ms: Size = 0,
+  bytes: Size = 0,  // In both directions.
+  longest_idle_ms: Size = 0,
+}
+
+// The moment when a connection was found to be gone.
+pub data Break {
+  noticed_at: Moment,
+  idle_ms: Size,  // Since it was last heard from.
+  was_mid_request: Bool,
+}
+
+pub type Symptom =
+  | reset     // TCP reported that the connection was reset or dead.
+  | stalled   // The rest of a request never came.
+  | reported  // The caller said on another connection that it had lost this one.
+
+pub type Status =
+  | open
+  | closed_by_caller
+  | closed_by_server
+  | hung_up(Break)  // An orderly close with no BYE, which the caller may yet report as lost.
+  | cut(Symptom, Break)
+
+pub fn Status.is_deliberate(self) -> Bool { self is :closed_by_caller | :closed_by_server }
+
+pub type Record {
+  pub readonly id: ConnectionId,
+  pub readonly meter: Meter,
+  pub readonly status: Status = :open,
+}
+
+pub Record is store.Row
+
+pub fn Record.new(id: ConnectionId, meter: Meter) -> Record { Record { id, meter } }
+
+// Takes in a reading, unless the record has a later one. A connection that's heard from after it
+// was reported lost was only slow, so that withdraws its cut.
+pub fn Record.hear(edit self, meter: Meter) {
+  claim @meter == if meter.stamp > old @meter.stamp { meter } else { old @meter }
+  claim @status == old @status or (old @status is :cut(_, _) and @status is :open)
+  claim if @status is :cut(_, _) { @meter == old @meter }
+
+  if meter.stamp <= @meter.stamp { return }
+  @meter = meter
+  if @status is :cut(_, _) { @status = :open }
+}
+
+// Takes in one account of how the connection ended. Its own socket and its successor may each give
+// one, in either order.
+pub fn Record.end(edit self, ending: Status) {
+  // **Deliberate closes.** Nothing turns one into a cut, and the caller's word withdraws a cut.
+  claim if old @status is :closed_by_caller | :closed_by_server { @status == old @status }
+  claim if ending is :closed_by_caller { @status is :closed_by_caller | :closed_by_server }
+  claim if @status is :cut(_, _) { old @status is :cut(_, _) or ending is :cut(_, _) }
+
+  // The first account is always recorded, so no break is missed.
+  claim if old @status is :open { @status == ending }
+
+  @status = match (@status, ending) {
+    (:open, _) | (:hung_up(_) | :cut(_, _), :closed_by_caller) => ending
+    (:hung_up(first_noticed), :cut(:reported, _)) => :cut(:reported, first_noticed)
+    else => return
+  }
+}

@@ -9,6 +9,7 @@ import tasks
 import server/listener
 import server/saved_state
 import ./access { Access }
+import ./live { Gauges, Live }
 import ./state { database }
 import ./talk
 
@@ -33,6 +34,8 @@ fn main() {
   options = cli.read<Options>("handover")
   callers = access.from_env()
   with saved_state.Store = database.open() {
-    database.upkeep().run(() => run_listener(options.listen, callers))
+    with Live = Gauges(database.state().logbook.latest_stamp) {
+      database.upkeep().run(() => run_listener(options.listen, callers))
+    }
   }
 }

@@ -1,6 +1,6 @@
 // These tests run the real main on a simulated network, disk and clock.
 import tasks
-import server/scenarios { power_loss, start, write_bytes }
+import server/scenarios { power_loss, start, wait, write_bytes }
 
 with scenarios
 
@@ -49,5 +49,28 @@ test "a connection is closed unless it begins with a known token" {
     (request, expected) = each(("HELLO guess\n", "ERR denied\n"), ("PING\n", "ERR bad\n"))
     reply = write_bytes("stranger", request, 1s)
     expect reply.bytes() == expected.bytes and reply.is_closed()
+  })
+}
+
+// ## How connections end
+
+test "a site can speak only of its own earlier connections" {
+  with_server(() => {
+    command = each("LOST", "CLOSED")
+    for name in ["a", "b"] { _ = hello(name) }
+    _ = hello("other", "alpine")
+    expect send("other", "{command} 2") == "ERR missing"
+    expect send("b", "{command} 1").starts_with("OK")
+    expect send("b", "{command} 2") == "ERR bad"
+  })
+}
+
+test "a connection may be quiet between requests for longer than within one" {
+  with_server(() => {
+    for name in ["quiet", "stalled"] { _ = hello(name) }
+    _ = write_bytes("stalled", "PI", 1s)
+    wait(2m)
+    expect write_bytes("stalled", "", 1s).bytes() == "BYE silent\n"
+    expect send("quiet", "BYE") == "OK"
   })
 }

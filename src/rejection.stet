@@ -3,4 +3,5 @@ pub table Rejection | ends_connection: Bool {
   bad               | true  // It isn't a well-formed request.
   denied            | true  // The token is wrong, or doesn't allow this request.
   down              | true  // The server couldn't finish it, and it may or may not have taken effect.
+  missing           | false  // The site has no such connection.
 }

@@ -1,24 +1,32 @@
 // The stored data, and the rules that every change to it has to follow.
 import server/saved_state
 import server/store
+import ./history { Record }
+import ./live { Live }
+import ./logbook { Logbook }
 import ./names { Name }
 
-data Site { connections_opened: Int = 0 }
-
-pub type State { sites: store.Table<Name, Site> = store.Table() }
+pub type State { pub logbook: Logbook = Logbook() }
 
 pub State is store.Tables
 
 pub const database = saved_state.Database<State>.new()
 
 pub State is saved_state.Stored {
-  fn rules(_before: State, _after: State, edit _tx: saved_state.Tx) {}
+  fn rules(before: State, after: State, edit tx: saved_state.Tx) {
+    closes_stay_deliberate = after.logbook.records.all_changes(
+      before.logbook.records,
+      (_, was, now) => match (was, now) {
+        (some(earlier), some(later)) if earlier.status.is_deliberate() =>
+          later.status == earlier.status
+        else => true
+      },
+    )
+    tx.guard_rule("a deliberate close never becomes a cut", closes_stay_deliberate)
+  }
 }
 
-// Each site's connections are numbered from 1.
-pub fn State.new_connection_id(edit self, site: Name) -> Int {
-  var row = @sites.get(site) else Site {}
-  row.connections_opened += 1
-  @sites.put(site, row)
-  row.connections_opened
+// Returns all that's known of a site's connections at this moment.
+pub fn history_of(site: Name) -> List<Record> {
+  database.state().logbook.history(site, Live.of_site(site))
 }

@@ -2,13 +2,20 @@
 import error
 import net
 import server/listener
-import server/rules
 import ./access { Access }
 import ./protocol
 import ./rejection { Rejection }
-import ./state { database }
+import ./site_session
 
-pub const options: listener.Options = listener.Options { shutdown_timeout: 4s }
+const hello_timeout = 30s
+
+pub const options: listener.Options = listener.Options {
+  // This is longer than TCP takes to give up on a dead path, so what reaches it wasn't cut.
+  idle_timeout: 30m,
+  // This is shorter than TCP's keepalive takes, so a reset within a request is a real one.
+  read_timeout: 60s,
+  shutdown_timeout: 4s,
+}
 
 pub fn handle_connection(edit connection: listener.Connection, access: Access) {
   serve(edit connection, access) catch e {
@@ -24,11 +31,16 @@ pub fn handle_connection(edit connection: listener.Connection, access: Access) {
 }
 
 fn serve(edit connection: listener.Connection, access: Access) {
+  opened_at = Clock.monotonic()
+  connection.idle_timeout = hello_timeout
   connection.mark_idle()
-  token = protocol.parse_hello(connection.read_line(protocol.max_line_size))
-  site = access.identify(connection.socket, token)
-  id = database.change(rules.no_caller(), (state, _) => state.new_connection_id(site))
-  connection.send("OK connection={id}\n")
+  hello = connection.read_line(protocol.max_line_size)
+  site = access.identify(connection.socket, protocol.parse_hello(hello))
+  connection.idle_timeout = options.idle_timeout
+
+  ending_size = if connection.had_crlf { 2 } else { 1 }
+  received = hello.size + ending_size + connection.buffered_size()
+  site_session.serve(edit connection, site, opened_at, received)
 }
 
 // Says why the server is closing a connection, so that the caller doesn't take it for a cut.

@@ -1,0 +1,81 @@
+// A site's connection. All of its reads and writes go through here, so that they're measured.
+import server/listener { Connection, EndReason }
+import ./history { Break, ConnectionId, Meter, Status }
+import ./live { Gauge, Live }
+import ./names { Name }
+import ./protocol
+
+pub unique type Link {
+  pub readonly site: Name,
+  pub readonly id: ConnectionId,
+  pub readonly gauge: Gauge,
+  opened_at: MonotonicTime,
+  unconfirmed_bytes: Size = 0,  // What has been sent since the caller was last heard from.
+} cleanup Live.remove(site, id)
+
+pub fn Link.new(site: Name, id: ConnectionId, opened_at: MonotonicTime, meter: Meter) -> Link {
+  gauge = Gauge { meter, heard_at: opened_at + Duration.from_ms(meter.age_ms) }
+  Live.put(site, id, gauge)
+  Link { site, id, gauge, opened_at }
+}
+
+pub fn Link.read_line(edit self, edit connection: Connection) -> List<u8> {
+  while not connection.buffered().has('\n') {
+    // The extra byte may be the CR of a line's ending.
+    if connection.buffered_size() > protocol.max_line_size + 1 { fail EndReason.too_long }
+    @wait_for_input(edit connection, is_mid_request: connection.buffered_size() > 0)
+  }
+
+  connection.read_line(protocol.max_line_size)
+}
+
+pub fn Link.send_line(edit self, edit connection: Connection, line: Str) {
+  @unconfirmed_bytes += line.size + 1
+  connection.send("{line}\n")
+}
+
+fn Link.wait_for_input(edit self, edit connection: Connection, is_mid_request: Bool) {
+  @set_gauge(Gauge { ..@gauge, is_mid_request })
+  size_before = connection.buffered_size()
+
+  // Only this wait counts as idle, since input may have been arriving while the server was busy.
+  waiting_since = Clock.monotonic()
+  connection.fill_buffer()
+  now = Clock.monotonic()
+  waited_ms = (now - waiting_since).ms()
+
+  meter = Meter {
+    stamp: Live.next_stamp(),
+    age_ms: (now - @opened_at).ms(),
+    bytes: @gauge.meter.bytes + @unconfirmed_bytes + connection.buffered_size() - size_before,
+    longest_idle_ms: max(@gauge.meter.longest_idle_ms, waited_ms),
+  }
+
+  @unconfirmed_bytes = 0
+  @set_gauge(Gauge { meter, heard_at: now })
+}
+
+fn Link.set_gauge(edit self, gauge: Gauge) {
+  @gauge = gauge
+  Live.put(@site, @id, gauge)
+}
+
+// Says how a connection ended, from the listener's reason. A connection that's silent between
+// requests has been answering TCP's keepalive probes, so it's the server that chose to end it.
+pub fn ending_for(reason: EndReason, found: Break, is_shutting_down: Bool) -> Status {
+  // **Deliberate closes.** An orderly close or a shutdown is never a cut, and a reset always is.
+  claim (result is :cut(_, _))
+    == (not is_shutting_down
+      and (reason is :aborted or (reason is :idle and found.was_mid_request)))
+  claim if is_shutting_down or reason is :full | :draining | :too_long {
+    result is :closed_by_server
+  }
+
+  if is_shutting_down { return :closed_by_server }
+  match reason {
+    :aborted => :cut(:reset, found)
+    :idle if found.was_mid_request => :cut(:stalled, found)
+    :closed => :hung_up(found)
+    :idle | :full | :draining | :too_long | :stopped(_) => :closed_by_server
+  }
+}

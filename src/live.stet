@@ -1,0 +1,33 @@
+// The gauges of the connections that are open now. They change with every packet, which is too
+// often to save, but a connection can outlive a limit in the middle of a part.
+import ./history { Break, ConnectionId, Meter }
+import ./names { Name }
+
+pub data Gauge { meter: Meter, heard_at: MonotonicTime, is_mid_request: Bool = false }
+
+// Describes a break that's being noticed now.
+pub fn Gauge.break_now(self) -> Break {
+  idle = Clock.monotonic() - @heard_at
+  Break { noticed_at: Clock.now(), idle_ms: idle.ms(), was_mid_request: @is_mid_request }
+}
+
+pub shared port Live = Gauges { next_stamp, put, remove, of_site }
+
+pub type Gauges { latest_stamp: Size, sites: Map<Name, Map<ConnectionId, Gauge>> = Map() }
+
+pub fn Gauges.new(latest_stamp: Size) -> Gauges { Gauges { latest_stamp } }
+
+pub fn Gauges.next_stamp(edit self) -> Size {
+  @latest_stamp += 1
+  @latest_stamp
+}
+
+pub fn Gauges.put(edit self, site: Name, id: ConnectionId, gauge: Gauge) {
+  @sites.get_or_insert(site, Map()).put(id, gauge)
+}
+
+pub fn Gauges.remove(edit self, site: Name, id: ConnectionId) {
+  if edit @sites.get(site) is some(gauges) { gauges.swap_remove(id) }
+}
+
+pub fn Gauges.of_site(self, site: Name) -> Map<ConnectionId, Gauge> { @sites.get(site) else Map() }

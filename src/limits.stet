@@ -1,0 +1,84 @@
+// Works out which limits would explain a site's cuts, and which are ruled out by survivors.
+//
+// Each kind of limit is tested separately. If age and bytes both explain the same cuts, as they do
+// at a steady speed, both stay suspected until some connection tells them apart.
+import ./history { Meter, Record }
+
+const packet_size = 1_500  // The packet that crosses a limit on bytes never arrives.
+
+// A limit below `smallest` wouldn't let a web page through, so it isn't considered.
+pub table Kind | unit: Str | smallest: Size {
+  age          | "ms"      | 1_000
+  bytes        | "bytes"   | 4_096
+  idle         | "ms"      | 1_000
+}
+
+// A limit somewhere from `low` to `high`, which would explain all of `cuts`.
+pub data Suspect { kind: Kind, low: Size, high: Size, cuts: List<Record> }
+  where kind.smallest <= low <= high and cuts.size >= 2
+
+// How far a connection is known to have got without being cut.
+pub fn reached(meter: Meter, kind: Kind) -> Size {
+  match kind {
+    :age => meter.age_ms
+    :bytes => meter.bytes
+    :idle => meter.longest_idle_ms
+  }
+}
+
+// The furthest that a connection can have got before it was cut, or none if it wasn't.
+pub fn broke_by(record: Record, kind: Kind) -> Size? {
+  :cut(symptom, found) = record.status else return none
+
+  // A request that just stops arriving was cut there and then, however late that's noticed.
+  unseen_ms = if found.was_mid_request and symptom is not :reset { 0 } else { found.idle_ms }
+  match kind {
+    :age => record.meter.age_ms + unseen_ms
+    :bytes => record.meter.bytes + packet_size
+    :idle => unseen_ms
+  }
+}
+
+// A gateway's timers and packets are coarse, so one limit's cuts may be a tenth apart.
+fn with_jitter(amount: Size) -> Size { amount + amount / 10 }
+
+// Returns a connection that has got further since this cut than a limit of this kind would allow.
+pub fn survivor_of(cut: Record, records: [Record], kind: Kind) -> Record? {
+  limit = try broke_by(cut, kind)
+  records.first_where(other => {
+    allowed = if other.status is :cut(_, _) { with_jitter(limit) } else { limit }
+    other.meter.stamp > cut.meter.stamp and reached(other.meter, kind) > allowed
+  })
+}
+
+// The limits that can still explain one cut.
+data Clue { cut: Record, low: Size, high: Size }
+
+fn clue_from(cut: Record, records: [Record], kind: Kind) -> Clue? {
+  high = with_jitter(try broke_by(cut, kind))
+  if survivor_of(cut, records, kind) is not none { return none }
+
+  var low = kind.smallest
+  for other in records {
+    if other.meter.stamp >= cut.meter.stamp { low = max(low, reached(other.meter, kind)) }
+  }
+
+  if low <= high { Clue { cut, low, high } } else { none }
+}
+
+// Returns the limits of one kind that explain two or more cuts, tightest first.
+pub fn suspects(records: [Record], kind: Kind) -> List<Suspect> {
+  var clues = records.filter_map(record => clue_from(record, records, kind))
+  var found = List<Suspect>()
+  while clues.map(clue => clue.high).min() is some(high) {
+    explained = clues.filter(clue => clue.low <= high)
+    low = explained.map(clue => clue.low).max() else panic("the tightest clue is among them")
+    if explained.size >= 2 {
+      found.push(Suspect { kind, low, high, cuts: explained.map(clue => clue.cut) })
+    }
+
+    clues.retain(clue => clue.low > high)
+  }
+
+  found
+}

@@ -1,0 +1,41 @@
+// Builds sites' histories for tests.
+import ./history { Break, ConnectionId, Meter, Record, Status, Symptom }
+
+pub data Sample {
+  age: Duration,
+  bytes: Size = 100,
+  longest_idle: Duration = 0s,
+  status: Status = :closed_by_caller,
+}
+
+pub fn cut_by(symptom: Symptom, idle: Duration, was_mid_request: Bool) -> Status {
+  :cut(symptom, Break { noticed_at: Moment.epoch(), idle_ms: idle.ms(), was_mid_request })
+}
+
+// A connection that went silent in the middle of a part.
+pub fn busy_cut(age: Duration, bytes: Size) -> Sample {
+  Sample { age, bytes, status: cut_by(:stalled, 60s, was_mid_request: true) }
+}
+
+// A connection that was reset while it was between requests.
+pub fn quiet_cut(age: Duration, idle: Duration) -> Sample {
+  Sample { age, status: cut_by(:reset, idle, was_mid_request: false) }
+}
+
+// The connections were last heard from in the order given.
+pub fn records_of(samples: [Sample]) -> List<Record> {
+  var records = List<Record>()
+  for stamp, sample in samples {
+    var record = Record(ConnectionId(stamp + 1), Meter {
+      stamp,
+      age_ms: sample.age.ms(),
+      bytes: sample.bytes,
+      longest_idle_ms: sample.longest_idle.ms(),
+    })
+
+    record.end(sample.status)
+    records.push(record)
+  }
+
+  records
+}

@@ -55,6 +55,8 @@ pub fn survivor_of(cut: Record, records: [Record], kind: Kind) -> Record? {
 data Clue { cut: Record, low: Size, high: Size }
 
 fn clue_from(cut: Record, records: [Record], kind: Kind) -> Clue? {
+  claim if records.has(cut) and result is some(clue) { supports(clue.cut, records, kind, clue.low) }
+
   high = with_jitter(try broke_by(cut, kind))
   if survivor_of(cut, records, kind) is not none { return none }
 
@@ -68,9 +70,21 @@ fn clue_from(cut: Record, records: [Record], kind: Kind) -> Clue? {
 
 // Returns the limits of one kind that explain two or more cuts, tightest first.
 pub fn suspects(records: [Record], kind: Kind) -> List<Suspect> {
+  // **Blame.** A limit rests only on real cuts, and no connection has outlived it since any of
+  // them.
+  claim every suspect in result {
+    suspect.kind == kind and every cut in suspect.cuts { supports(cut, records, kind, suspect.low) }
+  }
+
   var clues = records.filter_map(record => clue_from(record, records, kind))
   var found = List<Suspect>()
   while clues.map(clue => clue.high).min() is some(high) {
+    invariant every clue in clues { supports(clue.cut, records, kind, clue.low) }
+    invariant every suspect in found {
+      suspect.kind == kind
+        and every cut in suspect.cuts { supports(cut, records, kind, suspect.low) }
+    }
+
     explained = clues.filter(clue => clue.low <= high)
     low = explained.map(clue => clue.low).max() else panic("the tightest clue is among them")
     if explained.size >= 2 {
@@ -81,4 +95,18 @@ pub fn suspects(records: [Record], kind: Kind) -> List<Suspect> {
   }
 
   found
+}
+
+// ## The rule in SPEC.md's terms, which shares nothing with the code above
+
+spec fn outlived(record: Record, kind: Kind, limit: Int) -> Bool {
+  (kind is :age and record.meter.age_ms > limit)
+    or (kind is :bytes and record.meter.bytes > limit)
+    or (kind is :idle and record.meter.longest_idle_ms > limit)
+}
+
+spec fn supports(cut: Record, records: [Record], kind: Kind, limit: Int) -> Bool {
+  records.has(cut) and cut.status is :cut(_, _) and every other in records {
+    if other.meter.stamp >= cut.meter.stamp { not outlived(other, kind, limit) }
+  }
 }

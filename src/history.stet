@@ -11,6 +11,7 @@ pub data Meter {
   age_ms: Size = 0,
   bytes: Size = 0,  // In both directions.
   longest_idle_ms: Size = 0,
+  sending_us: Size = 0,  // How long its requests took to arrive, which gives its speed.
 }
 
 // The moment when a connection was found to be gone.

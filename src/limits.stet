@@ -97,6 +97,10 @@ pub fn suspects(records: [Record], kind: Kind) -> List<Suspect> {
   found
 }
 
+pub fn all_suspects(records: [Record]) -> List<Suspect> {
+  suspects(records, :age) + suspects(records, :bytes) + suspects(records, :idle)
+}
+
 // ## The rule in SPEC.md's terms, which shares nothing with the code above
 
 spec fn outlived(record: Record, kind: Kind, limit: Int) -> Bool {

@@ -2,7 +2,7 @@ import ./history
 import ./samples { busy_cut, cut_by, quiet_cut, records_of, Sample }
 
 fn blamed(connections: [Sample]) -> List<Text> {
-  found = Kind.all.flat_map(kind => suspects(records_of(connections), kind))
+  found = all_suspects(records_of(connections))
   found.map(it => "{it.kind.name} {it.low}..{it.high} {it.cuts.map(cut => Int(cut.id))}")
 }
 

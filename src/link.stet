@@ -42,13 +42,14 @@ fn Link.wait_for_input(edit self, edit connection: Connection, is_mid_request: B
   waiting_since = Clock.monotonic()
   connection.fill_buffer()
   now = Clock.monotonic()
-  waited_ms = (now - waiting_since).ms()
+  waited = now - waiting_since
 
   meter = Meter {
     stamp: Live.next_stamp(),
     age_ms: (now - @opened_at).ms(),
     bytes: @gauge.meter.bytes + @unconfirmed_bytes + connection.buffered_size() - size_before,
-    longest_idle_ms: max(@gauge.meter.longest_idle_ms, waited_ms),
+    longest_idle_ms: max(@gauge.meter.longest_idle_ms, waited.ms()),
+    sending_us: @gauge.meter.sending_us + if is_mid_request { waited.micros() } else { 0 },
   }
 
   @unconfirmed_bytes = 0

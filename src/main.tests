@@ -1,6 +1,6 @@
 // These tests run the real main on a simulated network, disk and clock.
 import tasks
-import server/scenarios { power_loss, start, wait, write_bytes }
+import server/scenarios { move_clock, power_loss, start, wait, write_bytes }
 
 with scenarios
 
@@ -24,6 +24,14 @@ fn send(connection: Str, line: Str) -> Text {
 fn hello(connection: Str, caller: Str = "seaview") -> Text {
   send(connection, "HELLO {caller}-0123456789abcdef")
 }
+
+// Returns the value of a `name=value` word.
+fn field(reply: Str, name: Str) -> Text {
+  values = reply.words().filter_map(word => word.strip_prefix("{name}="))
+  values.first() else panic("no {name} in {reply}")
+}
+
+fn number(reply: Str, name: Str) -> Int { field(reply, name).to_int() else panic("no number") }
 
 // ## Signing in
 
@@ -72,5 +80,58 @@ test "a connection may be quiet between requests for longer than within one" {
     wait(2m)
     expect write_bytes("stalled", "", 1s).bytes() == "BYE silent\n"
     expect send("quiet", "BYE") == "OK"
+  })
+}
+
+// ## Advice
+
+// Has a connection go silent in the middle of a request at that age, and reports it as lost.
+fn cut_at_age(name: Str, age: Duration) {
+  id = number(hello(name), "connection")
+  wait(age)
+  _ = write_bytes(name, "PI", 1s)
+  _ = hello("{name}-successor")
+  expect send("{name}-successor", "LOST {id}").starts_with("OK")
+  expect send("{name}-successor", "BYE") == "OK"
+}
+
+test "after two cuts at one age, that site alone is told to hand over beforehand" {
+  with_server(() => {
+    for name in ["a", "b"] { cut_at_age(name, 20s) }
+    expect 16_000 < number(hello("c"), "max_age_ms") < 17_000
+    expect field(hello("other", "alpine"), "max_age_ms") == "none"
+
+    wait(16s)
+    expect field(send("c", "PING"), "handover") == "no"
+    wait(1s)
+    expect field(send("c", "PING"), "handover") == "now"
+    expect field(send("other", "PING"), "handover") == "no"
+  })
+}
+
+test "a limit is dropped as soon as it's outlived, even in the middle of a request" {
+  with_server(() => {
+    for name in ["a", "b"] { cut_at_age(name, 20s) }
+    _ = hello("survivor")
+    wait(21s)
+    expect field(hello("c"), "max_age_ms") != "none"  // An open socket alone proves nothing.
+    _ = write_bytes("survivor", "PI", 1s)
+    expect field(send("c", "PING"), "max_age_ms") == "none"
+  })
+}
+
+test "cuts and survivors both outlast a power loss and a clock that's set back" {
+  with_server(() => {
+    for name in ["a", "b"] { cut_at_age(name, 20s) }
+    power_loss()
+    move_clock(-1h)
+    start([])
+    expect field(hello("survivor"), "max_age_ms") != "none"
+    wait(21s)
+    expect field(send("survivor", "PING"), "max_age_ms") == "none"
+
+    power_loss()
+    start([])
+    expect field(hello("c"), "max_age_ms") == "none"
   })
 }

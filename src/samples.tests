@@ -31,6 +31,7 @@ pub fn records_of(samples: [Sample]) -> List<Record> {
       age_ms: sample.age.ms(),
       bytes: sample.bytes,
       longest_idle_ms: sample.longest_idle.ms(),
+      sending_us: sample.age.micros(),
     })
 
     record.end(sample.status)

@@ -1,13 +1,14 @@
 // Serves a site's requests on one connection, and records how that connection fares.
 import server/listener { Connection, EndReason }
 import server/rules
+import ./advice
 import ./history { ConnectionId, Meter, Status }
 import ./link { ending_for, Link }
 import ./live { Live }
 import ./names { Name }
 import ./protocol { Request }
 import ./rejection { Rejection }
-import ./state { database }
+import ./state { database, history_of }
 
 // Takes over a connection whose HELLO has just been read, with `bytes` received so far.
 pub fn serve(edit connection: Connection, site: Name, opened_at: MonotonicTime, bytes: Size) {
@@ -29,7 +30,7 @@ pub fn serve(edit connection: Connection, site: Name, opened_at: MonotonicTime, 
 }
 
 fn answer_until_bye(edit link: Link, edit connection: Connection) {
-  link.send_line(edit connection, "OK connection={link.id}")
+  link.send_line(edit connection, "OK connection={link.id} {advice_for(link)}")
   loop {
     connection.mark_idle()
     request = protocol.parse_request(link.read_line(edit connection)) else return
@@ -53,7 +54,12 @@ fn answer(link: Link, request: Request) -> Text {
       database.change(rules.no_caller(), (state, _) => state.logbook.note_closed(link.site, id))
   }
 
-  "OK"
+  "OK {advice_for(link)}"
+}
+
+fn advice_for(link: Link) -> Text {
+  advised = advice.for_site(history_of(link.site))
+  "{advised} handover={if advised.is_handover_due(link.gauge.meter) { "now" } else { "no" }}"
 }
 
 // After a silent cut the old socket still looks open here. It's left to time out, since anything

@@ -1,0 +1,99 @@
+// Turns a site's suspected limits into part sizes, keepalives and a time to open a successor.
+import ./history { Meter, Record }
+import ./limits { Kind, Suspect }
+
+pub const max_part_size = 1 << 20
+const min_part_size = 256
+const usual_keepalive_ms = 300_000
+
+// A successor is due at four fifths of a limit, and a part is an eighth of that. So a part that
+// begins just before the handover still ends by nine tenths.
+const parts_per_connection = 8
+
+// Speeds are in bytes per second.
+const assumed_speed = 32_000
+const min_speed_sample = 4_096
+
+pub data Advice { part_size: Size, keepalive_ms: Size, max_age_ms: Size?, max_bytes: Size? }
+
+pub fn for_site(records: [Record]) -> Advice {
+  advise(limits.all_suspects(records), latest_speed(records))
+}
+
+fn advise(suspects: [Suspect], speed: Size) -> Advice {
+  // **Handing over.** The advice stays short of every suspected limit.
+  claim every suspect in suspects {
+    match suspect.kind {
+      :age => result.max_age_ms is some(age) and is_short_of(age, suspect)
+      :bytes => result.max_bytes is some(bytes) and bytes + result.part_size < suspect.low
+      :idle => is_short_of(result.keepalive_ms, suspect)
+    }
+  }
+
+  // A caller can always get somewhere, and isn't moved on for no reason.
+  claim 256 <= result.part_size <= 1 << 20 and result.keepalive_ms >= 800
+  claim if result.max_age_ms is some(age) { age >= 800 and suspects.any(it => it.kind is :age) }
+  claim if result.max_bytes is some(bytes) {
+    bytes >= 8 * result.part_size and suspects.any(it => it.kind is :bytes)
+  }
+
+  max_age_ms = tightest_budget(suspects, :age)
+  max_bytes = tightest_budget(suspects, :bytes)
+  var part_size: Size = max_part_size, keepalive_ms: Size = usual_keepalive_ms
+  if max_age_ms is some(age_ms) {
+    part_size = (speed * (age_ms / parts_per_connection) / 1000).clamp(min_part_size, max_part_size)
+  }
+
+  if max_bytes is some(bytes) { part_size = min(part_size, bytes / parts_per_connection) }
+  if tightest_budget(suspects, :idle) is some(idle_ms) { keepalive_ms = min(keepalive_ms, idle_ms) }
+  Advice { part_size, keepalive_ms, max_age_ms, max_bytes }
+}
+
+// An amount is well under the most that the limit can be, and if that's known to within a quarter,
+// it's under the least too.
+spec fn is_short_of(amount: Int, suspect: Suspect) -> Bool {
+  5 * amount <= 4 * suspect.high and (amount < suspect.low or 4 * suspect.high > 5 * suspect.low)
+}
+
+fn tightest_budget(suspects: [Suspect], kind: Kind) -> Size? {
+  suspects.filter(suspect => suspect.kind == kind).map(suspect => budget(suspect)).min()
+}
+
+// A cut on a quiet connection can't be timed, so its range may be wide. Aiming inside it narrows
+// it: a survivor raises its low end, and each further cut moves the aim toward that end.
+fn budget(suspect: Suspect) -> Size {
+  aim = match suspect.kind {
+    :age | :idle => suspect.low + (suspect.high - suspect.low) / suspect.cuts.size
+    :bytes => suspect.low
+  }
+
+  aim * 4 / 5
+}
+
+fn latest_speed(records: [Record]) -> Size {
+  samples =
+    records.filter(record => record.meter.bytes >= min_speed_sample and record.meter.sending_us > 0)
+  latest = samples.max_by(record => record.meter.stamp) else return assumed_speed
+  latest.meter.bytes * 1000 / latest.meter.sending_us.ceil_div(1000)
+}
+
+pub fn Advice.is_handover_due(self, meter: Meter) -> Bool {
+  claim not result
+    == (meter.age_ms < (@max_age_ms else Int.max_value())
+      and meter.bytes < (@max_bytes else Int.max_value()))
+
+  is_too_old = @max_age_ms is some(age_ms) and meter.age_ms >= age_ms
+  is_too_full = @max_bytes is some(bytes) and meter.bytes >= bytes
+  is_too_old or is_too_full
+}
+
+pub Advice is Shown {
+  fn text(self) -> Text {
+    "part={@part_size} keepalive_ms={@keepalive_ms} max_age_ms={or_none(@max_age_ms)} "
+      + "max_bytes={or_none(@max_bytes)}"
+  }
+}
+
+fn or_none(amount: Size?) -> Text {
+  if amount is some(number) { "{number}" } else { "none" }
+}

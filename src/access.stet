@@ -6,7 +6,9 @@ import server/config
 import ./names { Name }
 import ./rejection { Rejection }
 
-pub type Access { sites: config.Tokens }
+pub type Caller = site(Name) | staff
+
+pub type Access { sites: config.Tokens, staff: config.Tokens }
 
 pub fn from_env() -> Access {
   sites = config.tokens_from_env("SITE_TOKENS")
@@ -14,13 +16,30 @@ pub fn from_env() -> Access {
     fail config.exit_error(2, "a name in SITE_TOKENS can't be used as a folder's name")
   }
 
-  Access { sites }
+  staff = config.tokens_from_env("STAFF_TOKENS")
+  if staff.overlaps(sites) {
+    fail config.exit_error(2, "a site and staff have the same token")
+  }
+
+  Access { sites, staff }
 }
 
-pub fn Access.identify(self, socket: net.Conn, token: Str) -> Name {
-  match auth_throttle.verify_token_text(socket, token, @sites) {
-    :valid(name) => Name.of(name) else panic("the sites' names were checked at startup")
+pub fn Access.site_names(self) -> List<Name> {
+  Set.of(@sites.names()).keys().sorted().map(name => site_name(name))
+}
+
+pub fn Access.identify(self, socket: net.Conn, token: Str) -> Caller {
+  if auth_throttle.verify_token_text(socket, token, @sites) is :valid(name) {
+    return :site(site_name(name))
+  }
+
+  match auth_throttle.verify_token_text(socket, token, @staff) {
+    :valid(_) => :staff
     :invalid => fail Rejection.denied
     :try_later => fail Rejection.down
   }
+}
+
+fn site_name(name: Str) -> Name {
+  Name.of(name) else panic("sites' names are checked at startup")
 }

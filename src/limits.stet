@@ -7,10 +7,10 @@ import ./history { Meter, Record }
 const packet_size = 1_500  // The packet that crosses a limit on bytes never arrives.
 
 // A limit below `smallest` wouldn't let a web page through, so it isn't considered.
-pub table Kind | unit: Str | smallest: Size {
-  age          | "ms"      | 1_000
-  bytes        | "bytes"   | 4_096
-  idle         | "ms"      | 1_000
+pub table Kind | label: Str | smallest: Size {
+  age          | "age_ms"   | 1_000
+  bytes        | "bytes"    | 4_096
+  idle         | "idle_ms"  | 1_000
 }
 
 // A limit somewhere from `low` to `high`, which would explain all of `cuts`.

@@ -1,6 +1,8 @@
 // These tests run the real main on a simulated network, disk and clock.
 import tasks
-import server/scenarios { move_clock, power_loss, start, wait, write_bytes }
+import server/scenarios {
+  close, kill, move_clock, power_loss, send_sigterm, start, wait, write_bytes,
+}
 
 with scenarios
 
@@ -11,6 +13,7 @@ fn with_server(scenario: fn()) {
       "--listen",
       "127.0.0.1:8090",
       "SITE_TOKENS=seaview:seaview-0123456789abcdef,alpine:alpine-0123456789abcdef",
+      "STAFF_TOKENS=sam:staff-0123456789abcdef",
     ],
     scenario,
   )
@@ -32,6 +35,13 @@ fn field(reply: Str, name: Str) -> Text {
 }
 
 fn number(reply: Str, name: Str) -> Int { field(reply, name).to_int() else panic("no number") }
+
+fn report_on(site: Str = "seaview") -> Text {
+  expect hello("staff", "staff") == "OK staff"
+  report = send("staff", "REPORT {site}")
+  close("staff")
+  report
+}
 
 // ## Signing in
 
@@ -80,6 +90,64 @@ test "a connection may be quiet between requests for longer than within one" {
     wait(2m)
     expect write_bytes("stalled", "", 1s).bytes() == "BYE silent\n"
     expect send("quiet", "BYE") == "OK"
+    report = report_on()
+    expect number(report, "cuts") == 1
+    expect report.contains("how=stalled while=sending") and number(report, "idle_ms") == 60_000
+  })
+}
+
+test "a close by either side isn't a cut, even if it's then reported as lost" {
+  with_server(() => {
+    _ = hello("old")
+    match each("bye", "bad request", "long line", "idle", "shutdown", "crash") {
+      "bye" => expect send("old", "BYE") == "OK"
+      "bad request" => expect send("old", "DANCE") == "ERR bad"
+      "long line" => expect write_bytes("old", "x".repeat(600), 1s).bytes() == "ERR bad\n"
+      "idle" => wait(31m)
+      "shutdown" => {
+        _ = write_bytes("old", each("", "PI"), 1s)
+        send_sigterm()
+        start([])
+      }
+      else => {
+        kill()
+        start([])
+      }
+    }
+
+    _ = hello("new")
+    expect send("new", "LOST 1").starts_with("OK")
+    expect number(report_on(), "cuts") == 0
+  })
+}
+
+test "an orderly close with no BYE is a cut only once the caller says so" {
+  with_server(() => {
+    for name in ["old", "new"] { _ = hello(name) }
+    _ = write_bytes("old", each("", "PI"), 1s)
+    close("old")
+    expect number(report_on(), "cuts") == 0
+    _ = send("new", "LOST 1")
+    expect number(report_on(), "cuts") == 1
+  })
+}
+
+test "a cut is withdrawn if the caller had closed it, or it turns out to be alive" {
+  with_server(() => {
+    for name in ["old", "new"] { _ = hello(name) }
+    _ = send("new", "LOST 1")
+    expect number(report_on(), "cuts") == 1
+    (name, request) = each(("new", "CLOSED 1"), ("old", "PING"), ("old", "BYE"))
+    expect send(name, request).starts_with("OK")
+    expect number(report_on(), "cuts") == 0
+  })
+}
+
+test "a BYE wins a race with a report that its connection was lost" {
+  with_server(() => {
+    for name in ["old", "new"] { _ = hello(name) }
+    _ = simulate(only: [], () => tasks.all(() => send("old", "BYE"), () => send("new", "LOST 1")))
+    expect number(report_on(), "cuts") == 0
   })
 }
 
@@ -133,5 +201,38 @@ test "cuts and survivors both outlast a power loss and a clock that's set back" 
     power_loss()
     start([])
     expect field(hello("c"), "max_age_ms") == "none"
+  })
+}
+
+// ## Reports
+
+test "a cut's record has its age, its bytes in both directions and its idle time" {
+  with_server(() => {
+    welcome = hello("old")
+    wait(20s)
+    _ = send("old", "PING")
+    wait(7s)
+    _ = hello("new")
+    _ = send("new", "LOST 1")
+
+    cut = report_on().lines().first_where(line => line.starts_with("cut 1 ")) else panic("no cut")
+    expect number(cut, "age_ms") / 1000 == 20 and number(cut, "idle_ms") / 1000 == 7
+    expect number(cut, "bytes") == "HELLO seaview-0123456789abcdef\n{welcome}\nPING\n".size
+  })
+}
+
+test "only staff see reports" {
+  with_server(() => {
+    _ = hello("site")
+    expect send("site", each("SITES", "REPORT seaview")) == "ERR bad"
+
+    _ = hello("sam", "staff")
+    expect send("sam", "SITES").lines() == [
+      "OK lines=2",
+      "site alpine connections=0 open=0 cuts=0 likeliest=none",
+      "site seaview connections=1 open=0 cuts=0 likeliest=none",
+    ]
+    expect send("sam", "REPORT nowhere") == "ERR missing"
+    expect send("sam", "LOST 1") == "ERR bad"
   })
 }

@@ -6,6 +6,7 @@ import ./access { Access }
 import ./protocol
 import ./rejection { Rejection }
 import ./site_session
+import ./staff_session
 
 const hello_timeout = 30s
 
@@ -35,12 +36,16 @@ fn serve(edit connection: listener.Connection, access: Access) {
   connection.idle_timeout = hello_timeout
   connection.mark_idle()
   hello = connection.read_line(protocol.max_line_size)
-  site = access.identify(connection.socket, protocol.parse_hello(hello))
+  caller = access.identify(connection.socket, protocol.parse_hello(hello))
   connection.idle_timeout = options.idle_timeout
-
-  ending_size = if connection.had_crlf { 2 } else { 1 }
-  received = hello.size + ending_size + connection.buffered_size()
-  site_session.serve(edit connection, site, opened_at, received)
+  match caller {
+    :staff => staff_session.serve(edit connection, access.site_names())
+    :site(site) => {
+      ending_size = if connection.had_crlf { 2 } else { 1 }
+      received = hello.size + ending_size + connection.buffered_size()
+      site_session.serve(edit connection, site, opened_at, received)
+    }
+  }
 }
 
 // Says why the server is closing a connection, so that the caller doesn't take it for a cut.

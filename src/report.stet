@@ -1,0 +1,48 @@
+// What support staff see about a site: each suspected limit, and the evidence for and against.
+import ./advice
+import ./history { Record }
+import ./limits { Kind, Suspect }
+
+pub fn summary(site: Str, records: [Record]) -> Text {
+  cuts = records.count(record => record.status is :cut(_, _))
+  open = records.count(record => record.status is :open)
+  likeliest = likeliest_kinds(limits.all_suspects(records))
+  "site {site} connections={records.size} open={open} cuts={cuts} likeliest={likeliest}"
+}
+
+// Names the kind of limit that explains the most cuts, or all of those that tie.
+fn likeliest_kinds(suspects: [Suspect]) -> Text {
+  most = suspects.map(suspect => suspect.cuts.size).max() else return "none"
+  kinds = Kind.all.filter(kind => suspects.any(it => it.kind == kind and it.cuts.size == most))
+  kinds.map(kind => kind.name).join(",")
+}
+
+pub fn evidence(site: Str, records: [Record]) -> List<Text> {
+  var lines: List<Text> = [summary(site, records), "advice {advice.for_site(records)}"]
+  lines += limits.all_suspects(records).map(suspect => suspect_line(suspect))
+  for kind in Kind.all {
+    lines += records.filter_map(cut => ruled_out_line(cut, records, kind))
+  }
+
+  lines + records.filter_map(record => cut_line(record))
+}
+
+fn suspect_line(suspect: Suspect) -> Text {
+  ids = suspect.cuts.map(cut => "{cut.id}").join(",")
+  "suspect {suspect.kind.label}={suspect.low}..{suspect.high} cuts={ids}"
+}
+
+fn ruled_out_line(cut: Record, records: [Record], kind: Kind) -> Text? {
+  limit = try limits.broke_by(cut, kind)
+  if limit < kind.smallest { return none }
+  survivor = try limits.survivor_of(cut, records, kind)
+  reached = limits.reached(survivor.meter, kind)
+  "ruled-out {kind.label}={limit} cut={cut.id} survivor={survivor.id} reached={reached}"
+}
+
+fn cut_line(record: Record) -> Text? {
+  :cut(symptom, found) = record.status else return none
+  doing = if found.was_mid_request { "sending" } else { "quiet" }
+  "cut {record.id} at={found.noticed_at} how={symptom.name} while={doing} "
+    + "age_ms={record.meter.age_ms} bytes={record.meter.bytes} idle_ms={found.idle_ms}"
+}

@@ -29,9 +29,20 @@ pub fn Link.read_line(edit self, edit connection: Connection) -> List<u8> {
   connection.read_line(protocol.max_line_size)
 }
 
+pub fn Link.read_body(edit self, edit connection: Connection, size: Size) -> List<u8> {
+  var body = List<u8>()
+  while body.size < size {
+    if connection.buffered_size() == 0 { @wait_for_input(edit connection, is_mid_request: true) }
+    body.append(connection.read_some(size - body.size))
+  }
+
+  body
+}
+
 pub fn Link.send_line(edit self, edit connection: Connection, line: Str) {
   @unconfirmed_bytes += line.size + 1
   connection.send("{line}\n")
+  connection.flush()  // A caller that sends ahead still has to hear of a handover in time.
 }
 
 fn Link.wait_for_input(edit self, edit connection: Connection, is_mid_request: Bool) {

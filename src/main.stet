@@ -1,4 +1,4 @@
-// handover --listen HOST:PORT
+// handover --listen HOST:PORT --photos FOLDER
 //
 // Takes uploads over TCP, works out what makes each site's gateway cut connections, and tells
 // callers to move to a fresh one just beforehand. README.md has the settings and the protocol.
@@ -10,20 +10,22 @@ import server/listener
 import server/saved_state
 import ./access { Access }
 import ./live { Gauges, Live }
+import ./photos { Photos }
 import ./state { database }
 import ./talk
 
 data Options is cli.Cli {
   listen: net.Address,  // where sites and staff connect
+  photos: cli.File,     // the folder for the uploads
 }
 
-fn run_listener(address: net.Address, callers: Access) {
+fn run_listener(address: net.Address, callers: Access, folder: Photos) {
   has_listened = listener.serve(
     address.host,
     address.port,
     talk.options,
     port => Console.line("listening on {address.line_with_port(port)}"),
-    connection => talk.handle_connection(edit connection, callers),
+    connection => talk.handle_connection(edit connection, callers, folder),
     talk.send_goodbye,
   )
   if not has_listened { tasks.quit(1) }
@@ -34,8 +36,9 @@ fn main() {
   options = cli.read<Options>("handover")
   callers = access.from_env()
   with saved_state.Store = database.open() {
+    folder = photos.open(options.photos.path(), callers.site_names())
     with Live = Gauges(database.state().logbook.latest_stamp) {
-      database.upkeep().run(() => run_listener(options.listen, callers))
+      database.upkeep().run(() => run_listener(options.listen, callers, folder))
     }
   }
 }

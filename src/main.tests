@@ -1,10 +1,14 @@
 // These tests run the real main on a simulated network, disk and clock.
+import codec
+import sha256
 import tasks
 import server/scenarios {
-  close, kill, move_clock, power_loss, send_sigterm, start, wait, write_bytes,
+  close, kill, move_clock, power_loss, read_file, send_sigterm, start, wait, write_bytes,
 }
 
 with scenarios
+
+const usual_advice = "part=1048576 keepalive_ms=300000 max_age_ms=none max_bytes=none handover=no"
 
 fn with_server(scenario: fn()) {
   scenarios.run(
@@ -12,6 +16,8 @@ fn with_server(scenario: fn()) {
     settings: [
       "--listen",
       "127.0.0.1:8090",
+      "--photos",
+      "photos",
       "SITE_TOKENS=seaview:seaview-0123456789abcdef,alpine:alpine-0123456789abcdef",
       "STAFF_TOKENS=sam:staff-0123456789abcdef",
     ],
@@ -77,7 +83,7 @@ test "a site can speak only of its own earlier connections" {
     command = each("LOST", "CLOSED")
     for name in ["a", "b"] { _ = hello(name) }
     _ = hello("other", "alpine")
-    expect send("other", "{command} 2") == "ERR missing"
+    expect send("other", "{command} 2") == "ERR missing {usual_advice}"
     expect send("b", "{command} 1").starts_with("OK")
     expect send("b", "{command} 2") == "ERR bad"
   })
@@ -234,5 +240,81 @@ test "only staff see reports" {
     ]
     expect send("sam", "REPORT nowhere") == "ERR missing"
     expect send("sam", "LOST 1") == "ERR bad"
+  })
+}
+
+// ## Uploads
+
+const photo = "0123456789"
+
+fn digest_of(contents: [u8]) -> Text { codec.hex(sha256.sha256(contents)) }
+
+fn begin(connection: Str, contents: [u8] = photo) -> Text {
+  send(connection, "BEGIN pool.jpg {contents.size} {digest_of(contents)}")
+}
+
+fn part_request(offset: Int, contents: [u8]) -> List<u8> {
+  concat(["PART pool.jpg {offset} {contents.size} {digest_of(contents)}\n", contents])
+}
+
+fn send_part(connection: Str, offset: Int, contents: [u8]) -> Text {
+  write_bytes(connection, part_request(offset, contents), 10s).bytes().utf8_lossy()
+}
+
+// Opens the connections "old" and "new", and begins the upload of `photo`.
+fn with_upload(scenario: fn()) {
+  with_server(() => {
+    for name in ["old", "new"] { _ = hello(name) }
+    expect field(begin("old"), "gaps") == "0-10"
+    scenario()
+  })
+}
+
+test "when two connections carry the same bytes at once, they're committed once" {
+  with_upload(() => {
+    offset = each(0, 4)
+    (first, second) = simulate(
+      only: [],
+      () => tasks.all(
+        () => send_part("old", 0, photo[..10 - offset]),
+        () => send_part("new", offset, photo[offset..]),
+      ),
+    )
+    expect number(first, "committed") + number(second, "committed") == 10
+    expect field(begin("new"), "gaps") == "none"
+    expect read_file("photos/incoming/seaview/pool.jpg") == photo
+  })
+}
+
+test "a stalled part doesn't hold up the successor, or overwrite it when it turns up" {
+  with_upload(() => {
+    late = part_request(0, "xxxxx")
+    _ = write_bytes("old", late[..late.size - 2], 1s)
+    expect field(begin("new"), "gaps") == "0-10"
+    expect send_part("new", 0, photo[..5]).starts_with("OK committed=5 missing=5 ")
+    expect write_bytes("old", "xx", 1s).bytes().starts_with("OK committed=0 missing=5 ")
+    expect read_file("photos/incoming/seaview/pool.jpg") == "01234"
+  })
+}
+
+test "a part that's refused commits nothing, and the connection carries on" {
+  with_upload(() => {
+    expect send_part("old", 8, "89X").starts_with("ERR range ")
+    expect send("old", "PART pool.jpg 0 3 {digest_of("012")}\n01").starts_with("ERR digest ")
+    expect begin("old", each("9876543210", "012")).starts_with("ERR conflict ")
+
+    _ = hello("other", "alpine")
+    expect send_part("other", 0, photo).starts_with("ERR missing ")
+    expect field(begin("old"), "gaps") == "0-10"
+  })
+}
+
+test "an upload can have only so many gaps, and they can always be filled" {
+  with_server(() => {
+    _ = hello("a")
+    _ = begin("a", "x".repeat(200))
+    for i in 0..63 { expect send_part("a", 2 * i + 1, "x").starts_with("OK") }
+    expect send_part("a", 150, "x").starts_with("ERR scattered ")
+    expect send_part("a", 0, "x".repeat(200)).starts_with("OK committed=137 missing=0 ")
   })
 }

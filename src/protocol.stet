@@ -1,11 +1,19 @@
 // Parses a line into a request. README.md describes the protocol.
+import codec
+import ./advice { max_part_size }
 import ./history { ConnectionId }
 import ./names { Name }
 import ./rejection { Rejection }
+import ./upload { Digest, Offset, Span, UploadSize }
 
 pub const max_line_size = 512
 
-pub type Request = ping | lost(ConnectionId) | closed(ConnectionId)
+pub type Request =
+  | begin(name: Name, size: UploadSize, digest: Digest)
+  | part(name: Name, span: Span, digest: Digest)  // The part's bytes follow the line.
+  | ping
+  | lost(ConnectionId)
+  | closed(ConnectionId)
 
 pub type Query = sites | report(site: Name)
 
@@ -18,6 +26,13 @@ pub fn parse_hello(line: [u8]) -> Text {
 // Returns a site's request, or none for BYE.
 pub fn parse_request(line: [u8]) -> Request? {
   match words_of(line)[..] {
+    ["BEGIN", name, size, digest] => :begin(
+      parse_name(name),
+      UploadSize.of(parse_size(size)) else fail Rejection.bad,
+      parse_digest(digest),
+    )
+    ["PART", name, offset, size, digest] =>
+      :part(parse_name(name), part_span(parse_size(offset), parse_size(size)), parse_digest(digest))
     ["PING"] => :ping
     ["LOST", id] => :lost(ConnectionId(parse_size(id)))
     ["CLOSED", id] => :closed(ConnectionId(parse_size(id)))
@@ -34,6 +49,21 @@ pub fn parse_query(line: [u8]) -> Query? {
     ["BYE"] => none
     else => fail Rejection.bad
   }
+}
+
+fn part_span(start: Size, size: Size) -> Span {
+  if size == 0 or size > max_part_size { fail Rejection.bad }
+  end = Offset.of(start + size) else fail Rejection.bad
+  Span { start, end }
+}
+
+fn parse_digest(word: Str) -> Digest {
+  bytes = codec.from_hex(word) else fail Rejection.bad
+  var digest: Digest = [0; 32]
+  if bytes.size != digest.size { fail Rejection.bad }
+  for i, byte in bytes { digest[i] = byte }
+
+  digest
 }
 
 fn parse_name(word: Str) -> Name { Name.of(word) else fail Rejection.bad }

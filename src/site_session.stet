@@ -1,21 +1,30 @@
 // Serves a site's requests on one connection, and records how that connection fares.
+import sha256
 import server/listener { Connection, EndReason }
 import server/rules
 import ./advice
+import ./catalog { UploadKey }
 import ./history { ConnectionId, Meter, Status }
 import ./link { ending_for, Link }
 import ./live { Live }
 import ./names { Name }
+import ./photos { Photos }
 import ./protocol { Request }
 import ./rejection { Rejection }
 import ./state { database, history_of }
 
 // Takes over a connection whose HELLO has just been read, with `bytes` received so far.
-pub fn serve(edit connection: Connection, site: Name, opened_at: MonotonicTime, bytes: Size) {
+pub fn serve(
+  edit connection: Connection,
+  photos: Photos,
+  site: Name,
+  opened_at: MonotonicTime,
+  bytes: Size,
+) {
   meter = Meter { stamp: Live.next_stamp(), age_ms: (Clock.monotonic() - opened_at).ms(), bytes }
   id = database.change(rules.no_caller(), (state, _) => state.logbook.open(site, meter))
   var link = Link(site, id, opened_at, meter)
-  answer_until_bye(edit link, edit connection) catch e {
+  answer_until_bye(edit link, edit connection, photos) catch e {
     ending: Status = match e {
       EndReason(reason) => ending_for(reason, link.gauge.break_now(), listener.is_stopping())
       else => :closed_by_server
@@ -29,32 +38,52 @@ pub fn serve(edit connection: Connection, site: Name, opened_at: MonotonicTime, 
   connection.send("OK\n")
 }
 
-fn answer_until_bye(edit link: Link, edit connection: Connection) {
+fn answer_until_bye(edit link: Link, edit connection: Connection, photos: Photos) {
   link.send_line(edit connection, "OK connection={link.id} {advice_for(link)}")
   loop {
     connection.mark_idle()
     request = protocol.parse_request(link.read_line(edit connection)) else return
-    reply = answer(link, request) catch Rejection(reason) {
+    body = if request is :part(_, span, _) {
+      link.read_body(edit connection, span.size())
+    } else {
+      []
+    }
+
+    reply = answer(link, photos, request, body) catch Rejection(reason) {
       if reason.ends_connection { fail reason }
       "ERR {reason.name}"
     }
 
     // Saving first means that a crash can't bring back a limit that this request outlived.
     save(link, :open)
-    link.send_line(edit connection, reply)
+    link.send_line(edit connection, "{reply} {advice_for(link)}")
   }
 }
 
-fn answer(link: Link, request: Request) -> Text {
+fn answer(link: Link, photos: Photos, request: Request, body: [u8]) -> Text {
+  site = link.site
   match request {
+    :begin(name, size, digest) => {
+      upload = database.change(
+        rules.no_caller(),
+        (state, _) => state.catalog.begin(UploadKey { site, name }, size, digest),
+      )
+      gaps = upload.gaps.map(gap => "{gap.start}-{gap.end}")
+      return "OK gaps={if gaps.is_empty() { "none" } else { gaps.join(",") }}"
+    }
+    :part(name, span, digest) => {
+      if sha256.sha256(body) != digest { fail Rejection.digest }
+      receipt = photos.commit_part(UploadKey { site, name }, span, body)
+      return "OK committed={receipt.committed} missing={receipt.missing}"
+    }
     :ping => {}
     :lost(id) | :closed(id) if id == link.id => fail Rejection.bad
-    :lost(id) => report_lost(link.site, id)
+    :lost(id) => report_lost(site, id)
     :closed(id) =>
-      database.change(rules.no_caller(), (state, _) => state.logbook.note_closed(link.site, id))
+      database.change(rules.no_caller(), (state, _) => state.logbook.note_closed(site, id))
   }
 
-  "OK {advice_for(link)}"
+  "OK"
 }
 
 fn advice_for(link: Link) -> Text {

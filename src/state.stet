@@ -1,12 +1,13 @@
 // The stored data, and the rules that every change to it has to follow.
 import server/saved_state
 import server/store
+import ./catalog { Catalog }
 import ./history { Record }
 import ./live { Live }
 import ./logbook { Logbook }
 import ./names { Name }
 
-pub type State { pub logbook: Logbook = Logbook() }
+pub type State { pub logbook: Logbook = Logbook(), pub catalog: Catalog = Catalog() }
 
 pub State is store.Tables
 

@@ -1,8 +1,9 @@
 // Handles one connection, from its HELLO to its end.
-import error
 import net
 import server/listener
 import ./access { Access }
+import ./advice { max_part_size }
+import ./photos { Photos }
 import ./protocol
 import ./rejection { Rejection }
 import ./site_session
@@ -16,22 +17,23 @@ pub const options: listener.Options = listener.Options {
   // This is shorter than TCP's keepalive takes, so a reset within a request is a real one.
   read_timeout: 60s,
   shutdown_timeout: 4s,
+  memory_per_connection: 2 * max_part_size,
 }
 
-pub fn handle_connection(edit connection: listener.Connection, access: Access) {
-  serve(edit connection, access) catch e {
+pub fn handle_connection(edit connection: listener.Connection, access: Access, photos: Photos) {
+  serve(edit connection, access, photos) catch e {
     match e {
       listener.EndReason(reason) => fail reason
       Rejection(reason) => connection.send("ERR {reason.name}\n")
-      error.Error(failure) => {
-        Log.line("can't finish a request: {failure}")
+      else => {
+        Log.line("can't finish a request: {e}")
         connection.send("ERR down\n")
       }
     }
   }
 }
 
-fn serve(edit connection: listener.Connection, access: Access) {
+fn serve(edit connection: listener.Connection, access: Access, photos: Photos) {
   opened_at = Clock.monotonic()
   connection.idle_timeout = hello_timeout
   connection.mark_idle()
@@ -43,7 +45,7 @@ fn serve(edit connection: listener.Connection, access: Access) {
     :site(site) => {
       ending_size = if connection.had_crlf { 2 } else { 1 }
       received = hello.size + ending_size + connection.buffered_size()
-      site_session.serve(edit connection, site, opened_at, received)
+      site_session.serve(edit connection, photos, site, opened_at, received)
     }
   }
 }

@@ -1,0 +1,27 @@
+const digest = "ab".repeat(32)
+
+test "sizes are accepted up to their limits, and no further" {
+  expect parse_request("BEGIN a.zip 4294967296 {digest}") is some(:begin(_, 4_294_967_296, _))
+  expect parse_request("PART a.zip 4293918720 1048576 {digest}") is some(:part(_, _, _))
+
+  start = each(
+    "BEGIN a.zip 0",
+    "BEGIN a.zip 4294967297",
+    "BEGIN ../a.zip 5",
+    "PART a.zip 0 0",
+    "PART a.zip -1 5",
+    "PART a.zip 0 1048577",
+    "PART a.zip 4294967296 1",
+    "PART a.zip 99999999999999999999 1",
+  )
+  expect parse_request("{start} {digest}") fails :bad
+}
+
+test "a digest is 64 hex digits" {
+  expect parse_request("BEGIN a.zip 5 {each("ab", "{digest}ab", "zz".repeat(32))}") fails :bad
+}
+
+test "any numbers in a part are either refused or read exactly" (offset: Int, size: Int) {
+  request = parse_request("PART a {offset} {size} {digest}") catch :bad { return }
+  expect request is some(:part(_, span, _)) and span.start == offset and span.size() == size
+}

@@ -46,3 +46,10 @@ pub fn Catalog.update(edit self, key: UploadKey, take later: Upload) {
 
   @uploads.put((key.site, key.name), later)
 }
+
+pub fn Catalog.remove(edit self, key: UploadKey) {
+  size = @get(key).size
+  reserved = @reserved_bytes.get(key.site) else panic("beginning an upload reserves its size")
+  @reserved_bytes.put(key.site, reserved - size)
+  @uploads.remove((key.site, key.name))
+}

@@ -10,4 +10,7 @@ test "a site that reaches its quota can still resume, and other sites aren't aff
   expect catalog.begin(key("extra"), 1, [0; 32]) fails :quota
   expect catalog.begin(key("0"), size, [0; 32]).size == size
   expect catalog.begin(key("extra", "alpine"), 1, [0; 32]).size == 1
+
+  catalog.remove(key("0"))
+  expect catalog.begin(key("extra"), size, [0; 32]).size == size
 }

@@ -318,3 +318,77 @@ test "an upload can have only so many gaps, and they can always be filled" {
     expect send_part("a", 0, "x".repeat(200)).starts_with("OK committed=137 missing=0 ")
   })
 }
+
+fn finish(connection: Str) -> Text { send(connection, "FINISH pool.jpg") }
+
+fn published() -> Text? { read_file("photos/finished/seaview/pool.jpg") }
+
+test "an upload is published only once it's whole, and either connection may ask" {
+  with_upload(() => {
+    _ = send_part("new", 5, photo[5..])
+    expect finish("new").starts_with("ERR incomplete ")
+    _ = send_part("old", 0, photo[..5])
+    expect published() is none
+
+    replies = simulate(only: [], () => tasks.map(["old", "new"], name => finish(name)))
+    expect replies.all(reply => reply == "OK {usual_advice}")
+    expect send_part("old", 0, "xxxxx").starts_with("OK committed=0 missing=0 ")
+    expect published() == photo and read_file("photos/incoming/seaview/pool.jpg") is none
+  })
+}
+
+test "an upload that doesn't match its digest starts again" {
+  with_upload(() => {
+    _ = send_part("old", 0, "01234xxxxx")
+    expect finish("old").starts_with("ERR digest ") and published() is none
+    expect field(begin("old"), "gaps") == "0-10"
+    _ = send_part("old", 0, photo)
+    expect finish("old").starts_with("OK") and published() == photo
+  })
+}
+
+// Does all of an upload on one connection, and returns the reply to its FINISH.
+fn upload_whole(connection: Str, contents: [u8]) -> Text {
+  _ = begin(connection, contents)
+  _ = send_part(connection, 0, contents)
+  finish(connection)
+}
+
+test "a site can delete its own upload, and no other's" {
+  with_upload(() => {
+    _ = upload_whole("old", photo)
+    _ = hello("other", "alpine")
+    expect send("other", "DELETE pool.jpg").starts_with("ERR missing ")
+    expect upload_whole("other", "abc").starts_with("OK") and published() == photo
+    expect send("new", "DELETE pool.jpg").starts_with("OK") and published() is none
+  })
+}
+
+test "whatever fails, a confirmed part is kept, and the upload finishes whole" {
+  with_upload(() => {
+    _ = send_part("old", 0, photo[..5])
+    (part_reply, finish_reply) = simulate(() => (send_part("new", 5, photo[5..]), finish("new")))
+    power_loss()
+    start([])
+    expect published() == photo or (published() is none and not finish_reply.starts_with("OK"))
+
+    _ = hello("retry")
+    gaps = field(begin("retry"), "gaps")
+    expect gaps == "none" or (gaps == "5-10" and not part_reply.starts_with("OK"))
+    expect number(send_part("retry", 5, photo[5..]), "committed")
+      == if gaps == "none" { 0 } else { 5 }
+    expect finish("retry").starts_with("OK") and published() == photo
+  })
+}
+
+test "whatever fails in a deletion, the name can then be used for another photo" {
+  with_upload(() => {
+    _ = send_part("old", 0, photo)
+    _ = simulate(() => send("old", "DELETE pool.jpg"))
+
+    _ = hello("retry")
+    reply = send("retry", "DELETE pool.jpg")
+    expect reply.starts_with("OK") or reply.starts_with("ERR missing ")
+    expect upload_whole("retry", "abc").starts_with("OK") and published() == "abc"
+  })
+}

@@ -1,24 +1,32 @@
-// Keeps the uploads' files in step with the catalog. An upload is assembled in incoming/SITE/NAME.
+// Keeps the uploads' files in step with the catalog. An upload is assembled in incoming/SITE/NAME,
+// and moves to finished/SITE/NAME once it's known to be whole.
 import io
+import sha256 { Sha256 }
+import tasks
 import server/rules
 import server/slots
 import ./catalog { UploadKey }
 import ./names { Name }
 import ./rejection { Rejection }
 import ./state { database }
-import ./upload { Span, Upload }
+import ./upload { Digest, Span, Upload }
 
 const max_gaps = 64
 
 pub type Photos { folder: Path }
 
 pub fn open(folder: Path, sites: [Name]) -> Photos {
-  for site in sites { io.make_folders("{folder}/incoming/{site}") }
+  for site in sites {
+    io.make_folders("{folder}/incoming/{site}")
+    io.make_folders("{folder}/finished/{site}")
+  }
 
   Photos { folder }
 }
 
 fn Photos.incoming(self, key: UploadKey) -> Path { "{@folder}/incoming/{key.site}/{key.name}" }
+
+fn Photos.finished(self, key: UploadKey) -> Path { "{@folder}/finished/{key.site}/{key.name}" }
 
 pub data Receipt { committed: Size, missing: Size }
 
@@ -26,6 +34,9 @@ pub data Receipt { committed: Size, missing: Size }
 // one doesn't hold up its successor.
 pub fn Photos.commit_part(self, key: UploadKey, part: Span, contents: [u8]) -> Receipt {
   require contents.size == part.size()
+
+  // A part counts as committed only after it has been synced.
+  claim before save(_, _) { last io.File.sync returned _ }
 
   while_locked(key, () => {
     var draft = database.state().catalog.get(key)
@@ -39,12 +50,65 @@ pub fn Photos.commit_part(self, key: UploadKey, part: Span, contents: [u8]) -> R
         file.write_at(piece.start, contents[piece.start - part.start..piece.end - part.start])
       }
 
-      file.sync()  // This comes first, or a power loss could leave a hole that counts as committed.
+      file.sync()
       save(key, draft)
     }
 
     Receipt { committed: pieces.sum(piece => piece.size()), missing: draft.missing_size() }
   })
+}
+
+// Publishes an upload if it's whole. One that doesn't match its digest starts again from nothing,
+// since there's no telling which part is wrong. It's safe to repeat after a crash at any point.
+pub fn Photos.finish(self, key: UploadKey) {
+  while_locked(key, () => {
+    var draft = database.state().catalog.get(key)
+    if not draft.gaps.is_empty() { fail Rejection.incomplete }
+    if not draft.is_verified {
+      if not draft.verify(digest_of_file(@incoming(key))) {
+        @start_again(key, draft)
+        fail Rejection.digest
+      }
+
+      save(key, draft)
+    }
+
+    @publish(key, draft)
+  })
+}
+
+fn Photos.publish(self, key: UploadKey, checked: Upload) {
+  proved require checked.is_verified
+
+  if io.exists(@incoming(key)) {
+    io.rename(@incoming(key), @finished(key))
+  } else {
+    io.sync_parent(@finished(key))  // An earlier try may have stopped just after the rename.
+  }
+}
+
+fn digest_of_file(path: Path) -> Digest {
+  var hash = Sha256()
+  io.open(path).read_with(chunk => {
+    hash.add(chunk)
+    if not tasks.yield_now() { fail Rejection.down }
+  })
+
+  hash.digest()
+}
+
+// The row goes last, so that a crash can't leave a file that counts toward no quota.
+pub fn Photos.delete(self, key: UploadKey) {
+  while_locked(key, () => {
+    @start_again(key, database.state().catalog.get(key))
+    database.change(rules.no_caller(), (state, _) => state.catalog.remove(key))
+  })
+}
+
+fn Photos.start_again(self, key: UploadKey, earlier: Upload) {
+  save(key, Upload(earlier.size, earlier.digest))
+  io.remove(@incoming(key))
+  io.remove(@finished(key))
 }
 
 // Connections take turns at an upload, since its file and its row can't change in one step.

@@ -11,6 +11,8 @@ pub const max_line_size = 512
 pub type Request =
   | begin(name: Name, size: UploadSize, digest: Digest)
   | part(name: Name, span: Span, digest: Digest)  // The part's bytes follow the line.
+  | finish(name: Name)
+  | delete(name: Name)
   | ping
   | lost(ConnectionId)
   | closed(ConnectionId)
@@ -33,6 +35,8 @@ pub fn parse_request(line: [u8]) -> Request? {
     )
     ["PART", name, offset, size, digest] =>
       :part(parse_name(name), part_span(parse_size(offset), parse_size(size)), parse_digest(digest))
+    ["FINISH", name] => :finish(parse_name(name))
+    ["DELETE", name] => :delete(parse_name(name))
     ["PING"] => :ping
     ["LOST", id] => :lost(ConnectionId(parse_size(id)))
     ["CLOSED", id] => :closed(ConnectionId(parse_size(id)))

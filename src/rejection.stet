@@ -9,4 +9,5 @@ pub table Rejection | ends_connection: Bool {
   range             | false  // The part goes past the end of its upload.
   scattered         | false  // The part would leave its upload with too many gaps.
   digest            | false  // The bytes don't match their digest.
+  incomplete        | false  // The upload still has gaps.
 }

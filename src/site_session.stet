@@ -76,6 +76,8 @@ fn answer(link: Link, photos: Photos, request: Request, body: [u8]) -> Text {
       receipt = photos.commit_part(UploadKey { site, name }, span, body)
       return "OK committed={receipt.committed} missing={receipt.missing}"
     }
+    :finish(name) => photos.finish(UploadKey { site, name })
+    :delete(name) => photos.delete(UploadKey { site, name })
     :ping => {}
     :lost(id) | :closed(id) if id == link.id => fail Rejection.bad
     :lost(id) => report_lost(site, id)

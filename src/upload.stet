@@ -17,7 +17,10 @@ pub type Upload {
   pub readonly size: UploadSize,
   pub readonly digest: Digest,
   pub readonly gaps: List<Span>,  // What's still to come.
+  pub readonly is_verified: Bool = false,
 }
+  // **Whole.** A finished upload has no gaps.
+  claim if @is_verified { @gaps.is_empty() }
 
 pub Upload is store.Row
 
@@ -68,6 +71,14 @@ pub fn Upload.commit(edit self, part: Span) -> List<Span> {
   pieces
 }
 
-pub spec fn times_in(spans: [Span], at: Int) -> Int {
-  spans.count(span => span.start <= at < span.end)
+// Takes the digest of the assembled file, and returns whether that's what the caller promised.
+pub fn Upload.verify(edit self, actual: Digest) -> Bool {
+  claim result == (@gaps.is_empty() and actual == @digest)
+  claim @is_verified == (result or old @is_verified)
+
+  if not @gaps.is_empty() or actual != @digest { return false }
+  @is_verified = true
+  true
 }
+
+spec fn times_in(spans: [Span], at: Int) -> Int { spans.count(span => span.start <= at < span.end) }

@@ -42,8 +42,7 @@ pub fn Catalog.begin(edit self, key: UploadKey, size: UploadSize, digest: Digest
 
 // Saves a later stage of an upload that has begun.
 pub fn Catalog.update(edit self, key: UploadKey, take later: Upload) {
-  require @uploads.get((key.site, key.name))?.size == later.size
-
+  if @get(key).size != later.size { panic("an upload keeps the size that it reserved") }
   @uploads.put((key.site, key.name), later)
 }
 

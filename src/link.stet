@@ -1,4 +1,5 @@
 // A site's connection. All of its reads and writes go through here, so that they're measured.
+import tasks
 import server/listener { Connection, EndReason }
 import ./history { Break, ConnectionId, Meter, Status }
 import ./live { Gauge, Live }
@@ -72,9 +73,26 @@ fn Link.set_gauge(edit self, gauge: Gauge) {
   Live.put(@site, @id, gauge)
 }
 
+pub fn Link.ending(self, connection: Connection, reason: EndReason) -> Status {
+  if reason is :aborted and has_unread_bye(connection) { return :closed_by_caller }
+  ending_for(reason, @gauge.break_now(), listener.is_stopping())
+}
+
+// A caller that says BYE and closes without reading its replies sends a reset. That can fail one of
+// our writes while the BYE is still waiting to be read.
+fn has_unread_bye(connection: Connection) -> Bool {
+  var tail = copy connection.buffered()
+  while Net.read_some(connection.socket, edit tail, 64 << 10) is :ok(size) and size > 0 {
+    tail = copy tail.last_items("BYE\r\n".size)
+    if not tasks.yield_now() { break }
+  }
+
+  tail.ends_with("BYE\n") or tail.ends_with("BYE\r\n")
+}
+
 // Says how a connection ended, from the listener's reason. A connection that's silent between
 // requests has been answering TCP's keepalive probes, so it's the server that chose to end it.
-pub fn ending_for(reason: EndReason, found: Break, is_shutting_down: Bool) -> Status {
+fn ending_for(reason: EndReason, found: Break, is_shutting_down: Bool) -> Status {
   // **Deliberate closes.** An orderly close or a shutdown is never a cut, and a reset always is.
   claim (result is :cut(_, _))
     == (not is_shutting_down

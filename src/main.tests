@@ -3,7 +3,8 @@ import codec
 import sha256
 import tasks
 import server/scenarios {
-  close, kill, move_clock, power_loss, read_file, send_sigterm, start, wait, write_bytes,
+  checkpoint, close, kill, move_clock, power_loss, read_file, read_file_bytes, send_sigterm, start,
+  wait, write_bytes,
 }
 
 with scenarios
@@ -191,6 +192,10 @@ test "a limit is dropped as soon as it's outlived, even in the middle of a reque
     expect field(hello("c"), "max_age_ms") != "none"  // An open socket alone proves nothing.
     _ = write_bytes("survivor", "PI", 1s)
     expect field(send("c", "PING"), "max_age_ms") == "none"
+
+    send_sigterm()
+    start([])
+    expect field(hello("d"), "max_age_ms") == "none"
   })
 }
 
@@ -390,5 +395,71 @@ test "whatever fails in a deletion, the name can then be used for another photo"
     reply = send("retry", "DELETE pool.jpg")
     expect reply.starts_with("OK") or reply.starts_with("ERR missing ")
     expect upload_whole("retry", "abc").starts_with("OK") and published() == "abc"
+  })
+}
+
+// ## A whole upload through a gateway
+
+// It silently drops whatever a connection sends past either limit.
+data Gateway { max_age_ms: Int = 1 << 40, max_bytes: Int = 1 << 40 }
+
+// One connection, which has the name "{id}" in the scene.
+data Wire { id: Int, opened_at: Int, advice: Text, bytes: Int }
+
+fn open_wire(id: Int) -> Wire {
+  opened_at = checkpoint().at
+  advice = hello("{id}")
+  Wire { id, opened_at, advice, bytes: advice.size }
+}
+
+// Sends a request a packet at a time, and returns false if the gateway cut it off.
+fn Wire.carry(edit self, gateway: Gateway, request: [u8]) -> Bool {
+  for packet in request.chunks(1_000) {
+    @bytes += packet.size
+    if @bytes > gateway.max_bytes or checkpoint().at - @opened_at > gateway.max_age_ms {
+      return false
+    }
+
+    @advice = write_bytes("{@id}", packet, 100ms).bytes().utf8_lossy()
+  }
+
+  @bytes += @advice.size
+  true
+}
+
+test "a caller that follows the advice is cut twice, and then never again" {
+  with_server(() => {
+    (gateway, kind) =
+      each((Gateway { max_age_ms: 4_000 }, "age"), (Gateway { max_bytes: 30_000 }, "bytes"))
+    contents = List.filled_by(200_000, i => u8(i % 251))
+    var wire = open_wire(1), sent = 0, cuts = 0, cut_age_ms = 0, cut_bytes = 0
+    _ = begin("1", contents)
+    while sent < contents.size {
+      size = min(number(wire.advice, "part"), contents.size - sent)
+      if not wire.carry(gateway, part_request(sent, contents[sent..sent + size])) {
+        cuts += 1
+        expect cuts <= 2
+        cut_age_ms = checkpoint().at - wire.opened_at
+        cut_bytes = wire.bytes
+        wire = open_wire(wire.id + 1)
+        wire.advice = send("{wire.id}", "LOST {wire.id - 1}")
+        continue
+      }
+
+      sent += number(wire.advice, "committed")
+      if field(wire.advice, "handover") == "now" {
+        // It comes just before the age or the size of the cuts, and not needlessly early.
+        age_ms = checkpoint().at - wire.opened_at
+        expect age_ms > cut_age_ms * 3 / 4 or wire.bytes > cut_bytes * 3 / 4
+        wire = open_wire(wire.id + 1)
+        expect send("{wire.id - 1}", "BYE") == "OK"
+      }
+    }
+
+    expect finish("{wire.id}").starts_with("OK")
+    expect read_file_bytes("photos/finished/seaview/pool.jpg") == contents
+    expect cuts == 2
+    report = report_on()
+    expect number(report, "cuts") == 2 and field(report, "likeliest").contains(kind)
   })
 }

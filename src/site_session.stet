@@ -5,7 +5,7 @@ import server/rules
 import ./advice
 import ./catalog { UploadKey }
 import ./history { ConnectionId, Meter, Status }
-import ./link { ending_for, Link }
+import ./link { Link }
 import ./live { Live }
 import ./names { Name }
 import ./photos { Photos }
@@ -26,7 +26,7 @@ pub fn serve(
   var link = Link(site, id, opened_at, meter)
   answer_until_bye(edit link, edit connection, photos) catch e {
     ending: Status = match e {
-      EndReason(reason) => ending_for(reason, link.gauge.break_now(), listener.is_stopping())
+      EndReason(reason) => link.ending(connection, reason)
       else => :closed_by_server
     }
 

@@ -1,0 +1,127 @@
+#!/usr/bin/env python3
+"""A small caller that follows the server's advice.
+
+    TOKEN=… demo/upload.py HOST:PORT FILE…
+"""
+import hashlib
+import os
+import socket
+import sys
+import time
+
+MAX_FAILURES_IN_A_ROW = 10
+
+
+class Rejected(Exception):
+    pass
+
+
+class Connection:
+    def __init__(self, address, token, timeout=60):
+        self.socket = socket.create_connection(address, timeout)
+        self.replies = self.socket.makefile("rb")
+        self.fields = {}  # The latest value of each name=value word in the replies.
+        self.ask(f"HELLO {token}")
+
+    def send(self, line, body=b""):
+        rest = memoryview(line.encode() + b"\n" + body)
+        while rest:  # Unlike sendall, this times out only when nothing is moving.
+            rest = rest[self.socket.send(rest):]
+
+    def receive(self):
+        line = self.replies.readline().decode()
+        if not line.endswith("\n") or line.startswith(("BYE", "ERR down")):
+            raise ConnectionError(line)
+        self.fields.update(word.split("=") for word in line.split() if "=" in word)
+        if line.startswith("ERR"):
+            raise Rejected(line.split()[1])
+        return self.fields
+
+    def ask(self, line, body=b""):
+        self.send(line, body)
+        return self.receive()
+
+    def send_part(self, name, offset, body):
+        self.send(f"PART {name} {offset} {len(body)} {hashlib.sha256(body).hexdigest()}", body)
+
+    def close(self):
+        self.replies.close()
+        self.socket.close()
+
+    def leave(self):
+        """Closes on purpose, and returns whether the server heard that."""
+        try:
+            self.ask("BYE")
+            return True
+        except OSError:
+            return False
+        finally:
+            self.close()
+
+
+class Uploader:
+    def __init__(self, address, token, timeout=60):
+        self.connect = lambda: Connection(address, token, timeout)
+        self.connection = self.connect()
+        self.cuts = self.handovers = self.failures_in_a_row = 0
+
+    def upload(self, path):
+        with open(path, "rb") as file:
+            digest = hashlib.file_digest(file, "sha256").hexdigest()
+            while True:
+                try:
+                    if self.failures_in_a_row:
+                        self.replace_lost_connection()
+                    return self.resume(file, os.path.basename(path), os.path.getsize(path), digest)
+                except OSError:
+                    if self.failures_in_a_row == MAX_FAILURES_IN_A_ROW:
+                        raise
+                    time.sleep(self.failures_in_a_row / 2)
+                    self.failures_in_a_row += 1
+
+    def replace_lost_connection(self):
+        lost, self.connection = self.connection, self.connect()
+        lost.close()
+        self.cuts += 1
+        self.connection.ask(f"LOST {lost.fields['connection']}")
+
+    def resume(self, file, name, size, digest):
+        gaps = self.connection.ask(f"BEGIN {name} {size} {digest}")["gaps"]
+        for gap in [] if gaps == "none" else gaps.split(","):
+            offset, end = map(int, gap.split("-"))
+            while offset < end:
+                file.seek(offset)
+                body = file.read(min(int(self.connection.fields["part"]), end - offset))
+                self.connection.send_part(name, offset, body)
+                self.connection.receive()
+                offset += len(body)
+                self.failures_in_a_row = 0
+                self.hand_over_if_due()
+        self.connection.ask(f"FINISH {name}")
+        self.failures_in_a_row = 0
+        self.hand_over_if_due()
+
+    def hand_over_if_due(self):
+        if self.connection.fields["handover"] == "now":
+            old, self.connection = self.connection, self.connect()
+            self.handovers += 1
+            if not old.leave():
+                self.connection.ask(f"CLOSED {old.fields['connection']}")
+
+
+def main():
+    if len(sys.argv) < 3 or "TOKEN" not in os.environ:
+        sys.exit(__doc__)
+    host, port = sys.argv[1].rsplit(":", 1)
+    try:
+        uploader = Uploader((host, int(port)), os.environ["TOKEN"])
+        for path in sys.argv[2:]:
+            uploader.upload(path)
+    except (OSError, Rejected) as failure:
+        sys.exit(f"can't upload: {failure}")
+    uploader.connection.leave()
+    print(f"done, with {uploader.cuts} cuts and {uploader.handovers} handovers")
+
+
+if __name__ == "__main__":
+    main()

@@ -1,0 +1,141 @@
+#!/usr/bin/env python3
+"""Uploads through real gateways that cut connections, and closes real sockets in several ways."""
+import concurrent.futures
+import contextlib
+import filecmp
+import math
+import os
+import select
+import socket
+import struct
+import threading
+import time
+
+from support import SERVER, Connection, Uploader, report, server, token
+
+
+def reset_on_close(sock):
+    sock.setsockopt(socket.SOL_SOCKET, socket.SO_LINGER, struct.pack("ii", 1, 0))
+
+
+class Gateway:
+    """Forwards each connection up to a limit, and then resets it, closes it or goes silent."""
+
+    def __init__(self, manner, max_age=math.inf, max_bytes=math.inf, max_idle=math.inf):
+        self.manner = manner
+        self.max_age, self.max_bytes, self.max_idle = max_age, max_bytes, max_idle
+        self.listener = socket.create_server(("127.0.0.1", 0))
+        self.address = self.listener.getsockname()
+        threading.Thread(target=self.accept, daemon=True).start()
+
+    def accept(self):
+        while True:
+            caller, _ = self.listener.accept()
+            threading.Thread(target=self.serve, args=(caller,), daemon=True).start()
+
+    def serve(self, caller):
+        with contextlib.suppress(OSError), caller, socket.create_connection(SERVER) as upstream:
+            if not self.forward_until_limit({caller: upstream, upstream: caller}):
+                return
+            if self.manner == "reset":
+                reset_on_close(caller)
+                reset_on_close(upstream)
+            elif self.manner == "silent":
+                caller.close()  # This saves waiting for the caller's timeout.
+                time.sleep(600)
+
+    def forward_until_limit(self, other_end):
+        opened = active = time.monotonic()
+        carried = 0
+        while True:
+            ready, _, _ = select.select(list(other_end), [], [], 0.01)
+            if time.monotonic() > min(opened + self.max_age, active + self.max_idle):
+                return True
+            for end in ready:
+                packet = end.recv(1400)
+                carried += len(packet)
+                if not packet or carried > self.max_bytes:
+                    return bool(packet)
+                other_end[end].sendall(packet)
+                active = time.monotonic()
+                time.sleep(0.001)
+
+
+def upload_until_handed_over(site, gateway):
+    uploader = Uploader(gateway.address, token(site))
+    for number in range(30):
+        name = f"{site}-{number}.jpg"
+        with open(name, "wb") as file:
+            file.write(os.urandom(1_500_000))
+        uploader.upload(name)
+        assert filecmp.cmp(name, f"photos/finished/{site}/{name}", shallow=False)
+        if uploader.handovers >= 3:
+            uploader.connection.leave()
+            print(f"{site}: {uploader.cuts} cuts, {uploader.handovers} handovers")
+            return uploader
+    raise AssertionError(report(site))
+
+
+def suspected_range(site, label):
+    lines = report(site)
+    suspects = [line for line in lines if line.startswith(f"suspect {label}=")]
+    assert len(suspects) == 1, lines
+    return map(int, suspects[0].split()[1].split("=")[1].split(".."))
+
+
+def wait_until_closed(site):
+    for _ in range(300):
+        if " open=0 " in report(site)[0]:
+            return
+        time.sleep(0.1)
+    raise AssertionError(report(site))
+
+
+def check_byte_limit(manner):
+    uploader = upload_until_handed_over(manner, Gateway(manner, max_bytes=300_000))
+    assert uploader.cuts == 2, report(manner)
+    low, high = suspected_range(manner, "bytes")
+    assert 298_000 <= low <= 300_000 <= high <= 332_000
+
+
+def check_age_limit(site):
+    # Real timing depends on the machine's load, so src/main.tests counts these cuts instead.
+    upload_until_handed_over(site, Gateway("silent", max_age=2))
+
+
+def check_idle_limit(site):
+    gateway = Gateway("reset", max_idle=3)
+    for _ in range(2):
+        connection = Connection(gateway.address, token(site))
+        wait_until_closed(site)
+        connection.close()
+    low, high = suspected_range(site, "idle_ms")
+    assert low <= 3000 <= high
+
+
+def check_deliberate_closes(site):
+    # Closing with replies unread sends a reset, which can get ahead of the BYE before it.
+    for pause in [0, 0.0002, 0.001, 0.005] * 10:
+        connection = Connection(SERVER, token(site))
+        connection.socket.setsockopt(socket.IPPROTO_TCP, socket.TCP_NODELAY, 1)
+        for line in ["PING", "PING", "BYE"]:
+            time.sleep(pause)
+            connection.send(line)
+        connection.close()
+    Connection(SERVER, token(site)).close()
+    wait_until_closed(site)
+    assert " cuts=0 " in report(site)[0], report(site)
+
+
+CHECKS = {
+    "reset": check_byte_limit,
+    "close": check_byte_limit,
+    "silent": check_byte_limit,
+    "age": check_age_limit,
+    "idle": check_idle_limit,
+    "deliberate": check_deliberate_closes,
+}
+
+with server(CHECKS), concurrent.futures.ThreadPoolExecutor(len(CHECKS)) as pool:
+    for outcome in [pool.submit(check, site) for site, check in CHECKS.items()]:
+        outcome.result()

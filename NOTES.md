@@ -12,3 +12,17 @@
 4. A finished upload is whole, and a part that was confirmed is never lost.
 5. A caller is told to move on before a suspected limit, and not after it.
 6. A site can't touch another site's uploads or evidence, and only staff see reports.
+
+## Other rules
+- A cut is a reset, a minute's silence within a request, or a connection that's reported `LOST`. Hearing from it again withdraws the cut.
+- A caller that's killed with replies unread sends a reset, which looks like a gateway's. It counts until the caller says `CLOSED`.
+- The server closes a connection after 30 minutes of silence between requests, or 30 seconds without a `HELLO`. One that breaks before its `HELLO` belongs to no site, and isn't recorded.
+- "Since" means that the survivor was heard from after the cut connection last was. One from before doesn't count, as the gateway may have changed.
+- A connection's progress is saved before each reply and at its end. A crash or a failing disk can lose what it proved after its last reply.
+- Limits under a second or under 4 KiB aren't considered. Bytes are counted in both directions.
+- The system's TCP keepalive is on, so a gateway that's satisfied by its probes shows no idle limit.
+- Only a site's 500 most recently heard connections are kept. Once its cuts are forgotten, the advice is lifted, and a limit that's still there is learned again from new cuts.
+- The name of a site or an upload has up to 128 ASCII letters, digits, dots, dashes and underscores, and doesn't begin with a dot.
+- An upload has from 1 byte to 4 GiB, and at most 64 gaps. A part has at most 1 MiB, and a line 512 bytes.
+- A site may have 100,000 uploads, of 100 GiB in all. Each counts from its `BEGIN` until its `DELETE`, even if the booking site has moved the finished file away.
+- Where two parts disagree, the first to be committed stands. If the whole file then doesn't match its digest, `FINISH` discards all of its parts.

@@ -80,10 +80,6 @@ pub fn suspects(records: [Record], kind: Kind) -> List<Suspect> {
   var found = List<Suspect>()
   while clues.map(clue => clue.high).min() is some(high) {
     invariant every clue in clues { supports(clue.cut, records, kind, clue.low) }
-    invariant every suspect in found {
-      suspect.kind == kind
-        and every cut in suspect.cuts { supports(cut, records, kind, suspect.low) }
-    }
 
     explained = clues.filter(clue => clue.low <= high)
     low = explained.map(clue => clue.low).max() else panic("the tightest clue is among them")

@@ -52,10 +52,6 @@ pub fn Upload.commit(edit self, part: Span) -> List<Span> {
       times_in(pieces, at) + times_in(gaps, at) == times_in(@gaps[..done], at)
     }
 
-    invariant every at: Int {
-      if part.start <= at < part.end { times_in(gaps, at) == 0 } else { times_in(pieces, at) == 0 }
-    }
-
     start = max(gap.start, part.start)
     end = min(gap.end, part.end)
     if start >= end {

@@ -58,8 +58,8 @@ At a steady speed, age and bytes are both suspected, and the advice obeys both. 
 
 - From the records that it's given, the server blames a limit only for cuts, and never if a connection has outlived it since any of them. Measuring connections, keeping the records and printing the report are only tested.
 - Once a close is recorded as deliberate, nothing makes it a cut, and the caller's word that it closed a connection withdraws one. An orderly close or a shutdown isn't taken for a cut by itself. That each way of closing is recognized is only tested.
-- The advice stays short of every suspected limit, and always allows some progress. For bytes, that includes one more part. For age and idleness, it's under the whole suspected range if that's no wider than a quarter, and otherwise at most four fifths of its top.
-- In an upload's record, each byte is committed once however parts overlap, and a part commits all that's new in it. The record is saved only after a sync of the file. Writing the bytes to the right place, and the lock that connections take turns at, are only tested.
+- The advice stays short of every suspected limit, and always allows some progress. For bytes, that includes one more part. For age and idleness, it's under the whole suspected range if that's no wider than a quarter, and otherwise at most four fifths of its top. Putting the advice in replies, and sizing parts by the caller's speed, are only tested.
+- In an upload's record, each byte is committed once however parts overlap, and a part commits all that's new in it. A part is saved as committed only after a sync of the file. Writing the bytes to the right place, and the lock that connections take turns at, are only tested.
 - An upload is published only if its record has no gaps and has been matched with a digest. Hashing the file is only tested.
 
 The rest is only tested too: that true limits are found, that a caller who follows the advice stops being cut, who may do what, and that confirmed parts survive crashes, power losses and disk faults. The scripts in test/ use real sockets and gateways, and slow/largest.py sends 4 GiB. They and the demo need Python 3.11.

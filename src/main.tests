@@ -4,7 +4,7 @@ import sha256
 import tasks
 import server/scenarios {
   checkpoint, close, kill, move_clock, power_loss, read_file, read_file_bytes, send_sigterm, start,
-  wait, write_bytes,
+  wait, write_bytes, write_bytes_until,
 }
 
 with scenarios
@@ -339,6 +339,19 @@ test "an upload is published only once it's whole, and either connection may ask
     expect replies.all(reply => reply == "OK {usual_advice}")
     expect send_part("old", 0, "xxxxx").starts_with("OK committed=0 missing=0 ")
     expect published() == photo and read_file("photos/incoming/seaview/pool.jpg") is none
+  })
+}
+
+test "a whole upload can be sent ahead of its replies" {
+  with_server(() => {
+    requests = concat([
+      "HELLO seaview-0123456789abcdef\r\nBEGIN pool.jpg 10 {digest_of(photo)}\r\n",
+      part_request(5, photo[5..]),
+      part_request(0, photo[..5]),
+      "FINISH pool.jpg\nBYE\n",
+    ])
+    replies = write_bytes_until("a", requests, 10s, reply => reply.is_closed()).bytes().utf8_lossy()
+    expect replies.lines().count(line => line.starts_with("OK")) == 6 and published() == photo
   })
 }
 

@@ -1,8 +1,8 @@
 // Why a request was rejected. The caller gets "ERR" and the case's name.
 pub table Rejection | ends_connection: Bool {
-  bad               | true  // It isn't a well-formed request for this kind of caller.
-  denied            | true  // The token is wrong.
-  down              | true  // The server couldn't finish it, and it may or may not have taken effect.
+  bad               | true   // It isn't a well-formed request for this kind of caller.
+  denied            | true   // The token is wrong.
+  down              | true   // The server failed, and it may or may not have taken effect.
   missing           | false  // There's no such site, or the site has no such connection or upload.
   conflict          | false  // An upload of that name has another size or digest.
   quota             | false  // The site has too many uploads, or they're too large.

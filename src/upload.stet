@@ -25,6 +25,7 @@ pub type Upload {
 pub Upload is store.Row
 
 pub fn Upload.new(size: UploadSize, digest: Digest) -> Upload {
+  claim result.digest == digest and not result.is_verified
   claim every at: Int {
     times_in(result.gaps, at) == if 0 <= at < size { 1 } else { 0 }
   }
@@ -45,6 +46,8 @@ pub fn Upload.commit(edit self, part: Span) -> List<Span> {
   claim every at: Int {
     if part.start <= at < part.end { times_in(@gaps, at) == 0 } else { times_in(result, at) == 0 }
   }
+
+  claim @is_verified == old @is_verified and @digest == old @digest
 
   var pieces = List<Span>(), gaps = List<Span>()
   for done, gap in @gaps {

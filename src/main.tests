@@ -476,3 +476,25 @@ test "a caller that follows the advice is cut twice, and then never again" {
     expect number(report, "cuts") == 2 and field(report, "likeliest").contains(kind)
   })
 }
+
+// ## Breaks that the site has to confirm
+
+const no_limits = "advice part=1048576 keepalive_ms=300000 max_age_ms=none max_bytes=none"
+
+fn filler(size: Size) -> List<u8> { List.filled(size, u8('x')) }
+
+test "quitting an upload with parts sent ahead of their replies isn't blamed on the gateway" {
+  with_server(() => {
+    for name in ["a", "b"] {
+      _ = hello(name)
+      _ = begin(name, filler(200_000))
+      parts = part_request(0, filler(50_000)) + part_request(50_000, filler(50_000))
+      _ = write_bytes(name, parts, 0s)
+      close(name)
+      wait(1s)
+    }
+
+    lines = report_on().lines().map(line => "{line}")
+    expect lines[1..3] == ["site seaview connections=2 open=0 cuts=0 likeliest=none", no_limits]
+  })
+}

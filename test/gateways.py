@@ -127,6 +127,18 @@ def check_deliberate_closes(site):
     assert " cuts=0 " in report(site)[0], report(site)
 
 
+def check_quitting(site):
+    # The server's reply to a closed socket draws a reset, though the caller closed it normally.
+    for _ in range(10):
+        connection = Connection(SERVER, token(site))
+        connection.ask(f"BEGIN pool.jpg 200000 {'0' * 64}")
+        for offset in [0, 50_000]:
+            connection.send_part("pool.jpg", offset, bytes(50_000))
+        connection.close()
+    wait_until_closed(site)
+    assert report(site)[0].endswith(" cuts=0 likeliest=none"), report(site)
+
+
 CHECKS = {
     "reset": check_byte_limit,
     "close": check_byte_limit,
@@ -134,6 +146,7 @@ CHECKS = {
     "age": check_age_limit,
     "idle": check_idle_limit,
     "deliberate": check_deliberate_closes,
+    "quitting": check_quitting,
 }
 
 with server(CHECKS), concurrent.futures.ThreadPoolExecutor(len(CHECKS)) as pool:

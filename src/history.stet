@@ -39,6 +39,7 @@ pub type Record {
   pub readonly id: ConnectionId,
   pub readonly meter: Meter,
   pub readonly status: Status = :open,
+  pub readonly is_reported_lost: Bool = false,  // Its site has said LOST.
 }
 
 pub Record is store.Row
@@ -68,6 +69,7 @@ pub fn Record.end(edit self, ending: Status) {
   // The first account is always recorded, so no break is missed.
   claim if old @status is :open { @status == ending }
 
+  if ending is :cut(:reported, _) { @is_reported_lost = true }
   @status = match (@status, ending) {
     (:open, _) | (:hung_up(_) | :cut(_, _), :closed_by_caller) => ending
     (:hung_up(first_noticed), :cut(:reported, _)) => :cut(:reported, first_noticed)

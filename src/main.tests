@@ -1,5 +1,6 @@
 // These tests run the real main on a simulated network, disk and clock.
 import codec
+import net
 import sha256
 import tasks
 import server/scenarios {
@@ -496,5 +497,66 @@ test "quitting an upload with parts sent ahead of their replies isn't blamed on 
 
     lines = report_on().lines().map(line => "{line}")
     expect lines[1..3] == ["site seaview connections=2 open=0 cuts=0 likeliest=none", no_limits]
+  })
+}
+
+// A scene can't reset one of its named connections, so the tests below hold sockets of their own.
+fn sign_in() -> net.Conn {
+  :ok(socket) = Net.connect("127.0.0.1", 8090) else panic("can't connect")
+  expect ask(socket, "HELLO seaview-0123456789abcdef\n").starts_with("OK connection=")
+  socket
+}
+
+fn ask(socket: net.Conn, request: [u8]) -> Text {
+  expect Net.write(socket, request) is :sent
+  var reply = List<u8>()
+  while not reply.ends_with("\n") { expect Net.read(socket, edit reply, 1_000) is :ok(_) }
+  reply.utf8_lossy()
+}
+
+fn begin_request() -> List<u8> {
+  concat(["BEGIN pool.jpg 200000 {digest_of(filler(200_000))}\n"])
+}
+
+fn hang_up(socket: net.Conn) {
+  Net.close(socket)
+  wait(100ms)
+}
+
+fn reset(socket: net.Conn) {
+  Net.reset_on_close(socket)
+  hang_up(socket)
+}
+
+// Returns the numbers of the connections that have this kind of line in a report.
+fn listed(report: Str, kind: Str) -> List<Int> {
+  report.lines().filter_map(line => line.strip_prefix("{kind} ")?.cut(' ').0.to_int())
+}
+
+// A caller sends some of an upload without reading any replies, and then its socket closes.
+data Quit { eighths_sent: Eighths, lingers: Bool, is_reset: Bool, report: LossReport }
+type Eighths = Int where 0 <= it <= 8
+type LossReport = unsaid | before_close | after_close
+
+test "however callers quit, the cuts are just those that the site reports lost" (quits: [Quit; 3]) {
+  with_server(() => {
+    requests = begin_request() + part_request(0, filler(5_000)) + part_request(5_000, filler(5_000))
+    _ = hello("reporter")
+    var lost = List<Int>()
+    for i, quit in quits {
+      id = i + 2
+      socket = sign_in()
+      expect Net.write(socket, requests[..requests.size * quit.eighths_sent / 8]) is :sent
+      if quit.lingers or quit.report is :before_close { wait(1s) }
+      if quit.report is :before_close { _ = send("reporter", "LOST {id}") }
+      if quit.is_reset { reset(socket) } else { hang_up(socket) }
+      if quit.report is :after_close { _ = send("reporter", "LOST {id}") }
+      if quit.report is not :unsaid { lost.push(id) }
+    }
+
+    wait(2m)  // None of them turns into a stall.
+    report = report_on()
+    expect listed(report, "cut") == lost and number(report, "cuts") == lost.size
+    if lost.size < 2 { expect report.lines()[2] == no_limits }
   })
 }

@@ -24,6 +24,19 @@ pub State is saved_state.Stored {
       },
     )
     tx.guard_rule("a deliberate close never becomes a cut", closes_stay_deliberate)
+
+    // **Quitting.** However a socket ends, that alone is never saved as a cut.
+    cuts_are_confirmed = after.logbook.records.all_changes(
+      before.logbook.records,
+      (_, was, now) => match now {
+        some(later) if later.status is :cut(symptom, _) =>
+          symptom is :stalled or later.is_reported_lost or was?.status == later.status
+        else => true
+      },
+    )
+    kept_cuts_are_confirmed =
+      tx.keeps_rule("a new cut is a stall or was reported lost", cuts_are_confirmed)
+    proved require kept_cuts_are_confirmed
   }
 }
 

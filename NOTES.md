@@ -1,21 +1,23 @@
 # Notes
 
 ## Open questions
-- **Is an orderly close with no `BYE` a cut?** It's what Ctrl-C looks like, and also what some proxies do. It isn't counted, unless the caller then reports that connection as `LOST`.
-- **How many cuts make a limit?** Two that agree to within a tenth. Obeying a wrong limit costs a few handovers, while missing a true one costs stalls.
-- **Should the connection be encrypted?** SPEC.md doesn't ask for it, so tokens and photos cross the guest network in the clear. TLS would have to go in this server, since a proxy in front of it would hide how connections end.
+- **Does a `LOST` still count once its connection has been heard from again?** That withdraws the cut, but a `LOST` can overtake a connection's last bytes. So if a reset follows, it's a cut with no second `LOST`. An orderly close needs a second one.
+- **How far must an unconfirmed reset get to rule a limit out?** More than a tenth past the cuts, as a cut must. It may be that limit's next cut, and lifting the advice until its `LOST` arrives would get other connections cut. Short of that, it only raises the suspected range. An orderly close gets no such margin.
 
 ## Rules that must always hold
 1. A limit is never blamed if a connection from that site has since outlived it.
-2. A deliberate close, by the caller or by the server, never counts as a cut.
+2. A deliberate close, by the caller or by the server, never counts as a cut. A caller that quits, however abruptly its socket closes, never makes one unless its site says `LOST`.
 3. Each part is committed once, whichever connection carries it.
 4. A finished upload is whole, and a part that was confirmed is never lost.
 5. A caller is told to move on before a suspected limit, and not after it.
 6. A site can't touch another site's uploads or evidence, and only staff see reports.
+7. Waiting for a `LOST` costs no extra cuts to a caller that reports its losses and follows the advice.
 
 ## Other rules
-- A cut is a reset, a minute's silence within a request, or a connection that's reported `LOST`. Hearing from it again withdraws the cut.
-- A caller that's killed with replies unread sends a reset, which looks like a gateway's. It counts until the caller says `CLOSED`.
+- A cut is a minute's silence within a request, or a connection that's reported `LOST`. Hearing from it again withdraws the cut.
+- A break that's reported afterwards keeps the time and measurements from when it was noticed. Its cut has `how=reset` if it was a reset, and otherwise `how=reported`, as does one that's reported first.
+- A reset that's already saved as a cut stays one, whether or not it was reported.
+- Two cuts that agree to within a tenth make a limit.
 - The server closes a connection after 30 minutes of silence between requests, or 30 seconds without a `HELLO`. One that breaks before its `HELLO` belongs to no site, and isn't recorded.
 - "Since" means that the survivor was heard from after the cut connection last was. One from before doesn't count, as the gateway may have changed.
 - A connection's progress is saved before each reply and at its end. A crash or a failing disk can lose what it proved after its last reply.

@@ -27,7 +27,7 @@ A request is one line, and gets a line that begins with `OK` or `ERR`. Requests 
 | `FINISH name` | `OK` | Checks the whole file's digest, and moves it to `finished/SITE/NAME`. It's safe to repeat. |
 | `DELETE name` | `OK` | Removes an upload, finished or not. |
 | `PING` | `OK` | A keepalive. |
-| `LOST 6` | `OK` | Connection 6 broke. Send this after each break, since the server may not have seen it. |
+| `LOST 6` | `OK` | Connection 6 broke. Send this after each break, or the server won't count it as a cut. |
 | `CLOSED 6` | `OK` | Connection 6 was closed on purpose, though no `BYE` got through. |
 | `BYE` | `OK` | Closes on purpose. |
 
@@ -36,6 +36,8 @@ Each reply that leaves the connection open ends with advice:
     part=63000 keepalive_ms=300000 max_age_ms=50400 max_bytes=none handover=no
 
 Send parts of at most `part` bytes, and a `PING` after being quiet for `keepalive_ms`. Open a successor once the connection reaches `max_age_ms` or `max_bytes`, which is when replies say `handover=now`. The old one can finish its part meanwhile, and then say `BYE`.
+
+The server can't tell a gateway's reset from a caller that quit. So a reset, or an orderly close with no `BYE`, is a cut only if the site reports that connection `LOST`, before or after the server notices. Until then it's an unconfirmed break, which supports no limit, though how far it got can rule one out. **A caller that never says `LOST` teaches the server only by its stalls,** which are a minute's silence within a request.
 
 src/rejection.stet explains each `ERR`. The server closes the connection after `ERR bad`, `ERR denied` and `ERR down`, and after sending `BYE full`, `BYE silent` or `BYE shutdown`.
 
@@ -57,7 +59,8 @@ At a steady speed, age and bytes are both suspected, and the advice obeys both. 
 ## What's proved
 
 - From the records that it's given, the server blames a limit only for cuts, and never if a connection has outlived it since any of them. Measuring connections, keeping the records and printing the report are only tested.
-- Once a close is recorded as deliberate, nothing makes it a cut, and the caller's word that it closed a connection withdraws one. An orderly close or a shutdown isn't taken for a cut by itself. That each way of closing is recognized is only tested.
+- Once a close is recorded as deliberate, nothing makes it a cut, and the caller's word that it closed a connection withdraws one. That each way of closing is recognized is only tested.
+- A connection is newly saved as a cut only if it stalled or was reported lost, so a reset, an orderly close or a shutdown is never one by itself. In a connection's record, that report turns an unconfirmed break into a cut, as it was first noticed. Taking a `LOST` to the right record is only tested.
 - The advice stays short of every suspected limit, and always allows some progress. For bytes, that includes one more part. For age and idleness, it's under the whole suspected range if that's no wider than a quarter, and otherwise at most four fifths of its top. Putting the advice in replies, and sizing parts by the caller's speed, are only tested.
 - In an upload's record, each byte is committed once however parts overlap, and a part commits all that's new in it. A part is saved as committed only after a sync of the file. Writing the bytes to the right place, and the lock that connections take turns at, are only tested.
 - An upload is published only if its record has no gaps and has been matched with a digest. Hashing the file is only tested.

@@ -22,7 +22,7 @@ pub data Break {
 }
 
 pub type Symptom =
-  | reset     // TCP reported that the connection was reset or dead.
+  | reset     // TCP reported that the connection was reset or dead, and the caller had lost it.
   | stalled   // The rest of a request never came.
   | reported  // The caller said on another connection that it had lost this one.
 
@@ -30,7 +30,9 @@ pub type Status =
   | open
   | closed_by_caller
   | closed_by_server
-  | hung_up(Break)  // An orderly close with no BYE, which the caller may yet report as lost.
+  // These two are unconfirmed breaks. A gateway can cause either, but so can a caller that quits.
+  | hung_up(Break)  // An orderly close with no BYE.
+  | reset(Break)
   | cut(Symptom, Break)
 
 pub fn Status.is_deliberate(self) -> Bool { self is :closed_by_caller | :closed_by_server }
@@ -64,14 +66,36 @@ pub fn Record.end(edit self, ending: Status) {
   // **Deliberate closes.** Nothing turns one into a cut, and the caller's word withdraws a cut.
   claim if old @status is :closed_by_caller | :closed_by_server { @status == old @status }
   claim if ending is :closed_by_caller { @status is :closed_by_caller | :closed_by_server }
-  claim if @status is :cut(_, _) { old @status is :cut(_, _) or ending is :cut(_, _) }
+  claim if @status is :cut(_, _) {
+    old @status is :cut(_, _) or ending is :cut(_, _) or (ending is :reset(_) and @is_reported_lost)
+  }
+
+  claim @is_reported_lost == (old @is_reported_lost or ending is :cut(:reported, _))
 
   // The first account is always recorded, so no break is missed.
-  claim if old @status is :open { @status == ending }
+  claim if old @status is :open {
+    if ending is :reset(found) and @is_reported_lost {
+      @status == :cut(:reset, found)
+    } else {
+      @status == ending
+    }
+  }
+
+  // **Confirming.** LOST makes a cut of an unconfirmed break, as it was first noticed.
+  claim if ending is :cut(:reported, _) {
+    match old @status {
+      :reset(found) => @status == :cut(:reset, found)
+      :hung_up(found) => @status == :cut(:reported, found)
+      else => true
+    }
+  }
 
   if ending is :cut(:reported, _) { @is_reported_lost = true }
   @status = match (@status, ending) {
-    (:open, _) | (:hung_up(_) | :cut(_, _), :closed_by_caller) => ending
+    // A LOST can overtake its connection's last bytes, which withdraw the cut until the reset.
+    (:open, :reset(found)) if @is_reported_lost => :cut(:reset, found)
+    (:open, _) | (:hung_up(_) | :reset(_) | :cut(_, _), :closed_by_caller) => ending
+    (:reset(first_noticed), :cut(:reported, _)) => :cut(:reset, first_noticed)
     (:hung_up(first_noticed), :cut(:reported, _)) => :cut(:reported, first_noticed)
     else => return
   }

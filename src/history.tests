@@ -18,8 +18,10 @@ test "a close by the caller isn't a cut, whatever comes before or after it" (
 test "a break keeps the time when it was first noticed" {
   lost = Status.cut(:reported, break_after(900))
   expect ended_by([:hung_up(break_after(7)), lost]).status == :cut(:reported, break_after(7))
-  expect ended_by([:cut(:reset, break_after(7)), lost]).status == :cut(:reset, break_after(7))
-  expect ended_by([lost, each(Status.closed_by_server, :hung_up(break_after(999)))]).status == lost
+  reset = each(Status.reset(break_after(7)), :cut(:reset, break_after(7)))
+  expect ended_by([reset, lost]).status == :cut(:reset, break_after(7))
+  later = each(Status.closed_by_server, :hung_up(break_after(999)), :reset(break_after(999)))
+  expect ended_by([lost, later]).status == lost
 }
 
 test "only a newer reading withdraws a cut" {

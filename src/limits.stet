@@ -46,7 +46,8 @@ fn with_jitter(amount: Size) -> Size { amount + amount / 10 }
 pub fn survivor_of(cut: Record, records: [Record], kind: Kind) -> Record? {
   limit = try broke_by(cut, kind)
   records.first_where(other => {
-    allowed = if other.status is :cut(_, _) { with_jitter(limit) } else { limit }
+    // A reset may be this same limit's next cut, so the advice stands while its LOST is on the way.
+    allowed = if other.status is :cut(_, _) | :reset(_) { with_jitter(limit) } else { limit }
     other.meter.stamp > cut.meter.stamp and reached(other.meter, kind) > allowed
   })
 }

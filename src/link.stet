@@ -93,17 +93,17 @@ fn has_unread_bye(connection: Connection) -> Bool {
 // Says how a connection ended, from the listener's reason. A connection that's silent between
 // requests has been answering TCP's keepalive probes, so it's the server that chose to end it.
 fn ending_for(reason: EndReason, found: Break, is_shutting_down: Bool) -> Status {
-  // **Deliberate closes.** An orderly close or a shutdown is never a cut, and a reset always is.
+  // **Deliberate closes.** Only a stall is a cut by itself. A reset may be the caller's own doing.
   claim (result is :cut(_, _))
-    == (not is_shutting_down
-      and (reason is :aborted or (reason is :idle and found.was_mid_request)))
+    == (not is_shutting_down and reason is :idle and found.was_mid_request)
+  claim (result == :reset(found)) == (not is_shutting_down and reason is :aborted)
   claim if is_shutting_down or reason is :full | :draining | :too_long {
     result is :closed_by_server
   }
 
   if is_shutting_down { return :closed_by_server }
   match reason {
-    :aborted => :cut(:reset, found)
+    :aborted => :reset(found)
     :idle if found.was_mid_request => :cut(:stalled, found)
     :closed => :hung_up(found)
     :idle | :full | :draining | :too_long | :stopped(_) => :closed_by_server

@@ -53,7 +53,9 @@ pub fn Logbook.note_closed(edit self, site: Name, id: ConnectionId) {
 // Notes that the caller lost a connection whose socket has already ended here.
 pub fn Logbook.note_lost(edit self, site: Name, id: ConnectionId) {
   record = @records.get((site, id)) else fail Rejection.missing
-  if record.status is :hung_up(found) { @note(site, id, record.meter, :cut(:reported, found)) }
+  if record.status is :hung_up(found) | :reset(found) {
+    @note(site, id, record.meter, :cut(:reported, found))
+  }
 }
 
 // Returns a site's records, brought up to date with the gauges of its open connections.

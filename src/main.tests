@@ -560,3 +560,113 @@ test "however callers quit, the cuts are just those that the site reports lost" 
     if lost.size < 2 { expect report.lines()[2] == no_limits }
   })
 }
+
+// Has a new connection send one part, read the reply and be reset.
+fn reset_after(size: Size) {
+  socket = sign_in()
+  for request in [begin_request(), part_request(0, filler(size))] {
+    expect ask(socket, request).starts_with("OK")
+  }
+
+  reset(socket)
+}
+
+// Connections 1 and 2 are each reset after 100,000 bytes, and the server is restarted.
+fn with_two_resets(scenario: fn()) {
+  with_server(() => {
+    for _ in 0..2 { reset_after(100_000) }
+    send_sigterm()
+    start([])
+    scenario()
+  })
+}
+
+fn report_both_lost() {
+  _ = hello("reporter")
+  expect field(send("reporter", "LOST 1"), "max_bytes") == "none"
+  expect 80_000 < number(send("reporter", "LOST 2"), "max_bytes") < 81_000
+}
+
+test "resets make a limit once they're reported lost, even after a restart" {
+  with_two_resets(() => {
+    report_both_lost()
+    report = report_on()
+    expect report.contains(" cuts=2 likeliest=bytes\n") and report.count(" how=reset ") == 2
+    expect listed(report, "cut") == [1, 2] and listed(report, "break") == []
+  })
+}
+
+test "a reset that the caller owns up to can't then be reported lost" {
+  with_two_resets(() => {
+    _ = hello("reporter")
+    for line in ["CLOSED 2", "LOST 2", "LOST 1"] { expect send("reporter", line).starts_with("OK") }
+    report = report_on()
+    expect report.contains(" cuts=1 likeliest=none\n")
+    expect listed(report, "cut") == [1] and listed(report, "break") == []
+  })
+}
+
+test "a reset that's reported later keeps the idle time from when it was noticed" {
+  with_server(() => {
+    socket = sign_in()
+    wait(3s)
+    reset(socket)
+    wait(5s)
+    _ = hello("reporter")
+    _ = send("reporter", "LOST 1")
+    report = report_on()
+    expect listed(report, "cut") == [1] and report.contains(" how=reset while=quiet ")
+    expect number(report, "idle_ms") / 100 == 30
+  })
+}
+
+test "a reset that was reported beforehand is a cut, even if the report overtook its last bytes" {
+  with_server(() => {
+    socket = sign_in()
+    _ = hello("reporter")
+    _ = send("reporter", "LOST 1")
+    (last_bytes, how) = each(("", "reported"), ("PI", "reset"), ("PING\n", "reset"))
+    expect Net.write(socket, last_bytes) is :sent
+    wait(1s)
+    expect number(report_on(), "cuts") == if last_bytes.is_empty() { 1 } else { 0 }
+
+    reset(socket)
+    report = report_on()
+    expect number(report, "cuts") == 1 and field(report, "how") == how
+    expect listed(report, "cut") == [1] and listed(report, "break") == []
+  })
+}
+
+test "a reset that races with its LOST is a cut" {
+  with_server(() => {
+    _ = hello("reporter")
+    _ = simulate(only: [], () => {
+      socket = sign_in()
+      expect Net.write(socket, each("", "PING\nPING\nPI")) is :sent
+      tasks.all(() => reset(socket), () => send("reporter", "LOST 2"))
+    })
+
+    expect listed(report_on(), "cut") == [2]
+  })
+}
+
+test "a reset just past a limit doesn't lift the advice while its LOST is on the way" {
+  with_two_resets(() => {
+    report_both_lost()
+    reset_after(105_000)
+    expect 84_000 < number(hello("successor"), "max_bytes") < 85_000
+    expect report_on().contains(" cuts=1,2\n")
+    expect 84_000 < number(send("successor", "LOST 4"), "max_bytes") < 85_000
+    expect report_on().contains(" cuts=1,2,4\n")
+  })
+}
+
+test "an unconfirmed break that got well past a limit rules it out" {
+  with_two_resets(() => {
+    report_both_lost()
+    reset_after(150_000)
+    report = report_on()
+    expect report.contains(" cuts=2 likeliest=none\n{no_limits}\n")
+    expect report.contains(" cut=1 survivor=4 ") and report.contains(" cut=2 survivor=4 ")
+  })
+}

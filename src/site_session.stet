@@ -105,6 +105,8 @@ fn report_lost(site: Name, id: ConnectionId) {
 }
 
 fn save(link: Link, status: Status) {
+  proved require status is not :cut(:reset, _)  // That takes the site's LOST.
+
   database.change(
     rules.no_caller(),
     (state, _) => state.logbook.note(link.site, link.id, link.gauge.meter, status),

@@ -109,6 +109,9 @@ def check_idle_limit(site):
         connection = Connection(gateway.address, token(site))
         wait_until_closed(site)
         connection.close()
+        successor = Connection(SERVER, token(site))
+        successor.ask(f"LOST {connection.fields['connection']}")
+        successor.leave()
     low, high = suspected_range(site, "idle_ms")
     assert low <= 3000 <= high
 

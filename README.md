@@ -43,16 +43,19 @@ src/rejection.stet explains each `ERR`. The server closes the connection after `
 
 Staff also begin with `HELLO`, and then send `SITES`, `REPORT site` or `BYE`. A report looks like this:
 
-    OK lines=7
-    site seaview connections=3 open=1 cuts=2 likeliest=age
+    OK lines=8
+    site seaview connections=4 open=1 cuts=2 likeliest=age
     advice part=254000 keepalive_ms=300000 max_age_ms=50800 max_bytes=none
     suspect age_ms=61000..66000 cuts=1,2
     ruled-out bytes=501500 cut=1 survivor=3 reached=2000000
     ruled-out bytes=501500 cut=2 survivor=3 reached=2000000
     cut 1 at=… how=stalled while=sending age_ms=60000 bytes=500000 idle_ms=60000
     cut 2 at=… how=stalled while=sending age_ms=61000 bytes=500000 idle_ms=60000
+    break 4 at=… how=reset while=quiet age_ms=9000 bytes=100000 idle_ms=20
 
 Either age or bytes could explain these two cuts, but connection 3 has since carried far more. A cut's age and bytes are from when it was last heard, and its idle time runs from then until the break was noticed.
+
+Unconfirmed breaks come last, in order of connection number, and aren't in `cuts=`. Their `how` is `reset` or `closed`. `LOST` turns such a line into a `cut` line, and `CLOSED` removes it.
 
 At a steady speed, age and bytes are both suspected, and the advice obeys both. To tell them apart, keep one extra connection open with `PING`s: it either outlives the age, or is cut with few bytes.
 

@@ -495,8 +495,9 @@ test "quitting an upload with parts sent ahead of their replies isn't blamed on 
       wait(1s)
     }
 
-    lines = report_on().lines().map(line => "{line}")
-    expect lines[1..3] == ["site seaview connections=2 open=0 cuts=0 likeliest=none", no_limits]
+    report = report_on()
+    expect report.contains(" cuts=0 likeliest=none\n{no_limits}\n")
+    expect listed(report, "break") == [1, 2]
   })
 }
 
@@ -542,7 +543,7 @@ test "however callers quit, the cuts are just those that the site reports lost" 
   with_server(() => {
     requests = begin_request() + part_request(0, filler(5_000)) + part_request(5_000, filler(5_000))
     _ = hello("reporter")
-    var lost = List<Int>()
+    var lost = List<Int>(), unconfirmed = List<Int>()
     for i, quit in quits {
       id = i + 2
       socket = sign_in()
@@ -551,12 +552,13 @@ test "however callers quit, the cuts are just those that the site reports lost" 
       if quit.report is :before_close { _ = send("reporter", "LOST {id}") }
       if quit.is_reset { reset(socket) } else { hang_up(socket) }
       if quit.report is :after_close { _ = send("reporter", "LOST {id}") }
-      if quit.report is not :unsaid { lost.push(id) }
+      if quit.report is :unsaid { unconfirmed.push(id) } else { lost.push(id) }
     }
 
     wait(2m)  // None of them turns into a stall.
     report = report_on()
     expect listed(report, "cut") == lost and number(report, "cuts") == lost.size
+    expect listed(report, "break") == unconfirmed
     if lost.size < 2 { expect report.lines()[2] == no_limits }
   })
 }
@@ -668,5 +670,34 @@ test "an unconfirmed break that got well past a limit rules it out" {
     report = report_on()
     expect report.contains(" cuts=2 likeliest=none\n{no_limits}\n")
     expect report.contains(" cut=1 survivor=4 ") and report.contains(" cut=2 survivor=4 ")
+    expect report.lines().last() is some(line) and line.starts_with("break 4 ")
+  })
+}
+
+test "staff see unconfirmed resets, and the same after a restart" {
+  with_server(() => {
+    for _ in 0..2 { reset_after(100_000) }
+    report = report_on()
+    expect report.starts_with("OK lines=4\n")
+      and report.contains(" cuts=0 likeliest=none\n{no_limits}\n")
+    expect listed(report, "break") == [1, 2] and report.count(" how=reset while=quiet ") == 2
+
+    power_loss()
+    start([])
+    expect report_on() == report
+  })
+}
+
+test "a stall is a cut without being reported, and is listed before an earlier break" {
+  with_server(() => {
+    for name in ["closed", "stalled"] { _ = hello(name) }
+    close("closed")
+    _ = write_bytes("stalled", part_request(0, filler(1_000))[..500], 1s)
+    wait(1m)
+    report = report_on()
+    [_, summary, _, cut, unconfirmed] = report.lines()[..] else panic("{report}")
+    expect number(summary, "cuts") == 1
+    expect cut.starts_with("cut 2 ") and field(cut, "how") == "stalled"
+    expect unconfirmed.starts_with("break 1 ") and field(unconfirmed, "how") == "closed"
   })
 }

@@ -1,6 +1,6 @@
 // What support staff see about a site: each suspected limit, and the evidence for and against.
 import ./advice
-import ./history { Record }
+import ./history { Break, Record }
 import ./limits { Kind, Suspect }
 
 pub fn summary(site: Str, records: [Record]) -> Text {
@@ -24,7 +24,8 @@ pub fn evidence(site: Str, records: [Record]) -> List<Text> {
     lines += records.filter_map(cut => ruled_out_line(cut, records, kind))
   }
 
-  lines + records.filter_map(record => cut_line(record))
+  lines += records.filter_map(record => cut_line(record))
+  lines + records.filter_map(record => unconfirmed_line(record))
 }
 
 fn suspect_line(suspect: Suspect) -> Text {
@@ -42,7 +43,19 @@ fn ruled_out_line(cut: Record, records: [Record], kind: Kind) -> Text? {
 
 fn cut_line(record: Record) -> Text? {
   :cut(symptom, found) = record.status else return none
+  "cut {break_details(record, symptom.name, found)}"
+}
+
+fn unconfirmed_line(record: Record) -> Text? {
+  match record.status {
+    :reset(found) => "break {break_details(record, "reset", found)}"
+    :hung_up(found) => "break {break_details(record, "closed", found)}"
+    else => none
+  }
+}
+
+fn break_details(record: Record, how: Str, found: Break) -> Text {
   doing = if found.was_mid_request { "sending" } else { "quiet" }
-  "cut {record.id} at={found.noticed_at} how={symptom.name} while={doing} "
+  "{record.id} at={found.noticed_at} how={how} while={doing} "
     + "age_ms={record.meter.age_ms} bytes={record.meter.bytes} idle_ms={found.idle_ms}"
 }

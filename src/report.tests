@@ -1,3 +1,4 @@
+import ./history { Break }
 import ./samples { busy_cut, records_of, Sample }
 
 test "a report shows the cuts behind a limit, and the survivor that clears another" {
@@ -18,4 +19,21 @@ test "a summary names every kind that ties, or none" {
   steady = records_of([busy_cut(60s, 500_000), busy_cut(60s, 500_000)])
   expect summary("a", steady) == "site a connections=2 open=0 cuts=2 likeliest=age,bytes"
   expect summary("a", []) == "site a connections=0 open=0 cuts=0 likeliest=none"
+}
+
+test "an unconfirmed break has a line like a cut's, and supports no limit" {
+  found = Break { noticed_at: Moment.epoch(), idle_ms: 20, was_mid_request: true }
+  reset = Sample { age: 60s, bytes: 500_000, status: :reset(found) }
+  expect evidence("seaview", records_of([
+    reset,
+    Sample { ..reset, status: :hung_up(found) },
+    busy_cut(60s, 500_000),
+  ]))
+    == [
+      "site seaview connections=3 open=0 cuts=1 likeliest=none",
+      "advice part=1048576 keepalive_ms=300000 max_age_ms=none max_bytes=none",
+      "cut 3 at=1970-01-01T00:00:00.000Z how=stalled while=sending age_ms=60000 bytes=500000 idle_ms=60000",
+      "break 1 at=1970-01-01T00:00:00.000Z how=reset while=sending age_ms=60000 bytes=500000 idle_ms=20",
+      "break 2 at=1970-01-01T00:00:00.000Z how=closed while=sending age_ms=60000 bytes=500000 idle_ms=20",
+    ]
 }

@@ -139,7 +139,9 @@ def check_quitting(site):
             connection.send_part("pool.jpg", offset, bytes(50_000))
         connection.close()
     wait_until_closed(site)
-    assert report(site)[0].endswith(" cuts=0 likeliest=none"), report(site)
+    summary, _, *breaks = report(site)
+    assert summary.endswith(" cuts=0 likeliest=none"), report(site)
+    assert [line.split()[:2] for line in breaks] == [["break", str(n)] for n in range(1, 11)], breaks
 
 
 CHECKS = {

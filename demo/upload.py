@@ -64,6 +64,7 @@ class Uploader:
         self.connect = lambda: Connection(address, token, timeout)
         self.connection = self.connect()
         self.cuts = self.handovers = self.failures_in_a_row = 0
+        self.unreported = []  # Lost connections, which aren't cuts until the server is told.
 
     def upload(self, path):
         with open(path, "rb") as file:
@@ -83,7 +84,10 @@ class Uploader:
         lost, self.connection = self.connection, self.connect()
         lost.close()
         self.cuts += 1
-        self.connection.ask(f"LOST {lost.fields['connection']}")
+        self.unreported.append(lost.fields["connection"])
+        while self.unreported:
+            self.connection.ask(f"LOST {self.unreported[0]}")
+            self.unreported.pop(0)
 
     def resume(self, file, name, size, digest):
         gaps = self.connection.ask(f"BEGIN {name} {size} {digest}")["gaps"]

@@ -144,6 +144,27 @@ def check_quitting(site):
     assert [line.split()[:2] for line in breaks] == [["break", str(n)] for n in range(1, 11)], breaks
 
 
+def check_interrupted_report(site):
+    # The first successor breaks before it can say LOST, so the next one has two losses to report.
+    uploader = Uploader(Gateway("reset", max_bytes=300_000).address, token(site))
+    connect = uploader.connect
+
+    def connect_and_break():
+        uploader.connect = lambda: Connection(SERVER, token(site))
+        connection = connect()
+        connection.socket.shutdown(socket.SHUT_RDWR)
+        return connection
+
+    uploader.connect = connect_and_break
+    with open(f"{site}.jpg", "wb") as file:
+        file.write(bytes(500_000))
+    uploader.upload(file.name)
+    uploader.connection.leave()
+    wait_until_closed(site)
+    cuts = [line.split()[1] for line in report(site) if line.startswith("cut ")]
+    assert cuts == ["1", "2"], report(site)
+
+
 CHECKS = {
     "reset": check_byte_limit,
     "close": check_byte_limit,
@@ -152,6 +173,7 @@ CHECKS = {
     "idle": check_idle_limit,
     "deliberate": check_deliberate_closes,
     "quitting": check_quitting,
+    "interrupted": check_interrupted_report,
 }
 
 with server(CHECKS), concurrent.futures.ThreadPoolExecutor(len(CHECKS)) as pool:

@@ -2,6 +2,8 @@
 
 A TCP server that takes photo uploads from hotels whose guest networks silently cut connections. It works out whether each site's gateway cuts by age, by byte count or by idleness, and tells callers to move to a fresh connection just beforehand. Support staff can see the evidence.
 
+**The connection isn't encrypted.** Tokens and photos cross the guest network in the clear, so anyone who can watch it can read them. A TLS proxy in front of the server would hide how connections end.
+
 ## Running it
 
     stet build
@@ -63,7 +65,7 @@ At a steady speed, age and bytes are both suspected, and the advice obeys both. 
 
 - From the records that it's given, the server blames a limit only for cuts, and never if a connection has outlived it since any of them. Measuring connections, keeping the records and printing the report are only tested.
 - Once a close is recorded as deliberate, nothing makes it a cut, and the caller's word that it closed a connection withdraws one. That each way of closing is recognized is only tested.
-- A connection is newly saved as a cut only if it stalled or was reported lost, so a reset, an orderly close or a shutdown is never one by itself. In a connection's record, that report turns an unconfirmed break into a cut, as it was first noticed. Taking a `LOST` to the right record is only tested.
+- A connection is newly saved as a cut only if it stalled or was reported lost, so a reset, an orderly close or a shutdown is never one by itself. In a connection's record, that report turns an unconfirmed break into a cut, as it was first noticed. That such a report comes only from the site's `LOST`, and reaches the right record, is only tested.
 - The advice stays short of every suspected limit, and always allows some progress. For bytes, that includes one more part. For age and idleness, it's under the whole suspected range if that's no wider than a quarter, and otherwise at most four fifths of its top. Putting the advice in replies, and sizing parts by the caller's speed, are only tested.
 - In an upload's record, each byte is committed once however parts overlap, and a part commits all that's new in it. A part is saved as committed only after a sync of the file. Writing the bytes to the right place, and the lock that connections take turns at, are only tested.
 - An upload is published only if its record has no gaps and has been matched with a digest. Hashing the file is only tested.

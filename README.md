@@ -29,7 +29,7 @@ A request is one line, and gets a line that begins with `OK` or `ERR`. Requests 
 | `FINISH name` | `OK` | Checks the whole file's digest, and moves it to `finished/SITE/NAME`. It's safe to repeat. |
 | `DELETE name` | `OK` | Removes an upload, finished or not. |
 | `PING` | `OK` | A keepalive. |
-| `LOST 6` | `OK` | Connection 6 broke. Send this after each break, or the server won't count it as a cut. |
+| `LOST 6` | `OK` | Connection 6 broke. Send this after each break, since only a stall is a cut without it. |
 | `CLOSED 6` | `OK` | Connection 6 was closed on purpose, though no `BYE` got through. |
 | `BYE` | `OK` | Closes on purpose. |
 

@@ -127,7 +127,9 @@ def check_deliberate_closes(site):
         connection.close()
     Connection(SERVER, token(site)).close()
     wait_until_closed(site)
-    assert " cuts=0 " in report(site)[0], report(site)
+    summary, _, *breaks = report(site)
+    assert " cuts=0 " in summary, report(site)
+    assert [line.split()[:2] for line in breaks] == [["break", "41"]], breaks  # It alone said no BYE.
 
 
 def check_quitting(site):

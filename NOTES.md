@@ -18,6 +18,7 @@
 - A break that's reported afterwards keeps the time and measurements from when it was noticed. Its cut has `how=reset` if it was a reset, and otherwise `how=reported`, as does one that's reported first.
 - A reset that's already saved as a cut stays one, whether or not it was reported.
 - Two cuts that agree to within a tenth make a limit.
+- What was survived before the latest two cuts doesn't hold the advice up, as the gateway may have been tightened. So the advice can be well under the range in a `suspect` line, which has to explain the older cuts too.
 - The server closes a connection after 30 minutes of silence between requests, or 30 seconds without a `HELLO`. One that breaks before its `HELLO` belongs to no site, and isn't recorded.
 - "Since" means that the survivor was heard from after the cut connection last was. One from before doesn't count, as the gateway may have changed.
 - A connection's progress is saved before each reply and at its end. A crash or a failing disk can lose what it proved after its last reply.

@@ -59,15 +59,26 @@ fn tightest_budget(suspects: [Suspect], kind: Kind) -> Size? {
   suspects.filter(suspect => suspect.kind == kind).map(suspect => budget(suspect)).min()
 }
 
+// An old cut's low end may have been survived under a gateway that has since been tightened. Newer
+// cuts then join its suspect without moving that end, so each clue's own low end is tried.
+fn budget(suspect: Suspect) -> Size {
+  claim result >= suspect.kind.smallest * 4 / 5 and is_short_of(result, suspect)
+  claim if suspect.kind is :bytes { 5 * result <= 4 * suspect.low }
+
+  aims = suspect.clues.filter_map(clue => aim_from(clue.low, suspect))
+  aim = aims.min() else panic("the suspect's low end explains all of its cuts")
+  aim * 4 / 5
+}
+
 // A cut on a quiet connection can't be timed, so its range may be wide. Aiming inside it narrows
 // it: a survivor raises its low end, and each further cut moves the aim toward that end.
-fn budget(suspect: Suspect) -> Size {
-  aim = match suspect.kind {
-    :age | :idle => suspect.low + (suspect.high - suspect.low) / suspect.cuts.size
-    :bytes => suspect.low
+fn aim_from(low: Size, suspect: Suspect) -> Size? {
+  cuts = suspect.clues.count(clue => clue.low <= low)
+  if cuts < 2 { return none }
+  match suspect.kind {
+    :age | :idle => low + (suspect.high - low) / cuts
+    :bytes => low
   }
-
-  aim * 4 / 5
 }
 
 fn latest_speed(records: [Record]) -> Size {

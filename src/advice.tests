@@ -30,3 +30,22 @@ test "keepalives get under an idle limit, even if each cut is noticed late" {
   expect cuts <= 3 + 5 * (delay / limit + 1)
   expect connections[59].longest_idle > limit / 2
 }
+
+test "keepalives get under a new idle limit, though an older cut's pause was survived" {
+  var connections: List<Sample> = [quiet_cut(2h, 360s), Sample { age: 3h, longest_idle: 300s }]
+  for _ in 0..60 {
+    pause = Duration.from_ms(for_site(records_of(connections)).keepalive_ms)
+    connections.push(
+      if pause > 60s { quiet_cut(1h, pause + 60s) } else { Sample { age: 2h, longest_idle: pause } }
+    )
+  }
+
+  expect connections.last_items(50).all(it => it.status is not :cut(_, _))
+}
+
+test "two cuts at a slightly tighter limit on bytes move the advice under it" {
+  earlier = [busy_cut(90s, 100_000), busy_cut(20s, 100_000)]
+  expect for_site(records_of(earlier + [busy_cut(5s, 89_500)])).max_bytes == 80_000
+  advised = for_site(records_of(earlier + [busy_cut(5s, 89_500), busy_cut(2s, 89_500)]))
+  expect advised.max_bytes is some(bytes) and bytes + advised.part_size < 89_500
+}

@@ -13,9 +13,17 @@ pub table Kind | label: Str | smallest: Size {
   idle         | "idle_ms"  | 1_000
 }
 
-// A limit somewhere from `low` to `high`, which would explain all of `cuts`.
-pub data Suspect { kind: Kind, low: Size, high: Size, cuts: List<Record> }
-  where kind.smallest <= low <= high and cuts.size >= 2
+// The limits that can still explain one cut.
+pub data Clue { cut: Record, low: Size, high: Size }
+
+// A limit somewhere from `low` to `high`, which would explain the cuts of all of `clues`.
+pub data Suspect { kind: Kind, low: Size, high: Size, clues: List<Clue> }
+  where low <= high
+    and clues.size >= 2
+    and clues.any(clue => clue.low == low)
+    and clues.all(clue => kind.smallest <= clue.low <= low)
+
+pub fn Suspect.cuts(self) -> List<Record> { @clues.map(clue => clue.cut) }
 
 // How far a connection is known to have got without being cut.
 pub fn reached(meter: Meter, kind: Kind) -> Size {
@@ -52,9 +60,6 @@ pub fn survivor_of(cut: Record, records: [Record], kind: Kind) -> Record? {
   })
 }
 
-// The limits that can still explain one cut.
-data Clue { cut: Record, low: Size, high: Size }
-
 fn clue_from(cut: Record, records: [Record], kind: Kind) -> Clue? {
   claim if records.has(cut) and result is some(clue) { supports(clue.cut, records, kind, clue.low) }
 
@@ -74,7 +79,8 @@ pub fn suspects(records: [Record], kind: Kind) -> List<Suspect> {
   // **Blame.** A limit rests only on real cuts, and no connection has outlived it since any of
   // them.
   claim every suspect in result {
-    suspect.kind == kind and every cut in suspect.cuts { supports(cut, records, kind, suspect.low) }
+    suspect.kind == kind
+      and every clue in suspect.clues { supports(clue.cut, records, kind, suspect.low) }
   }
 
   var clues = records.filter_map(record => clue_from(record, records, kind))
@@ -84,9 +90,7 @@ pub fn suspects(records: [Record], kind: Kind) -> List<Suspect> {
 
     explained = clues.filter(clue => clue.low <= high)
     low = explained.map(clue => clue.low).max() else panic("the tightest clue is among them")
-    if explained.size >= 2 {
-      found.push(Suspect { kind, low, high, cuts: explained.map(clue => clue.cut) })
-    }
+    if explained.size >= 2 { found.push(Suspect { kind, low, high, clues: explained }) }
 
     clues.retain(clue => clue.low > high)
   }

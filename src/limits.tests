@@ -3,7 +3,7 @@ import ./samples { busy_cut, cut_by, quiet_cut, records_of, Sample }
 
 fn blamed(connections: [Sample]) -> List<Text> {
   found = all_suspects(records_of(connections))
-  found.map(it => "{it.kind.name} {it.low}..{it.high} {it.cuts.map(cut => Int(cut.id))}")
+  found.map(it => "{it.kind.name} {it.low}..{it.high} {it.cuts().map(cut => Int(cut.id))}")
 }
 
 const age_cuts: List<Sample> = [busy_cut(60s, 900_000), busy_cut(61s, 200_000)]
@@ -100,6 +100,6 @@ test "a gateway's true limit is found as soon as it has made two cuts" (
   if cuts.size < 2 {
     expect found.is_empty()
   } else {
-    expect found.size == 1 and found[0].low <= limit <= found[0].high and found[0].cuts == cuts
+    expect found.size == 1 and found[0].low <= limit <= found[0].high and found[0].cuts() == cuts
   }
 }

@@ -12,8 +12,8 @@ pub fn summary(site: Str, records: [Record]) -> Text {
 
 // Names the kind of limit that explains the most cuts, or all of those that tie.
 fn likeliest_kinds(suspects: [Suspect]) -> Text {
-  most = suspects.map(suspect => suspect.cuts.size).max() else return "none"
-  kinds = Kind.all.filter(kind => suspects.any(it => it.kind == kind and it.cuts.size == most))
+  most = suspects.map(suspect => suspect.clues.size).max() else return "none"
+  kinds = Kind.all.filter(kind => suspects.any(it => it.kind == kind and it.clues.size == most))
   kinds.map(kind => kind.name).join(",")
 }
 
@@ -29,7 +29,7 @@ pub fn evidence(site: Str, records: [Record]) -> List<Text> {
 }
 
 fn suspect_line(suspect: Suspect) -> Text {
-  ids = suspect.cuts.map(cut => "{cut.id}").join(",")
+  ids = suspect.cuts().map(cut => "{cut.id}").join(",")
   "suspect {suspect.kind.label}={suspect.low}..{suspect.high} cuts={ids}"
 }
 

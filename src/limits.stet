@@ -2,6 +2,12 @@
 //
 // Each kind of limit is tested separately. If age and bytes both explain the same cuts, as they do
 // at a steady speed, both stay suspected until some connection tells them apart.
+part proofs/limits
+
+import ./blame {
+  covers, cuts_down_to, cuts_explained, explains, highest_limit, is_fair, is_ruled_out_by,
+  latest_point, misses_nothing, outlived,
+}
 import ./history { Meter, Record }
 
 const packet_size = 1_500  // The packet that crosses a limit on bytes never arrives.
@@ -36,6 +42,9 @@ pub fn reached(meter: Meter, kind: Kind) -> Size {
 
 // The furthest that a connection can have got before it was cut, or none if it wasn't.
 pub fn broke_by(record: Record, kind: Kind) -> Size? {
+  claim (result is not none) == (record.status is :cut(_, _))
+  claim if result is some(point) { point == latest_point(record, kind) }
+
   :cut(symptom, found) = record.status else return none
 
   // A request that just stops arriving was cut there and then, however late that's noticed.
@@ -52,6 +61,11 @@ fn with_jitter(amount: Size) -> Size { amount + amount / 10 }
 
 // Returns a connection that has got further since this cut than a limit of this kind would allow.
 pub fn survivor_of(cut: Record, records: [Record], kind: Kind) -> Record? {
+  claim if result is some(found) { records.has(found) and is_ruled_out_by(cut, found, kind) }
+  claim if result is none and cut.status is :cut(_, _) {
+    every other in records { not is_ruled_out_by(cut, other, kind) }
+  }
+
   limit = try broke_by(cut, kind)
   records.first_where(other => {
     // A reset may be this same limit's next cut, so the advice stands while its LOST is on the way.
@@ -61,57 +75,138 @@ pub fn survivor_of(cut: Record, records: [Record], kind: Kind) -> Record? {
 }
 
 fn clue_from(cut: Record, records: [Record], kind: Kind) -> Clue? {
-  claim if records.has(cut) and result is some(clue) { supports(clue.cut, records, kind, clue.low) }
+  claim if result is some(clue) {
+    clue.cut == cut
+      and kind.smallest <= clue.low <= clue.high
+      and clue.high == highest_limit(cut, kind)
+  }
+
+  claim every limit: Size {
+    if records.has(cut) {
+      explains(cut, records, kind, limit)
+        == (result is some(clue) and clue.low <= limit <= clue.high)
+    }
+  }
 
   high = with_jitter(try broke_by(cut, kind))
   if survivor_of(cut, records, kind) is not none { return none }
 
   var low = kind.smallest
-  for other in records {
+  for done, other in records {
+    invariant low == kind.smallest or any earlier in records[..done] {
+      earlier.meter.stamp >= cut.meter.stamp and outlived(earlier, kind, low - 1)
+    }
+
+    invariant low >= kind.smallest and every earlier in records[..done] {
+      if earlier.meter.stamp >= cut.meter.stamp { not outlived(earlier, kind, low) }
+    }
+
     if other.meter.stamp >= cut.meter.stamp { low = max(low, reached(other.meter, kind)) }
   }
 
   if low <= high { Clue { cut, low, high } } else { none }
 }
 
-// Returns the limits of one kind that explain two or more cuts, tightest first.
-pub fn suspects(records: [Record], kind: Kind) -> List<Suspect> {
-  // **Blame.** A limit rests only on real cuts, and no connection has outlived it since any of
-  // them.
-  claim every suspect in result {
-    suspect.kind == kind
-      and every clue in suspect.clues { supports(clue.cut, records, kind, suspect.low) }
+fn clues_from(records: [Record], kind: Kind) -> List<Clue> {
+  claim every clue in result {
+    kind.smallest <= clue.low <= clue.high and every limit: Size {
+      if clue.low <= limit <= clue.high { explains(clue.cut, records, kind, limit) }
+    }
   }
 
-  var clues = records.filter_map(record => clue_from(record, records, kind))
-  var found = List<Suspect>()
-  while clues.map(clue => clue.high).min() is some(high) {
-    invariant every clue in clues { supports(clue.cut, records, kind, clue.low) }
+  claim every limit: Size {
+    count_allowing(result, limit) == cuts_explained(records, kind, limit)
+  }
 
-    explained = clues.filter(clue => clue.low <= high)
+  claim every limit: Size {
+    every cut in records {
+      if explains(cut, records, kind, limit) {
+        any clue in result {
+          clue.low <= limit <= clue.high and clue.high == highest_limit(cut, kind)
+        }
+      }
+    }
+  }
+
+  var clues = List<Clue>()
+  for done, record in records {
+    invariant every limit: Size {
+      count_allowing(clues, limit)
+        == records[..done].count(cut => explains(cut, records, kind, limit))
+    }
+
+    if clue_from(record, records, kind) is some(clue) { clues.push(clue) }
+  }
+
+  clues
+}
+
+// Gathers the clues that overlap, tightest first.
+fn gather(clues: [Clue], kind: Kind) -> List<Suspect> {
+  proved require every clue in clues { kind.smallest <= clue.low <= clue.high }
+  claim every suspect in result {
+    suspect.kind == kind
+      and every clue in suspect.clues { clues.has(clue) and suspect.high <= clue.high }
+  }
+
+  claim every suspect in result {
+    every limit: Size {
+      if limit <= suspect.high { cuts_down_to(suspect, limit) <= count_allowing(clues, limit) }
+    }
+  }
+
+  claim every limit: Size {
+    if count_allowing(clues, limit) >= 2 {
+      any suspect in result { is_tightest_cover(suspect, clues, limit) }
+    }
+  }
+
+  var left = copy clues, found = List<Suspect>()
+  while left.map(clue => clue.high).min() is some(high) {
+    invariant every clue in left { clues.has(clue) }
+    invariant every limit: Size { count_allowing(left, limit) <= count_allowing(clues, limit) }
+    invariant every suspect in found {
+      every limit: Size {
+        if limit <= suspect.high { cuts_down_to(suspect, limit) <= count_allowing(clues, limit) }
+      }
+    }
+
+    invariant every limit: Size {
+      if count_allowing(clues, limit) >= 2 {
+        (any suspect in found { is_tightest_cover(suspect, clues, limit) })
+          or is_untouched(left, clues, limit)
+      }
+    }
+
+    explained = left.filter(clue => clue.low <= high)
     low = explained.map(clue => clue.low).max() else panic("the tightest clue is among them")
-    if explained.size >= 2 { found.push(Suspect { kind, low, high, clues: explained }) }
+    proof take_tightest(left, high)
+    if explained.size >= 2 {
+      suspect = Suspect { kind, low, high, clues: explained }
+      prove every limit: Size {
+        if is_untouched(left, clues, limit) { is_tightest_cover(suspect, clues, limit) }
+      }
 
-    clues.retain(clue => clue.low > high)
+      found.push(suspect)
+    }
+
+    left.retain(clue => clue.low > high)
   }
 
   found
 }
 
+// Returns the limits of one kind that explain two or more cuts, tightest first.
+pub fn suspects(records: [Record], kind: Kind) -> List<Suspect> {
+  claim every suspect in result { suspect.kind == kind and is_fair(suspect, records) }
+  claim misses_nothing(result, records, kind)
+
+  gather(clues_from(records, kind), kind)
+}
+
 pub fn all_suspects(records: [Record]) -> List<Suspect> {
+  claim every suspect in result { is_fair(suspect, records) }
+  claim every kind: Kind { misses_nothing(result, records, kind) }
+
   suspects(records, :age) + suspects(records, :bytes) + suspects(records, :idle)
-}
-
-// ## The rule in SPEC.md's terms, which shares nothing with the code above
-
-spec fn outlived(record: Record, kind: Kind, limit: Int) -> Bool {
-  (kind is :age and record.meter.age_ms > limit)
-    or (kind is :bytes and record.meter.bytes > limit)
-    or (kind is :idle and record.meter.longest_idle_ms > limit)
-}
-
-spec fn supports(cut: Record, records: [Record], kind: Kind, limit: Int) -> Bool {
-  records.has(cut) and cut.status is :cut(_, _) and every other in records {
-    if other.meter.stamp >= cut.meter.stamp { not outlived(other, kind, limit) }
-  }
 }

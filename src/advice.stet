@@ -1,6 +1,9 @@
 // Turns a site's suspected limits into part sizes, keepalives and a time to open a successor.
+part proofs/advice
+
+import ./blame { cuts_down_to, cuts_explained, explains, highest_limit }
 import ./history { Meter, Record }
-import ./limits { Kind, Suspect }
+import ./limits { Clue, Kind, Suspect }
 
 pub const max_part_size = 1 << 20
 const min_part_size = 256
@@ -17,7 +20,58 @@ const min_speed_sample = 4_096
 pub data Advice { part_size: Size, keepalive_ms: Size, max_age_ms: Size?, max_bytes: Size? }
 
 pub fn for_site(records: [Record]) -> Advice {
-  advise(limits.all_suspects(records), latest_speed(records))
+  // **No false alarm.** A caller is only held to four fifths of a limit that explains two cuts, and
+  // that no connection has outlived since.
+  claim if result.max_age_ms is some(age) { is_warranted(age, records, :age) }
+  claim if result.max_bytes is some(bytes) { is_warranted(bytes, records, :bytes) }
+  claim result.keepalive_ms == 300_000 or is_warranted(result.keepalive_ms, records, :idle)
+  claim if result.max_age_ms is none and result.max_bytes is none { result.part_size == 1 << 20 }
+
+  // **Few cuts.** Whichever limit is the true one, only so many of its cuts can be on record before
+  // the advice is under it. That holds whatever other cuts there are.
+  claim every limit: Size {
+    if cuts_explained(records, :bytes, limit) >= 2 {
+      result.max_bytes is some(bytes) and bytes + result.part_size < limit
+    }
+  }
+
+  claim every limit: Size {
+    if has_cut_enough(records, :age, limit) { result.max_age_ms is some(age) and age < limit }
+  }
+
+  claim every limit: Size {
+    if has_cut_enough(records, :idle, limit) { result.keepalive_ms < limit }
+  }
+
+  suspects = limits.all_suspects(records)
+  prove every suspect in suspects { is_warranted(budget(suspect), records, suspect.kind) } by {
+    fair_suspect_warrants(suspect, records, budget(suspect))
+  }
+
+  prove every kind: Kind {
+    every limit: Size {
+      if has_cut_enough(records, kind, limit) {
+        any suspect in suspects { suspect.kind == kind and budget(suspect) < limit }
+      }
+    }
+  }
+
+  advise(suspects, latest_speed(records))
+}
+
+spec fn is_warranted(amount: Int, records: [Record], kind: Kind) -> Bool {
+  any limit: Size {
+    cuts_explained(records, kind, limit) >= 2 and amount == limit * 4 / 5
+  }
+}
+
+// Two cuts are enough if one of them was noticed promptly. It takes four more for each multiple of
+// the limit that the promptest one ran over.
+spec fn has_cut_enough(records: [Record], kind: Kind, limit: Int) -> Bool {
+  cuts = cuts_explained(records, kind, limit)
+  cuts >= 2 and any cut in records {
+    explains(cut, records, kind, limit) and cuts * limit > 4 * (highest_limit(cut, kind) - limit)
+  }
 }
 
 fn advise(suspects: [Suspect], speed: Size) -> Advice {
@@ -27,6 +81,15 @@ fn advise(suspects: [Suspect], speed: Size) -> Advice {
       :age => result.max_age_ms is some(age) and is_short_of(age, suspect)
       :bytes => result.max_bytes is some(bytes) and bytes + result.part_size < suspect.low
       :idle => is_short_of(result.keepalive_ms, suspect)
+    }
+  }
+
+  // It's also within each one's budget, which may be lower still.
+  claim every suspect in suspects {
+    match suspect.kind {
+      :age => result.max_age_ms is some(age) and age <= budget(suspect)
+      :bytes => result.max_bytes is some(bytes) and bytes <= budget(suspect)
+      :idle => result.keepalive_ms <= budget(suspect)
     }
   }
 
@@ -64,9 +127,16 @@ fn tightest_budget(suspects: [Suspect], kind: Kind) -> Size? {
 fn budget(suspect: Suspect) -> Size {
   claim result >= suspect.kind.smallest * 4 / 5 and is_short_of(result, suspect)
   claim if suspect.kind is :bytes { 5 * result <= 4 * suspect.low }
+  claim is_from_range(result, suspect)
+  claim every limit: Size { gets_under(result, suspect, limit) }
 
   aims = suspect.clues.filter_map(clue => aim_from(clue.low, suspect))
   aim = aims.min() else panic("the suspect's low end explains all of its cuts")
+  prove every clue in suspect.clues { is_within_aim(aim, suspect, clue.low) }
+  prove every limit: Size { gets_under(aim * 4 / 5, suspect, limit) } by {
+    lowest_aim_gets_under(aim, suspect, limit)
+  }
+
   aim * 4 / 5
 }
 

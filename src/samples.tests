@@ -22,18 +22,21 @@ pub fn quiet_cut(age: Duration, idle: Duration) -> Sample {
   Sample { age, status: cut_by(:reset, idle, was_mid_request: false) }
 }
 
+pub fn Sample.meter(self, stamp: Size) -> Meter {
+  Meter {
+    stamp,
+    age_ms: @age.ms(),
+    bytes: @bytes,
+    longest_idle_ms: @longest_idle.ms(),
+    sending_us: @age.micros(),
+  }
+}
+
 // The connections were last heard from in the order given.
 pub fn records_of(samples: [Sample]) -> List<Record> {
   var records = List<Record>()
   for stamp, sample in samples {
-    var record = Record(ConnectionId(stamp + 1), Meter {
-      stamp,
-      age_ms: sample.age.ms(),
-      bytes: sample.bytes,
-      longest_idle_ms: sample.longest_idle.ms(),
-      sending_us: sample.age.micros(),
-    })
-
+    var record = Record(ConnectionId(stamp + 1), sample.meter(stamp))
     record.end(sample.status)
     records.push(record)
   }

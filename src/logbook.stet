@@ -28,20 +28,41 @@ pub fn Logbook.open(edit self, site: Name, meter: Meter) -> ConnectionId {
 
 // Notes how far a connection has got, and how it ended if it has.
 pub fn Logbook.note(edit self, site: Name, id: ConnectionId, meter: Meter, status: Status) {
-  // A connection that was quiet for long enough may have been forgotten.
-  var record = @records.get((site, id)) else Record(id, meter)
-  record.hear(meter)
-  record.end(status)
-  @records.put((site, id), record)
+  claim changes_only(old self, self, site, id)
+  claim if @records.row((site, id)) is some(record) {
+    record == noted((old @records).row((site, id)), id, meter, status)
+  }
+
+  claim if @records.row((site, id)) is none { @is_full_since(site, meter.stamp) }
+  claim every other: Name { forgets_in_order(old self, self, other) }
+  claim @latest_stamp == max(old @latest_stamp, meter.stamp)
+
+  @records.put((site, id), noted(@records.get((site, id)), id, meter, status))
   @latest_stamp = max(@latest_stamp, meter.stamp)
   if @records.count_under(site) > max_records_per_site { @forget_stalest(site) }
 }
 
-// Going by stamp and not by id, a cut is always forgotten before a survivor that rules it out.
+fn noted(saved: Record?, id: ConnectionId, meter: Meter, status: Status) -> Record {
+  // A connection that was quiet for long enough may have been forgotten.
+  var record = saved else Record(id, meter)
+  record.hear(meter)
+  record.end(status)
+  record
+}
+
 fn Logbook.forget_stalest(edit self, site: Name) {
-  records = @records.all().under(site).values()
-  stalest = records.min_by(record => record.meter.stamp) else panic("the site has records")
-  @records.remove((site, stalest.id))
+  claim any id: ConnectionId {
+    (old @records).row((site, id)) is some(stalest)
+      and @records.row((site, id)) is none
+      and @records.differs_only_at(old @records, (site, id))
+      and (old self).are_all_since(site, stalest.meter.stamp)
+  }
+
+  claim @latest_stamp == old @latest_stamp
+
+  rows = @records.all().under(site).to_list()
+  (key, _) = rows.min_by(((_, record)) => record.meter.stamp) else panic("the site has records")
+  @records.remove(key)
 }
 
 // Notes that the caller closed a connection on purpose.
@@ -74,4 +95,47 @@ pub fn Logbook.history(self, site: Name, gauges: Map<ConnectionId, Gauge>) -> Li
   }
 
   records
+}
+
+pub proof fn new_logbook_is_valid() { claim Logbook.new().is_valid() }
+
+// ## The rules
+
+// Each record is kept under its own number.
+pub spec fn Logbook.is_valid(self) -> Bool {
+  every key: (Name, ConnectionId) {
+    if @records.row(key) is some(record) { record.id == key.1 }
+  }
+}
+
+// No other record changes, though one of the same site's may be forgotten.
+spec fn changes_only(before: Logbook, after: Logbook, site: Name, id: ConnectionId) -> Bool {
+  every key: (Name, ConnectionId) {
+    key == (site, id)
+      or after.records.row(key) == before.records.row(key)
+      or (key.0 == site and after.records.row(key) is none)
+  }
+}
+
+// A record is only forgotten when its site has 500 that were heard from as recently, and from then
+// on it always has. So a cut never outlasts a survivor that rules it out, even if it's noted again.
+pub spec fn forgets_in_order(before: Logbook, after: Logbook, site: Name) -> Bool {
+  (every id: ConnectionId {
+    if before.records.row((site, id)) is some(record) and after.records.row((site, id)) is none {
+      after.is_full_since(site, record.meter.stamp)
+    }
+  })
+    and every stamp: Size {
+      if before.is_full_since(site, stamp) { after.is_full_since(site, stamp) }
+    }
+}
+
+spec fn Logbook.is_full_since(self, site: Name, stamp: Int) -> Bool {
+  @records.count_in(:under(site)) >= 500 and @are_all_since(site, stamp)
+}
+
+spec fn Logbook.are_all_since(self, site: Name, stamp: Int) -> Bool {
+  every id: ConnectionId {
+    if @records.row((site, id)) is some(record) { record.meter.stamp >= stamp }
+  }
 }

@@ -23,7 +23,9 @@ pub State is saved_state.Stored {
         else => true
       },
     )
-    tx.guard_rule("a deliberate close never becomes a cut", closes_stay_deliberate)
+    kept_closes_stay_deliberate =
+      tx.keeps_rule("a deliberate close never becomes a cut", closes_stay_deliberate)
+    proved require kept_closes_stay_deliberate
 
     // **Quitting.** However a socket ends, that alone is never saved as a cut.
     cuts_are_confirmed = after.logbook.records.all_changes(
@@ -37,6 +39,13 @@ pub State is saved_state.Stored {
     kept_cuts_are_confirmed =
       tx.keeps_rule("a new cut is a stall or was reported lost", cuts_are_confirmed)
     proved require kept_cuts_are_confirmed
+
+    // **Forgetting.** No change brings a limit back by dropping the connection that outlived it.
+    proved require every site: Name {
+      logbook.forgets_in_order(before.logbook, after.logbook, site)
+    }
+
+    proved require if before.logbook.is_valid() { after.logbook.is_valid() }
   }
 }
 

@@ -81,20 +81,77 @@ pub fn Logbook.note_lost(edit self, site: Name, id: ConnectionId) {
 
 // Returns a site's records, brought up to date with the gauges of its open connections.
 pub fn Logbook.history(self, site: Name, gauges: Map<ConnectionId, Gauge>) -> List<Record> {
-  var records = @records.all().under(site).values()
-  for edit record in records {
-    if gauges.get(record.id) is some(gauge) {
-      record.hear(gauge.meter)
-    } else if record.status is :open {
-      record.end(:closed_by_server)  // It was open when the server crashed.
+  // **No survivor is dropped.** Each of the site's saved or open connections is there once, as it
+  // stands now, and nothing else is.
+  claim every id: ConnectionId {
+    if @is_valid() and (@records.row((site, id)) is not none or gauges.has(id)) {
+      any record in result { record.id == id }
+    }
+  }
+
+  claim every record in result {
+    if @is_valid() {
+      is_current(record, @records.row((site, record.id)), gauges.get(record.id))
+    }
+  }
+
+  claim if @is_valid() { result.all_distinct(record => record.id) }
+
+  rows = @records.all().under(site).to_list()
+  var records = rows.map(((_, saved)) => updated(saved, gauges.get(saved.id)))
+  spec keys = rows.map(row => row.0)
+  prove keys.all_distinct(key => key)
+  prove every i in 0..rows.size { keys[i].0 == site and @records.row(keys[i]) == rows[i].1 }
+  prove every i in 0..rows.size {
+    if @is_valid() { keys[i] == (site, records[i].id) }
+  }
+
+  prove if @is_valid() { records.all_distinct(record => record.id) }
+  prove every id: ConnectionId {
+    if @is_valid() and @records.row((site, id)) is not none {
+      any record in records { record.id == id }
     }
   }
 
   for id, gauge in gauges {
+    invariant every record in records {
+      if @is_valid() {
+        is_current(record, @records.row((site, record.id)), gauges.get(record.id))
+      }
+    }
+
+    invariant every record in records {
+      if @is_valid() {
+        @records.row((site, record.id)) is not none or not _rest.has(record.id)
+      }
+    }
+
+    invariant if @is_valid() { records.all_distinct(record => record.id) }
+    invariant every other: ConnectionId {
+      if @is_valid()
+          and (@records.row((site, other)) is not none
+            or (gauges.has(other) and not _rest.has(other))) {
+        any record in records { record.id == other }
+      }
+    }
+
     if not @records.has((site, id)) { records.push(Record(id, gauge.meter)) }
   }
 
   records
+}
+
+fn updated(saved: Record, gauge: Gauge?) -> Record {
+  claim result.id == saved.id and is_current(result, saved, gauge)
+
+  var record = saved
+  if gauge is some(current) {
+    record.hear(current.meter)
+  } else if record.status is :open {
+    record.end(:closed_by_server)  // It was open when the server crashed.
+  }
+
+  record
 }
 
 pub proof fn new_logbook_is_valid() { claim Logbook.new().is_valid() }
@@ -137,5 +194,20 @@ spec fn Logbook.is_full_since(self, site: Name, stamp: Int) -> Bool {
 spec fn Logbook.are_all_since(self, site: Name, stamp: Int) -> Bool {
   every id: ConnectionId {
     if @records.row((site, id)) is some(record) { record.meter.stamp >= stamp }
+  }
+}
+
+// The record has the later of the two readings. It ended as was saved, except that being heard
+// from again withdraws a cut, and that one which is saved as open but has no gauge was closed.
+spec fn is_current(record: Record, saved: Record?, gauge: Gauge?) -> Bool {
+  match (saved, gauge) {
+    (some(row), some(current)) if current.meter.stamp > row.meter.stamp => record.meter
+        == current.meter
+      and record.status == if row.status is :cut(_, _) { :open } else { row.status }
+    (some(row), none) if row.status is :open =>
+      record.meter == row.meter and record.status is :closed_by_server
+    (some(row), _) => record == row
+    (none, some(current)) => record.meter == current.meter and record.status is :open
+    (none, none) => false
   }
 }

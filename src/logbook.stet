@@ -67,12 +67,28 @@ fn Logbook.forget_stalest(edit self, site: Name) {
 
 // Notes that the caller closed a connection on purpose.
 pub fn Logbook.note_closed(edit self, site: Name, id: ConnectionId) {
+  claim changes_only(old self, self, site, id)
+  claim fails == ((old @records).row((site, id)) is none)
+  claim if @records.row((site, id)) is some(now) {
+    now.status is :closed_by_caller | :closed_by_server
+  }
+
   record = @records.get((site, id)) else fail Rejection.missing
   @note(site, id, record.meter, :closed_by_caller)
 }
 
 // Notes that the caller lost a connection whose socket has already ended here.
 pub fn Logbook.note_lost(edit self, site: Name, id: ConnectionId) {
+  claim changes_only(old self, self, site, id)
+  claim fails == ((old @records).row((site, id)) is none)
+  claim if (old @records).row((site, id)) is some(was) and @records.row((site, id)) is some(now) {
+    match was.status {
+      :reset(found) => now.status == :cut(:reset, found)
+      :hung_up(found) => now.status == :cut(:reported, found)
+      else => now == was
+    }
+  }
+
   record = @records.get((site, id)) else fail Rejection.missing
   if record.status is :hung_up(found) | :reset(found) {
     @note(site, id, record.meter, :cut(:reported, found))

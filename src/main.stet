@@ -10,9 +10,18 @@ import server/listener
 import server/saved_state
 import ./access { Access }
 import ./live { Gauges, Live }
+import ./logbook { Logbook }
 import ./photos { Photos }
+import ./site_session
+import ./staff_session
 import ./state { database }
 import ./talk
+
+// There's no way round the claims in talk.stet and site_session.stet, which say whose records a
+// caller can change.
+claim never uses site_session.serve except [talk.serve]
+claim never uses staff_session.serve except [talk.serve]
+claim never uses Logbook.note except [site_session.serve]
 
 data Options is cli.Cli {
   listen: net.Address,  // where sites and staff connect

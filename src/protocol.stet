@@ -27,6 +27,10 @@ pub fn parse_hello(line: [u8]) -> Text {
 
 // Returns a site's request, or none for BYE.
 pub fn parse_request(line: [u8]) -> Request? {
+  claim if succeeds and result is some(:lost(id)) {
+    words_of(line)[..] is ["LOST", number] and number.parse_digits(10) == Int(id)
+  }
+
   match words_of(line)[..] {
     ["BEGIN", name, size, digest] => :begin(
       parse_name(name),

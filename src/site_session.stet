@@ -7,6 +7,7 @@ import ./catalog { UploadKey }
 import ./history { ConnectionId, Meter, Status }
 import ./link { Link }
 import ./live { Live }
+import ./logbook { Logbook }
 import ./names { Name }
 import ./photos { Photos }
 import ./protocol { Request }
@@ -21,8 +22,14 @@ pub fn serve(
   opened_at: MonotonicTime,
   bytes: Size,
 ) {
+  // **Reporting.** A connection is only reported lost or closed if this caller has said so of that
+  // very connection, which is one of its own site's.
+  claim before report_lost(owner, id) { owner == site and has_asked(:lost(id)) }
+  claim before report_closed(owner, id) { owner == site and has_asked(:closed(id)) }
+  claim never uses Logbook.note except [open_record, report_lost, report_closed, save]
+
   meter = Meter { stamp: Live.next_stamp(), age_ms: (Clock.monotonic() - opened_at).ms(), bytes }
-  id = database.change(rules.no_caller(), (state, _) => state.logbook.open(site, meter))
+  id = open_record(site, meter)
   var link = Link(site, id, opened_at, meter)
   answer_until_bye(edit link, edit connection, photos) catch e {
     ending: Status = match e {
@@ -36,6 +43,10 @@ pub fn serve(
 
   save(link, :closed_by_caller)
   connection.send("OK\n")
+}
+
+spec fn has_asked(request: Request) -> Bool {
+  any protocol.parse_request returned parsed { parsed == request }
 }
 
 fn answer_until_bye(edit link: Link, edit connection: Connection, photos: Photos) {
@@ -61,6 +72,8 @@ fn answer_until_bye(edit link: Link, edit connection: Connection, photos: Photos
 }
 
 fn answer(link: Link, photos: Photos, request: Request, body: [u8]) -> Text {
+  claim if succeeds and request is :lost(id) { report_lost(site: link.site, id: id) returned _ }
+
   site = link.site
   match request {
     :begin(name, size, digest) => {
@@ -81,8 +94,7 @@ fn answer(link: Link, photos: Photos, request: Request, body: [u8]) -> Text {
     :ping => {}
     :lost(id) | :closed(id) if id == link.id => fail Rejection.bad
     :lost(id) => report_lost(site, id)
-    :closed(id) =>
-      database.change(rules.no_caller(), (state, _) => state.logbook.note_closed(site, id))
+    :closed(id) => report_closed(site, id)
   }
 
   "OK"
@@ -93,9 +105,23 @@ fn advice_for(link: Link) -> Text {
   "{advised} handover={if advised.is_handover_due(link.gauge.meter) { "now" } else { "no" }}"
 }
 
+fn open_record(site: Name, meter: Meter) -> ConnectionId {
+  claim before Logbook.note(_, owner, _, _, status) { owner == site and status is :open }
+
+  database.change(rules.no_caller(), (state, _) => state.logbook.open(site, meter))
+}
+
 // After a silent cut the old socket still looks open here. It's left to time out, since anything
 // that still arrives on it shows that it wasn't cut.
 fn report_lost(site: Name, id: ConnectionId) {
+  claim before Logbook.note(_, owner, noted, _, status) {
+    owner == site and noted == id and status is :cut(:reported, _)
+  }
+
+  claim if succeeds {
+    Logbook.note(site: site, id: id) returned _ or Logbook.note_lost(site: site, id: id) returned _
+  }
+
   if Live.of_site(site).get(id) is some(gauge) {
     cut = Status.cut(:reported, gauge.break_now())
     database.change(rules.no_caller(), (state, _) => state.logbook.note(site, id, gauge.meter, cut))
@@ -104,8 +130,19 @@ fn report_lost(site: Name, id: ConnectionId) {
   }
 }
 
+fn report_closed(site: Name, id: ConnectionId) {
+  claim before Logbook.note(_, owner, noted, _, status) {
+    owner == site and noted == id and status is :closed_by_caller
+  }
+
+  database.change(rules.no_caller(), (state, _) => state.logbook.note_closed(site, id))
+}
+
 fn save(link: Link, status: Status) {
-  proved require status is not :cut(:reset, _)  // That takes the site's LOST.
+  proved require status is not :cut(:reset | :reported, _)  // Those take the site's LOST.
+  claim before Logbook.note(_, owner, noted, meter, saved) {
+    owner == link.site and noted == link.id and meter == link.gauge.meter and saved == status
+  }
 
   database.change(
     rules.no_caller(),

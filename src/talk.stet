@@ -34,6 +34,13 @@ pub fn handle_connection(edit connection: listener.Connection, access: Access, p
 }
 
 fn serve(edit connection: listener.Connection, access: Access, photos: Photos) {
+  // A caller is served as the site, or as the staff, that its token belongs to.
+  claim before site_session.serve(_, _, site, _, _) {
+    any Access.identify returned caller { caller == :site(site) }
+  }
+
+  claim before staff_session.serve(_, _) { Access.identify returned :staff }
+
   opened_at = Clock.monotonic()
   connection.idle_timeout = hello_timeout
   connection.mark_idle()

@@ -65,7 +65,7 @@ fn Logbook.forget_stalest(edit self, site: Name) {
   @records.remove(key)
 }
 
-// Notes that the caller closed a connection on purpose.
+// Notes that the caller meant to close a connection whose socket has already ended here.
 pub fn Logbook.note_closed(edit self, site: Name, id: ConnectionId) {
   claim changes_only(old self, self, site, id)
   claim fails == ((old @records).row((site, id)) is none)

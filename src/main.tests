@@ -151,6 +151,18 @@ test "a cut is withdrawn if the caller had closed it, or it turns out to be aliv
   })
 }
 
+test "a caller can own up to closing a connection that was quiet for long enough to be forgotten" {
+  with_server(() => {
+    _ = hello("old")
+    for _ in 0..500 { hang_up(sign_in()) }
+    _ = write_bytes("old", "PI", 1s)
+    _ = hello("new")
+    reply = send("new", "CLOSED 1")
+    wait(2m)
+    expect number(report_on(), "cuts") == 0 and reply.starts_with("OK")
+  })
+}
+
 test "a BYE wins a race with a report that its connection was lost" {
   with_server(() => {
     for name in ["old", "new"] { _ = hello(name) }

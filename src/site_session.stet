@@ -135,7 +135,15 @@ fn report_closed(site: Name, id: ConnectionId) {
     owner == site and noted == id and status is :closed_by_caller
   }
 
-  database.change(rules.no_caller(), (state, _) => state.logbook.note_closed(site, id))
+  if Live.of_site(site).get(id) is some(gauge) {
+    // Its record may have been forgotten, and would come back as a cut if it then stalled.
+    database.change(
+      rules.no_caller(),
+      (state, _) => state.logbook.note(site, id, gauge.meter, :closed_by_caller),
+    )
+  } else {
+    database.change(rules.no_caller(), (state, _) => state.logbook.note_closed(site, id))
+  }
 }
 
 fn save(link: Link, status: Status) {

@@ -23,11 +23,27 @@ pub fn Gauges.next_stamp(edit self) -> Size {
 }
 
 pub fn Gauges.put(edit self, site: Name, id: ConnectionId, gauge: Gauge) {
+  claim @gauge_of(site, id) == gauge and changes_only(old self, self, site, id)
+
   @sites.get_or_insert(site, Map()).put(id, gauge)
 }
 
 pub fn Gauges.remove(edit self, site: Name, id: ConnectionId) {
+  claim @gauge_of(site, id) is none and changes_only(old self, self, site, id)
+
   if edit @sites.get(site) is some(gauges) { gauges.swap_remove(id) }
 }
 
-pub fn Gauges.of_site(self, site: Name) -> Map<ConnectionId, Gauge> { @sites.get(site) else Map() }
+pub fn Gauges.of_site(self, site: Name) -> Map<ConnectionId, Gauge> {
+  claim every id: ConnectionId { result.get(id) == @gauge_of(site, id) }
+
+  @sites.get(site) else Map()
+}
+
+spec fn Gauges.gauge_of(self, site: Name, id: ConnectionId) -> Gauge? { @sites.get(site)?.get(id) }
+
+spec fn changes_only(before: Gauges, after: Gauges, site: Name, id: ConnectionId) -> Bool {
+  every key: (Name, ConnectionId) {
+    key == (site, id) or after.gauge_of(key.0, key.1) == before.gauge_of(key.0, key.1)
+  }
+}

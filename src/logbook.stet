@@ -20,6 +20,11 @@ pub Logbook is store.Tables
 pub fn Logbook.new() -> Logbook { Logbook {} }
 
 pub fn Logbook.open(edit self, site: Name, meter: Meter) -> ConnectionId {
+  // A connection's number says nothing of other sites' connections.
+  claim Int(result) == ((old @latest_ids).row(site) else 0) + 1
+  claim @latest_ids.differs_only_at(old @latest_ids, site)
+    and changes_only(old self, self, site, result)
+
   number = (@latest_ids.get(site) else 0) + 1
   @latest_ids.put(site, number)
   @note(site, ConnectionId(number), meter, :open)

@@ -12,6 +12,7 @@ import ./access { Access }
 import ./live { Gauges, Live }
 import ./logbook { Logbook }
 import ./photos { Photos }
+import ./report
 import ./site_session
 import ./staff_session
 import ./state { database }
@@ -22,6 +23,9 @@ import ./talk
 claim never uses site_session.serve except [talk.serve]
 claim never uses staff_session.serve except [talk.serve]
 claim never uses Logbook.note except [site_session.serve]
+
+// Only staff see reports.
+claim never uses report.summary except [staff_session.serve]
 
 data Options is cli.Cli {
   listen: net.Address,  // where sites and staff connect

@@ -5,7 +5,7 @@ import sha256 { Sha256 }
 import tasks
 import server/rules
 import server/slots
-import ./catalog { UploadKey }
+import ./catalog { Catalog, UploadKey }
 import ./names { Name }
 import ./rejection { Rejection }
 import ./state { database }
@@ -38,6 +38,10 @@ pub fn Photos.commit_part(self, key: UploadKey, part: Span, contents: [u8]) -> R
   // A part counts as committed only after it has been synced.
   claim before save(_, _) { last io.File.sync returned _ }
 
+  claim before Catalog.get(_, used) { used == key }
+  claim before save(used, _) { used == key }
+  claim before Photos.incoming(_, used) { used == key }
+
   while_locked(key, () => {
     var draft = database.state().catalog.get(key)
     if part.end > draft.size { fail Rejection.range }
@@ -61,6 +65,11 @@ pub fn Photos.commit_part(self, key: UploadKey, part: Span, contents: [u8]) -> R
 // Publishes an upload if it's whole. One that doesn't match its digest starts again from nothing,
 // since there's no telling which part is wrong. It's safe to repeat after a crash at any point.
 pub fn Photos.finish(self, key: UploadKey) {
+  claim before Catalog.get(_, used) { used == key }
+  claim before save(used, _) { used == key }
+  claim before Photos.incoming(_, used) { used == key }
+  claim before Photos.finished(_, used) { used == key }
+
   while_locked(key, () => {
     var draft = database.state().catalog.get(key)
     if not draft.gaps.is_empty() { fail Rejection.incomplete }
@@ -99,6 +108,11 @@ fn digest_of_file(path: Path) -> Digest {
 
 // The row goes last, so that a crash can't leave a file that counts toward no quota.
 pub fn Photos.delete(self, key: UploadKey) {
+  claim before Catalog.get(_, used) { used == key }
+  claim before save(used, _) { used == key }
+  claim before Photos.incoming(_, used) { used == key }
+  claim before Photos.finished(_, used) { used == key }
+
   while_locked(key, () => {
     @start_again(key, database.state().catalog.get(key))
     database.change(rules.no_caller(), (state, _) => state.catalog.remove(key))

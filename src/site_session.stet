@@ -2,8 +2,9 @@
 import sha256
 import server/listener { Connection, EndReason }
 import server/rules
+import server/saved_state
 import ./advice
-import ./catalog { UploadKey }
+import ./catalog { Catalog, UploadKey }
 import ./history { ConnectionId, Meter, Status }
 import ./link { Link }
 import ./live { Live }
@@ -13,6 +14,7 @@ import ./photos { Photos }
 import ./protocol { Request }
 import ./rejection { Rejection }
 import ./state { database, history_of }
+import ./upload { Digest, Upload, UploadSize }
 
 // Takes over a connection whose HELLO has just been read, with `bytes` received so far.
 pub fn serve(
@@ -26,6 +28,28 @@ pub fn serve(
   // very connection, which is one of its own site's.
   claim before report_lost(owner, id) { owner == site and has_asked(:lost(id)) }
   claim before report_closed(owner, id) { owner == site and has_asked(:closed(id)) }
+
+  // **Its own site.** Whatever a caller sends, all that's read or changed for it is its site's.
+  claim before open_record(owner, _) { owner == site }
+  claim before save(link, _) { link.site == site }
+  claim before history_of(owner) { owner == site }
+  claim before Live.put(owner, _, _) { owner == site }
+  claim before Live.of_site(owner) { owner == site }
+  claim before begin_upload(key, _, _) { key.site == site }
+  claim before Photos.commit_part(_, key, _, _) { key.site == site }
+  claim before Photos.finish(_, key) { key.site == site }
+  claim before Photos.delete(_, key) { key.site == site }
+  claim never uses saved_state.Store except [
+    open_record,
+    report_lost,
+    report_closed,
+    save,
+    history_of,
+    begin_upload,
+    Photos.commit_part,
+    Photos.finish,
+    Photos.delete,
+  ]
   claim never uses Logbook.note except [open_record, report_lost, report_closed, save]
 
   meter = Meter { stamp: Live.next_stamp(), age_ms: (Clock.monotonic() - opened_at).ms(), bytes }
@@ -77,10 +101,7 @@ fn answer(link: Link, photos: Photos, request: Request, body: [u8]) -> Text {
   site = link.site
   match request {
     :begin(name, size, digest) => {
-      upload = database.change(
-        rules.no_caller(),
-        (state, _) => state.catalog.begin(UploadKey { site, name }, size, digest),
-      )
+      upload = begin_upload(UploadKey { site, name }, size, digest)
       gaps = upload.gaps.map(gap => "{gap.start}-{gap.end}")
       return "OK gaps={if gaps.is_empty() { "none" } else { gaps.join(",") }}"
     }
@@ -98,6 +119,12 @@ fn answer(link: Link, photos: Photos, request: Request, body: [u8]) -> Text {
   }
 
   "OK"
+}
+
+fn begin_upload(key: UploadKey, size: UploadSize, digest: Digest) -> Upload {
+  claim before Catalog.begin(_, begun, _, _) { begun == key }
+
+  database.change(rules.no_caller(), (state, _) => state.catalog.begin(key, size, digest))
 }
 
 fn advice_for(link: Link) -> Text {

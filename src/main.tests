@@ -713,3 +713,73 @@ test "a stall is a cut without being reported, and is listed before an earlier b
     expect unconfirmed.starts_with("break 1 ") and field(unconfirmed, "how") == "closed"
   })
 }
+
+// ## Sites are kept apart
+
+type SmallId = Int where 1 <= it <= 4
+type Move = begin | part | finish | delete | lost(SmallId) | closed(SmallId) | quit | cut
+type Moves = List<Move> where it.size <= 6
+
+// Alpine uses the same name for its photo as seaview does, and the same numbers for connections.
+fn meddle(moves: [Move]) {
+  if moves.is_empty() { return }
+  contents = filler(9_000)
+  var id = number(hello("alpine", "alpine"), "connection")
+  for move in moves {
+    match move {
+      :begin => _ = begin("alpine", contents)
+      :part => _ = send_part("alpine", 0, contents)
+      :finish => _ = finish("alpine")
+      :delete => _ = send("alpine", "DELETE pool.jpg")
+      :lost(other) => if other != id { _ = send("alpine", "LOST {other}") }
+      :closed(other) => if other != id { _ = send("alpine", "CLOSED {other}") }
+      :quit | :cut => {
+        _ = write_bytes("alpine", part_request(0, contents)[..4_500], 100ms)
+        close("alpine")
+        id = number(hello("alpine", "alpine"), "connection")
+        if move is :cut { _ = send("alpine", "LOST {id - 1}") }
+      }
+    }
+  }
+
+  close("alpine")
+}
+
+// Has seaview learn a limit and upload a photo, and returns all that can be seen of that.
+fn seaview_transcript(meddling: [Moves; 4]) -> List<Text> {
+  var seen = List<Text>()
+  with_server(() => {
+    meddle(meddling[0])
+    for _ in 0..2 {
+      seen += [hello("old"), begin("old")]
+      _ = write_bytes("old", part_request(0, filler(9_000))[..6_000], 100ms)
+      close("old")
+    }
+
+    meddle(meddling[1])
+    seen += [hello("new"), send("new", "LOST 1"), send("new", "LOST 2"), send("new", "LOST 4")]
+    seen += [send_part("new", 0, photo[..5])]
+    meddle(meddling[2])
+    seen += [begin("new"), send_part("new", 5, photo[5..]), finish("new")]
+    meddle(meddling[3])
+    seen += [send("new", "PING"), without_times(report_on()), published() else "unpublished"]
+  })
+
+  seen
+}
+
+// The simulated network and disk take a little more or less time in each run.
+fn without_times(report: Str) -> Text {
+  times = ["at=", "age_ms=", "idle_ms="]
+  report.words()
+    .filter_map(word => if times.any(it => word.starts_with(it)) { none } else { word })
+    .join(" ")
+}
+
+test "nothing that another site does changes a site's replies, report or photo" (
+  meddling: [Moves; 4],
+) {
+  alone = seaview_transcript([[], [], [], []])
+  expect alone.any(it => it.contains(" cuts=2 likeliest=bytes ")) and alone.last() == photo
+  expect seaview_transcript(meddling) == alone
+}

@@ -1,9 +1,14 @@
 // What support staff see about a site: each suspected limit, and the evidence for and against.
 import ./advice
+import ./blame
 import ./history { Break, Record }
 import ./limits { Kind, Suspect }
 
 pub fn summary(site: Str, records: [Record]) -> Text {
+  claim before likeliest_kinds(suspects) {
+    every suspect in suspects { blame.is_fair(suspect, records) }
+  }
+
   cuts = records.count(record => record.status is :cut(_, _))
   open = records.count(record => record.status is :open)
   likeliest = likeliest_kinds(limits.all_suspects(records))
@@ -18,6 +23,10 @@ fn likeliest_kinds(suspects: [Suspect]) -> Text {
 }
 
 pub fn evidence(site: Str, records: [Record]) -> List<Text> {
+  // Each suspected limit gets a line, and no such line is made for one that has been outlived.
+  claim every suspect in limits.all_suspects(records) { result.has(suspect_line(suspect)) }
+  claim before suspect_line(suspect) { blame.is_fair(suspect, records) }
+
   var lines: List<Text> = [summary(site, records), "advice {advice.for_site(records)}"]
   lines += limits.all_suspects(records).map(suspect => suspect_line(suspect))
   for kind in Kind.all {

@@ -3,7 +3,7 @@ import sha256
 import server/listener { Connection, EndReason }
 import server/rules
 import server/saved_state
-import ./advice
+import ./advice { Advice }
 import ./catalog { Catalog, UploadKey }
 import ./history { ConnectionId, Meter, Status }
 import ./link { Link }
@@ -74,7 +74,9 @@ spec fn has_asked(request: Request) -> Bool {
 }
 
 fn answer_until_bye(edit link: Link, edit connection: Connection, photos: Photos) {
-  link.send_line(edit connection, "OK connection={link.id} {advice_for(link)}")
+  claim never uses Link.send_line except [send_reply]
+
+  send_reply(edit link, edit connection, "OK connection={link.id}")
   loop {
     connection.mark_idle()
     request = protocol.parse_request(link.read_line(edit connection)) else return
@@ -91,7 +93,7 @@ fn answer_until_bye(edit link: Link, edit connection: Connection, photos: Photos
 
     // Saving first means that a crash can't bring back a limit that this request outlived.
     save(link, :open)
-    link.send_line(edit connection, "{reply} {advice_for(link)}")
+    send_reply(edit link, edit connection, reply)
   }
 }
 
@@ -127,9 +129,23 @@ fn begin_upload(key: UploadKey, size: UploadSize, digest: Digest) -> Upload {
   database.change(rules.no_caller(), (state, _) => state.catalog.begin(key, size, digest))
 }
 
-fn advice_for(link: Link) -> Text {
-  advised = advice.for_site(history_of(link.site))
-  "{advised} handover={if advised.is_handover_due(link.gauge.meter) { "now" } else { "no" }}"
+fn send_reply(edit link: Link, edit connection: Connection, reply: Str) {
+  // Each reply ends with the advice for all that's known of the site at that moment.
+  claim before Link.send_line(_, _, line) {
+    any history_of(site) returned records {
+      site == old link.site
+        and line == with_advice(reply, advice.for_site(records), old link.gauge.meter)
+    }
+  }
+
+  link.send_line(
+    edit connection,
+    with_advice(reply, advice.for_site(history_of(link.site)), link.gauge.meter),
+  )
+}
+
+fn with_advice(reply: Str, advised: Advice, meter: Meter) -> Text {
+  "{reply} {advised} handover={if advised.is_handover_due(meter) { "now" } else { "no" }}"
 }
 
 fn open_record(site: Name, meter: Meter) -> ConnectionId {

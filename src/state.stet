@@ -51,5 +51,11 @@ pub State is saved_state.Stored {
 
 // Returns all that's known of a site's connections at this moment.
 pub fn history_of(site: Name) -> List<Record> {
+  claim any saved_state.Database<State>.state returned saved {
+    any Live.of_site(asked) returned gauges {
+      asked == site and result == saved.logbook.history(site, gauges)
+    }
+  }
+
   database.state().logbook.history(site, Live.of_site(site))
 }

@@ -490,6 +490,48 @@ test "a caller that follows the advice is cut twice, and then never again" {
   })
 }
 
+// ## A quiet caller behind an idle limit
+
+test "a caller is cut for being idle until the advised keepalives stop that" {
+  with_server(() => {
+    (limit_ms, most_cuts) = each((20_000, 6), (120_000, 3))
+    hands_over = each(false, true)
+    var wire = open_wire(1), cuts = 0, pings_since_cut = 0
+    while pings_since_cut < 20 {
+      pause_ms = number(wire.advice, "keepalive_ms")
+      wait(pause_ms * 1ms)
+      if pause_ms > limit_ms {
+        (cuts, pings_since_cut) = (cuts + 1, 0)
+        expect cuts <= most_cuts
+        wait(10s)  // The PING is dropped, and the caller gives up on its reply.
+        wire = open_wire(wire.id + 1)
+        wire.advice = send("{wire.id}", "LOST {wire.id - 1}")
+        continue
+      }
+
+      wire.advice = send("{wire.id}", "PING")
+      pings_since_cut += 1
+      if hands_over and field(wire.advice, "handover") == "now" {
+        wire = open_wire(wire.id + 1)
+        expect send("{wire.id - 1}", "BYE") == "OK"
+      }
+    }
+
+    expect limit_ms / 2 < number(wire.advice, "keepalive_ms") < limit_ms
+    report = report_on()
+    expect cuts >= 2 and number(report, "cuts") == cuts
+    suspect =
+      report.lines().first_where(it => it.starts_with("suspect idle_ms=")) else panic("{report}")
+    bounds = field(suspect, "idle_ms").split_text("..").filter_map(it => it.to_int())
+    expect bounds[0] <= limit_ms <= bounds[1] and field(suspect, "cuts").count(",") + 1 == cuts
+
+    // Age explains the same cuts, until a connection that's kept alive outlives it.
+    if not hands_over {
+      expect field(report, "likeliest") == "idle" and field(wire.advice, "max_age_ms") == "none"
+    }
+  })
+}
+
 // ## Breaks that the site has to confirm
 
 const no_limits = "advice part=1048576 keepalive_ms=300000 max_age_ms=none max_bytes=none"

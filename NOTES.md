@@ -1,6 +1,8 @@
 # Notes
 
 ## Open questions
+- **Should rule 7 give way to rules 1 and 2?** It does in two cases, for a caller with several connections. There's no advice until two losses are reported, so its other connections can be cut meanwhile. And a connection that was cut silently or by an orderly close looks like a survivor until its `LOST` arrives, so if it got further than the reported cuts allow, the advice is lifted until then. A reset's margin, below, would mend that for orderly closes, but a caller that quit would then clear fewer limits.
+- **May the advice lie inside a suspected range?** Rule 5 is taken to allow that for a range of age or idleness that's wider than a quarter, as it is when cuts are noticed late. Staying under all of it would often mean a `PING` every 800 ms. The price is more cuts while the range narrows, and README.md says how many.
 - **Does a `LOST` still count once its connection has been heard from again?** That withdraws the cut, but a `LOST` can overtake a connection's last bytes. So if a reset follows, it's a cut with no second `LOST`. An orderly close needs a second one.
 - **How far must an unconfirmed reset get to rule a limit out?** More than a tenth past the cuts, as a cut must. It may be that limit's next cut, and lifting the advice until its `LOST` arrives would get other connections cut. Short of that, it only raises the suspected range. An orderly close gets no such margin.
 

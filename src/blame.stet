@@ -55,6 +55,37 @@ pub spec fn cuts_explained(records: [Record], kind: Kind, limit: Int) -> Int {
   records.count(cut => explains(cut, records, kind, limit))
 }
 
+// **Waiting for a LOST.** A reset that stayed within a limit takes none of that limit's cuts away,
+// though it may have got further than they did. So the advice stays under the limit meanwhile.
+pub proof fn a_reset_within_a_limit_lifts_nothing(
+  earlier: [Record],
+  waiting: Record,
+  later: [Record],
+  kind: Kind,
+  limit: Size,
+) {
+  require waiting.status is :reset(_), not outlived(waiting, kind, limit)
+
+  spec known = earlier + later
+  spec all = earlier + [waiting] + later
+  claim every cut in known {
+    explains(cut, all, kind, limit) == explains(cut, known, kind, limit)
+  }
+
+  claim cuts_explained(all, kind, limit) == cuts_explained(known, kind, limit)
+
+  prove every cut in known {
+    explains(cut, all, kind, limit) == explains(cut, known, kind, limit)
+  }
+
+  count_same(
+    known,
+    cut => explains(cut, all, kind, limit),
+    cut => explains(cut, known, kind, limit),
+  )
+  prove cuts_explained(all, kind, limit) == known.count(cut => explains(cut, all, kind, limit))
+}
+
 // ## What the suspects have to be
 
 // **Blame.** Each limit in a suspect's range explains all of its cuts, so no connection has

@@ -756,6 +756,90 @@ test "a stall is a cut without being reported, and is listed before an earlier b
   })
 }
 
+// ## Several connections, whose losses are reported at different times
+
+type Manner = resets | closes | goes_silent
+
+// Opens a connection for each size, and has a gateway cut each once it has sent that much of a
+// part.
+fn cut_together(sizes: [Int], manner: Manner) {
+  sockets = sizes.map(_ => sign_in())
+  for i, socket in sockets {
+    expect Net.write(socket, part_request(0, filler(200_000))[..sizes[i]]) is :sent
+    wait(10ms)
+  }
+
+  for socket in sockets {
+    match manner {
+      :resets => reset(socket)
+      :closes => hang_up(socket)
+      :goes_silent => {}
+    }
+  }
+}
+
+// Sends some of an upload as the advice says, and expects never to be cut.
+fn send_as_advised(first_id: Int, gateway: Gateway, start: Int, end: Int) {
+  var wire = open_wire(first_id), sent = start
+  while sent < end {
+    size = min(number(wire.advice, "part"), end - sent)
+    expect wire.carry(gateway, part_request(sent, filler(size)))
+    sent += number(wire.advice, "committed")
+    if field(wire.advice, "handover") == "now" {
+      wire = open_wire(wire.id + 1)
+      expect send("{wire.id - 1}", "BYE") == "OK"
+    }
+  }
+}
+
+type Overshoot = Int where 0 <= it <= 1_400
+type Tenths = Int where 0 <= it <= 80
+
+test "while some LOSTs are on their way, a caller's other connections aren't cut" (
+  manner: Manner,
+  overshoots: [Overshoot; 4],
+  first: SmallId,
+  second: SmallId,
+  delays: [Tenths; 4],
+) {
+  with_server(() => {
+    // Only a reset may be more than a packet past the other cuts.
+    cut_together(overshoots.map(it => 50_000 + it * if manner is :resets { 3 } else { 1 }), manner)
+    early = [first, if second == first { first % 4 + 1 } else { second }]
+    _ = hello("reporter")
+    _ = begin("reporter", filler(120_000))
+    for id in early { expect send("reporter", "LOST {id}").starts_with("OK") }
+
+    gateway = Gateway { max_bytes: 50_000 }
+    _ = tasks.all(
+      () => send_as_advised(100, gateway, 0, 60_000),
+      () => send_as_advised(200, gateway, 60_000, 120_000),
+      () => for id in 1..=4 {
+        if early.has(id) { continue }
+        wait(delays[id - 1] * 100ms)
+        expect send("reporter", "LOST {id}").starts_with("OK")
+      },
+    )
+
+    expect finish("reporter").starts_with("OK")
+    report = report_on()
+    expect listed(report, "cut") == [1, 2, 3, 4] and report.contains(" cuts=1,2,3,4\n")
+  })
+}
+
+// This is where rule 7 gives way to rule 1. NOTES.md has the question.
+test "a close or a silence past the other cuts lifts the advice until its LOST arrives" {
+  with_server(() => {
+    cut_together([50_000, 50_000, 53_000], each(:closes, :goes_silent))
+    _ = hello("reporter")
+    for id in 1..=2 {
+      expect field(send("reporter", "LOST {id}"), "max_bytes") == "none"
+    }
+
+    expect 42_000 < number(send("reporter", "LOST 3"), "max_bytes") < 43_000
+  })
+}
+
 // ## Sites are kept apart
 
 type SmallId = Int where 1 <= it <= 4

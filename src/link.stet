@@ -47,6 +47,9 @@ pub fn Link.send_line(edit self, edit connection: Connection, line: Str) {
 }
 
 fn Link.wait_for_input(edit self, edit connection: Connection, is_mid_request: Bool) {
+  // A later reading replaces an earlier one, so it mustn't lose a pause that was survived.
+  claim @gauge.meter.longest_idle_ms >= old @gauge.meter.longest_idle_ms
+
   @set_gauge(Gauge { ..@gauge, is_mid_request })
   size_before = connection.buffered_size()
 

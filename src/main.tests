@@ -159,7 +159,9 @@ test "a caller can own up to closing a connection that was quiet for long enough
     _ = hello("new")
     reply = send("new", "CLOSED 1")
     wait(2m)
-    expect number(report_on(), "cuts") == 0 and reply.starts_with("OK")
+    report = report_on()
+    expect number(report, "cuts") == 0 and reply.starts_with("OK")
+    expect report.contains(" connections=500 open=1 ")  // The forgotten ones left no gauge behind.
   })
 }
 
@@ -209,6 +211,36 @@ test "a limit is dropped as soon as it's outlived, even in the middle of a reque
     send_sigterm()
     start([])
     expect field(hello("d"), "max_age_ms") == "none"
+  })
+}
+
+test "a pause that was survived still counts after shorter ones" {
+  with_server(() => {
+    for id in 1..=2 { _ = hello("{id}") }
+    wait(30s)
+    _ = hello("survivor")
+    for id in 1..=2 { _ = send("survivor", "LOST {id}") }
+    expect number(send("survivor", "PING"), "keepalive_ms") < 30_000
+    wait(40s)
+    for _ in 0..2 {
+      expect number(send("survivor", "PING"), "keepalive_ms") == 300_000
+    }
+  })
+}
+
+test "parts are sized by the speed of sending, whatever pauses come between them" {
+  with_server(() => {
+    for name in ["a", "b"] { cut_at_age(name, 20s) }
+    var wire = open_wire(1)
+    _ = begin("1", filler(200_000))
+    wait(each(0s, 10s))
+    started_at = checkpoint().at
+    expect wire.carry(Gateway {}, part_request(0, filler(20_000)))
+    sending_ms = checkpoint().at - started_at
+
+    // At that speed, a part takes an eighth of a connection's life, to within a tenth.
+    part_ms = number(wire.advice, "part") * sending_ms / 20_000
+    expect (8 * part_ms - number(wire.advice, "max_age_ms")).abs() < 1_700
   })
 }
 

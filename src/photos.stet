@@ -38,6 +38,16 @@ pub fn Photos.commit_part(self, key: UploadKey, part: Span, contents: [u8]) -> R
   // A part counts as committed only after it has been synced.
   claim before save(_, _) { last io.File.sync returned _ }
 
+  // What's written is a piece that was newly committed, with the part's own bytes for that place.
+  claim before io.File.write_at(_, at, bytes) {
+    any Upload.commit returned pieces {
+      any piece in pieces {
+        at == piece.start
+          and bytes == contents.slice(piece.start - part.start, piece.end - part.start)
+      }
+    }
+  }
+
   claim before Catalog.get(_, used) { used == key }
   claim before save(used, _) { used == key }
   claim before Photos.incoming(_, used) { used == key }
@@ -65,6 +75,10 @@ pub fn Photos.commit_part(self, key: UploadKey, part: Span, contents: [u8]) -> R
 // Publishes an upload if it's whole. One that doesn't match its digest starts again from nothing,
 // since there's no telling which part is wrong. It's safe to repeat after a crash at any point.
 pub fn Photos.finish(self, key: UploadKey) {
+  // It's the assembled file whose digest is checked.
+  claim before Upload.verify(_, actual) { digest_of_file(@incoming(key)) returned actual }
+  claim if succeeds { Photos.publish returned _ }
+
   claim before Catalog.get(_, used) { used == key }
   claim before save(used, _) { used == key }
   claim before Photos.incoming(_, used) { used == key }
@@ -88,6 +102,12 @@ pub fn Photos.finish(self, key: UploadKey) {
 
 fn Photos.publish(self, key: UploadKey, checked: Upload) {
   proved require checked.is_verified
+
+  // Either call makes the move outlast a power loss.
+  claim if succeeds {
+    io.rename(@incoming(key), @finished(key)) returned _
+      or io.sync_parent(@finished(key)) returned _
+  }
 
   if io.exists(@incoming(key)) {
     io.rename(@incoming(key), @finished(key))

@@ -44,9 +44,7 @@ pub fn for_site(records: [Record]) -> Advice {
   }
 
   suspects = limits.all_suspects(records)
-  prove every suspect in suspects { is_warranted(budget(suspect), records, suspect.kind) } by {
-    fair_suspect_warrants(suspect, records, budget(suspect))
-  }
+  prove every suspect in suspects { is_warranted(budget(suspect), records, suspect.kind) }
 
   prove every kind: Kind {
     every limit: Size {
@@ -132,7 +130,6 @@ fn budget(suspect: Suspect) -> Size {
 
   aims = suspect.clues.filter_map(clue => aim_from(clue.low, suspect))
   aim = aims.min() else panic("the suspect's low end explains all of its cuts")
-  prove every clue in suspect.clues { is_within_aim(aim, suspect, clue.low) }
   prove every limit: Size { gets_under(aim * 4 / 5, suspect, limit) } by {
     lowest_aim_gets_under(aim, suspect, limit)
   }

@@ -74,16 +74,11 @@ pub proof fn a_reset_within_a_limit_lifts_nothing(
 
   claim cuts_explained(all, kind, limit) == cuts_explained(known, kind, limit)
 
-  prove every cut in known {
-    explains(cut, all, kind, limit) == explains(cut, known, kind, limit)
-  }
-
   count_same(
     known,
     cut => explains(cut, all, kind, limit),
     cut => explains(cut, known, kind, limit),
   )
-  prove cuts_explained(all, kind, limit) == known.count(cut => explains(cut, all, kind, limit))
 }
 
 // ## What the suspects have to be

@@ -127,7 +127,6 @@ pub fn Logbook.history(self, site: Name, gauges: Map<ConnectionId, Gauge>) -> Li
     if @is_valid() { keys[i] == (site, records[i].id) }
   }
 
-  prove if @is_valid() { records.all_distinct(record => record.id) }
   prove every id: ConnectionId {
     if @is_valid() and @records.row((site, id)) is not none {
       any record in records { record.id == id }
@@ -137,17 +136,10 @@ pub fn Logbook.history(self, site: Name, gauges: Map<ConnectionId, Gauge>) -> Li
   for id, gauge in gauges {
     invariant every record in records {
       if @is_valid() {
-        is_current(record, @records.row((site, record.id)), gauges.get(record.id))
-      }
-    }
-
-    invariant every record in records {
-      if @is_valid() {
         @records.row((site, record.id)) is not none or not _rest.has(record.id)
       }
     }
 
-    invariant if @is_valid() { records.all_distinct(record => record.id) }
     invariant every other: ConnectionId {
       if @is_valid()
           and (@records.row((site, other)) is not none

@@ -7,11 +7,6 @@ spec fn is_from_range(amount: Int, suspect: Suspect) -> Bool {
   }
 }
 
-proof fn fair_suspect_warrants(suspect: Suspect, records: [Record], amount: Int) {
-  require blame.is_fair(suspect, records), is_from_range(amount, suspect)
-  claim is_warranted(amount, records, suspect.kind)
-}
-
 spec fn gets_under(amount: Int, suspect: Suspect, limit: Int) -> Bool {
   cuts = cuts_down_to(suspect, limit)
   if cuts >= 2 and limit <= suspect.high {
@@ -38,8 +33,6 @@ proof fn lowest_aim_gets_under(aim: Size, suspect: Suspect, limit: Size) {
   cuts = cuts_down_to(suspect, limit)
   if cuts >= 2 and limit <= suspect.high {
     low = highest_low_up_to(suspect.clues, limit)
-    count_same(suspect.clues, clue => clue.low <= low, clue => clue.low <= limit)
-    prove is_within_aim(aim, suspect, low)
     aim_is_under(low, suspect.high, cuts, limit)
   }
 }

@@ -48,6 +48,14 @@ pub fn Logbook.note(edit self, site: Name, id: ConnectionId, meter: Meter, statu
 }
 
 fn noted(saved: Record?, id: ConnectionId, meter: Meter, status: Status) -> Record {
+  claim result.meter
+    == if saved is some(was) and was.meter.stamp >= meter.stamp { was.meter } else { meter }
+  claim if status is :cut(:reported, _) {
+    result.status is :cut(_, _) or saved?.status is some(:closed_by_caller | :closed_by_server)
+  }
+
+  claim if status is :closed_by_caller { result.status is :closed_by_caller | :closed_by_server }
+
   // A connection that was quiet for long enough may have been forgotten.
   var record = saved else Record(id, meter)
   record.hear(meter)

@@ -63,11 +63,30 @@ At a steady speed, age and bytes are both suspected, and the advice obeys both. 
 
 ## What's proved
 
-- From the records that it's given, the server blames a limit only for cuts, and never if a connection has outlived it since any of them. Measuring connections, keeping the records and printing the report are only tested.
-- Once a close is recorded as deliberate, nothing makes it a cut, and the caller's word that it closed a connection withdraws one. That each way of closing is recognized is only tested.
-- A connection is newly saved as a cut only if it stalled or was reported lost, so a reset, an orderly close or a shutdown is never one by itself. In a connection's record, that report turns an unconfirmed break into a cut, as it was first noticed. That such a report comes only from the site's `LOST`, and reaches the right record, is only tested.
-- The advice stays short of every suspected limit, and always allows some progress. For bytes, that includes one more part. For age and idleness, it's under the whole suspected range if that's no wider than a quarter, and otherwise at most four fifths of its top. Putting the advice in replies, and sizing parts by the caller's speed, are only tested.
-- In an upload's record, each byte is committed once however parts overlap, and a part commits all that's new in it. A part is saved as committed only after a sync of the file. Writing the bytes to the right place, and the lock that connections take turns at, are only tested.
-- An upload is published only if its record has no gaps and has been matched with a digest. Hashing the file is only tested.
+A limit *explains* a cut if the connection could have broken there, to within a tenth, and no connection has since outlived the limit or ruled that cut out. src/blame.stet says that exactly. The proofs take the store's own code on trust.
 
-The rest is only tested too: that true limits are found, that a caller who follows the advice stops being cut, who may do what, and that confirmed parts survive crashes, power losses and disk faults. The scripts in test/ use real sockets and gateways, and slow/largest.py sends 4 GiB. They and the demo need Python 3.11.
+**Limits and advice**
+- A limit is only blamed for two or more real cuts that it explains, so never if a connection has outlived it since any of them. And whenever a limit does explain two cuts, it or a tighter one is suspected.
+- Each reply's advice, and each `REPORT`, is worked out from all of that site's saved and open connections, each counted once with its latest reading. Every suspect gets a line in the report. Measuring connections, and the wording of replies and reports, are only tested.
+- A site's records are forgotten stalest first, so a cut never outlasts the survivor that rules it out. That the order of readings outlasts a restart is only tested.
+- A caller is only moved on, or told to ping more often, for a limit that explains two cuts, and then at four fifths of it. The advice always allows some progress.
+- The advice stays short of every suspected limit. For bytes, that includes one more part. For age and idleness, it's under the whole suspected range if that's no wider than a quarter, and otherwise at most four fifths of its top.
+- Whatever other cuts a site has had, only so many that one limit explains can be on record before the advice is under that limit. For bytes that's two. For age and idleness it's two if one was noticed within a third past the limit, five if one was noticed by twice the limit, and four or five more for each further multiple.
+- An unconfirmed reset that stayed within a limit doesn't stop that limit from explaining any cut, so the advice stays under it while the `LOST` is on its way. NOTES.md has the cases where waiting can still cost a cut.
+
+What a whole run costs is only tested. In drawn runs, a caller that obeys is cut at most twice by a limit on bytes. By a limit on time, it's cut at most 8 times, plus 5 for each multiple of the limit that it takes to notice a cut. That starts again when the cuts are forgotten, after 500 connections. Sizing parts by the caller's speed, so that the last one ends before an age limit, is only tested too.
+
+**Cuts and closes**
+- While a close is on record as deliberate, nothing makes it a cut, and the caller's word that it closed a connection withdraws one. That each way of closing is recognized is only tested.
+- A connection is newly saved as a cut only if it stalled or was reported lost, so a reset, an orderly close or a shutdown is never one by itself. That report turns an unconfirmed break into a cut, as it was first noticed.
+- A connection is only reported lost when a caller of its own site has sent `LOST` with its number. A `LOST` that gets `OK` has been applied to that record, and changes no other, though the stalest may be forgotten.
+
+**Uploads**
+- In an upload's record, each byte is committed once however parts overlap, and a part commits all that's new in it. Only those new pieces are written, each at its own offset, and a part is saved as committed only after a sync of the file. That no piece is left unwritten, and the lock that connections take turns at, are only tested.
+- An upload is published only if its record has no gaps and has been matched with the digest that was worked out for its file. A `FINISH` that succeeds has moved the file, or synced an earlier move. The hashing itself is only tested.
+
+**Who may do what**
+- A caller is served as the site that its token was found to belong to, and reads and changes only that site's records, uploads and quota. Only staff get reports. Checking tokens is only tested, and so is that each site's files have folders of their own.
+- That a site's replies are the same whatever another site does is only tested as a whole. Sites do share the disk, the memory and the server's time.
+
+That confirmed parts survive crashes, power losses and disk faults is only tested. The scripts in test/ use real sockets and gateways, and slow/largest.py sends 4 GiB. They and the demo need Python 3.11.

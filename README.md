@@ -86,7 +86,7 @@ What a whole run costs is only tested. In drawn runs, a caller that obeys is cut
 - An upload is published only if its record has no gaps and has been matched with the digest that was worked out for its file. A `FINISH` that succeeds has moved the file, or synced an earlier move. The hashing itself is only tested.
 
 **Who may do what**
-- A caller is served as the site that its token was found to belong to, and reads and changes only that site's records, uploads and quota. Only staff get reports. Checking tokens is only tested, and so is that each site's files have folders of their own.
+- A caller is served as the site that its token was found to belong to. Its history and its uploads are looked up and changed under that site's name, and such a change leaves every other site's records, uploads and quota alone. Only staff get reports. Checking tokens is only tested, and so is that each site's files have folders of their own.
 - That a site's replies are the same whatever another site does is only tested as a whole. Sites do share the disk, the memory and the server's time.
 
 That confirmed parts survive crashes, power losses and disk faults is only tested. The scripts in test/ use real sockets and gateways, and slow/largest.py sends 4 GiB. They and the demo need Python 3.11.

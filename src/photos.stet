@@ -128,6 +128,7 @@ fn digest_of_file(path: Path) -> Digest {
 
 // The row goes last, so that a crash can't leave a file that counts toward no quota.
 pub fn Photos.delete(self, key: UploadKey) {
+  claim before Catalog.remove(_, used) { used == key }
   claim before Catalog.get(_, used) { used == key }
   claim before save(used, _) { used == key }
   claim before Photos.incoming(_, used) { used == key }
@@ -151,5 +152,7 @@ fn while_locked<R, E>(key: UploadKey, work: fn() -> R fails E) -> R fails E | Re
 }
 
 fn save(key: UploadKey, later: Upload) {
+  claim before Catalog.update(_, used, saved) { used == key and saved == later }
+
   database.change(rules.no_caller(), (state, _) => state.catalog.update(key, later))
 }

@@ -99,6 +99,7 @@ fn answer_until_bye(edit link: Link, edit connection: Connection, photos: Photos
 
 fn answer(link: Link, photos: Photos, request: Request, body: [u8]) -> Text {
   claim if succeeds and request is :lost(id) { report_lost(site: link.site, id: id) returned _ }
+  claim if succeeds and request is :closed(id) { report_closed(site: link.site, id: id) returned _ }
 
   site = link.site
   match request {
@@ -176,6 +177,11 @@ fn report_lost(site: Name, id: ConnectionId) {
 fn report_closed(site: Name, id: ConnectionId) {
   claim before Logbook.note(_, owner, noted, _, status) {
     owner == site and noted == id and status is :closed_by_caller
+  }
+
+  claim if succeeds {
+    Logbook.note(site: site, id: id) returned _
+      or Logbook.note_closed(site: site, id: id) returned _
   }
 
   if Live.of_site(site).get(id) is some(gauge) {

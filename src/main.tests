@@ -427,6 +427,18 @@ test "a site can delete its own upload, and no other's" {
   })
 }
 
+test "a DELETE that turns up late on a lost connection doesn't remove the replacement" {
+  with_upload(() => {
+    _ = upload_whole("old", photo)
+    expect send("new", "LOST 1").starts_with("OK")  // Its DELETE is held up in the network.
+    expect send("new", "DELETE pool.jpg").starts_with("OK")
+    expect upload_whole("new", "abc").starts_with("OK")
+
+    _ = send("old", "DELETE pool.jpg")
+    expect published() == "abc"
+  })
+}
+
 test "whatever fails, a confirmed part is kept, and the upload finishes whole" {
   with_upload(() => {
     _ = send_part("old", 0, photo[..5])

@@ -439,6 +439,24 @@ test "a DELETE that turns up late on a lost connection doesn't remove the replac
   })
 }
 
+test "nothing that turns up on an abandoned connection undoes a confirmed part or photo" {
+  with_upload(() => {
+    _ = upload_whole("old", photo)
+    for line in ["{each("LOST", "CLOSED")} 1", "DELETE pool.jpg"] { _ = send("new", line) }
+    _ = begin("new", "abc")
+    expect send_part("new", 0, "abc").starts_with("OK committed=3 ")
+    if each(false, true) { expect finish("new").starts_with("OK") }
+
+    _ = match each("BEGIN", "PART", "FINISH", "DELETE") {
+      "BEGIN" => begin("old")
+      "PART" => send_part("old", 0, photo[..2])
+      command => send("old", "{command} pool.jpg")
+    }
+
+    expect finish("new").starts_with("OK") and published() == "abc"
+  })
+}
+
 test "whatever fails, a confirmed part is kept, and the upload finishes whole" {
   with_upload(() => {
     _ = send_part("old", 0, photo[..5])

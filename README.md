@@ -27,7 +27,7 @@ A request is one line, and gets a line that begins with `OK` or `ERR`. Requests 
 | `BEGIN name size sha256` | `OK gaps=0-500,900-1000` | Starts or resumes an upload. A gap doesn't include its end, and there may be `none`. |
 | `PART name offset size sha256`, then the bytes | `OK committed=500 missing=100` | In any order, on any of the site's connections. `committed` counts only the new bytes. |
 | `FINISH name` | `OK` | Checks the whole file's digest, and moves it to `finished/SITE/NAME`. It's safe to repeat. |
-| `DELETE name` | `OK` | Removes an upload, finished or not. |
+| `DELETE name` | `OK` | Removes an upload, finished or not. It's refused on a connection that was reported `LOST` or `CLOSED`. |
 | `PING` | `OK` | A keepalive. |
 | `LOST 6` | `OK` | Connection 6 broke. Send this after each break, since only a stall is a cut without it. |
 | `CLOSED 6` | `OK` | Connection 6 was closed on purpose, though no `BYE` got through. |

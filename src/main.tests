@@ -434,7 +434,7 @@ test "a DELETE that turns up late on a lost connection doesn't remove the replac
     expect send("new", "DELETE pool.jpg").starts_with("OK")
     expect upload_whole("new", "abc").starts_with("OK")
 
-    _ = send("old", "DELETE pool.jpg")
+    expect send("old", "DELETE pool.jpg").starts_with("ERR abandoned ")
     expect published() == "abc"
   })
 }

@@ -10,4 +10,5 @@ pub table Rejection | ends_connection: Bool {
   scattered         | false  // The part would leave its upload with too many gaps.
   digest            | false  // The bytes don't match their digest.
   incomplete        | false  // The upload still has gaps.
+  abandoned         | false  // It's a DELETE on a connection that was reported lost or closed.
 }

@@ -114,6 +114,7 @@ fn answer(link: Link, photos: Photos, request: Request, body: [u8]) -> Text {
       return "OK committed={receipt.committed} missing={receipt.missing}"
     }
     :finish(name) => photos.finish(UploadKey { site, name })
+    :delete(_) if is_abandoned(link) => fail Rejection.abandoned
     :delete(name) => photos.delete(UploadKey { site, name })
     :ping => {}
     :lost(id) | :closed(id) if id == link.id => fail Rejection.bad
@@ -122,6 +123,15 @@ fn answer(link: Link, photos: Photos, request: Request, body: [u8]) -> Text {
   }
 
   "OK"
+}
+
+// Whether the site has said LOST or CLOSED of this connection. A request that was held up on it may
+// have been repeated on a successor, and its name used again since.
+fn is_abandoned(link: Link) -> Bool {
+  history_of(link.site).any(
+    record => record.id == link.id
+      and (record.is_reported_lost or record.status is :closed_by_caller)
+  )
 }
 
 fn begin_upload(key: UploadKey, size: UploadSize, digest: Digest) -> Upload {

@@ -7,15 +7,12 @@ import math
 import os
 import select
 import socket
-import struct
 import threading
 import time
 
-from support import SERVER, Connection, Uploader, report, server, token
-
-
-def reset_on_close(sock):
-    sock.setsockopt(socket.SOL_SOCKET, socket.SO_LINGER, struct.pack("ii", 1, 0))
+from support import (
+    SERVER, Connection, Uploader, report, reset_on_close, server, token, wait_until_closed,
+)
 
 
 class Gateway:
@@ -81,14 +78,6 @@ def suspected_range(site, label):
     suspects = [line for line in lines if line.startswith(f"suspect {label}=")]
     assert len(suspects) == 1, lines
     return map(int, suspects[0].split()[1].split("=")[1].split(".."))
-
-
-def wait_until_closed(site):
-    for _ in range(300):
-        if " open=0 " in report(site)[0]:
-            return
-        time.sleep(0.1)
-    raise AssertionError(report(site))
 
 
 def check_byte_limit(manner):

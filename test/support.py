@@ -2,8 +2,11 @@
 import contextlib
 import os
 import pathlib
+import socket
+import struct
 import subprocess
 import sys
+import time
 
 sys.path.insert(0, str(pathlib.Path(__file__).resolve().parent.parent / "demo"))
 from upload import Connection, Uploader
@@ -39,3 +42,15 @@ def report(site):
     lines = [staff.replies.readline().decode().strip() for _ in range(count)]
     staff.leave()
     return lines
+
+
+def wait_until_closed(site):
+    for _ in range(300):
+        if " open=0 " in report(site)[0]:
+            return
+        time.sleep(0.1)
+    raise AssertionError(report(site))
+
+
+def reset_on_close(sock):
+    sock.setsockopt(socket.SOL_SOCKET, socket.SO_LINGER, struct.pack("ii", 1, 0))

@@ -5,6 +5,7 @@ A simulated reset drops what's unread, but a real one leaves it for the server t
 """
 import hashlib
 import os
+import random
 import signal
 import socket
 
@@ -16,7 +17,10 @@ def part(offset, body):
 
 
 def reset_and_report(process, site, requests):
-    """Stops the server while a connection sends these and is reset, and then says LOST."""
+    """Stops the server while a connection sends these and is reset, and then says LOST.
+
+    Returns the connection's number, and how many bytes it had carried before these.
+    """
     connection = Connection(SERVER, token(site))
     connection.socket.setsockopt(socket.IPPROTO_TCP, socket.TCP_NODELAY, 1)
     process.send_signal(signal.SIGSTOP)
@@ -30,7 +34,8 @@ def reset_and_report(process, site, requests):
     successor = Connection(SERVER, token(site))
     successor.ask(f"LOST {connection.fields['connection']}")
     successor.leave()
-    return connection.fields["connection"]
+    welcome = " ".join(f"{name}={value}" for name, value in connection.fields.items())
+    return connection.fields["connection"], len(f"HELLO {token(site)}\nOK {welcome}\n")
 
 
 def check_byte_limit(process, site):
@@ -40,7 +45,21 @@ def check_byte_limit(process, site):
     assert any(line.startswith("suspect bytes=30") for line in report(site)), report(site)
 
 
-CHECKS = {"limit": check_byte_limit}
+def draw_request(rng):
+    return rng.choice([b"PING\n", b"FINISH a.txt\r\n", part(0, bytes(rng.randint(1, 8_000)))])
+
+
+def check_every_byte_counts(process, site):
+    rng = random.Random(1)
+    for _ in range(30):
+        requests = b"".join(draw_request(rng) for _ in range(rng.randint(1, 6)))
+        sent = requests[:rng.randint(1, len(requests))]
+        number, greeting_size = reset_and_report(process, site, sent)
+        [cut] = [line for line in report(site) if line.startswith(f"cut {number} ")]
+        assert f" bytes={greeting_size + len(sent)} " in cut, (greeting_size, len(sent), cut)
+
+
+CHECKS = {"limit": check_byte_limit, "bytes": check_every_byte_counts}
 
 with server(CHECKS) as process:
     for site, check in CHECKS.items():

@@ -76,16 +76,23 @@ fn Link.set_gauge(edit self, gauge: Gauge) {
   Live.put(@site, @id, gauge)
 }
 
-pub fn Link.ending(self, connection: Connection, reason: EndReason) -> Status {
-  if reason is :aborted and has_unread_bye(connection) { return :closed_by_caller }
+pub fn Link.ending(edit self, connection: Connection, reason: EndReason) -> Status {
+  if reason is :aborted {
+    has_said_bye = @read_leftovers(connection)
+    if has_said_bye { return :closed_by_caller }
+  }
+
   ending_for(reason, @gauge.break_now(), listener.is_stopping())
 }
 
-// A caller that says BYE and closes without reading its replies sends a reset. That can fail one of
-// our writes while the BYE is still waiting to be read.
-fn has_unread_bye(connection: Connection) -> Bool {
+// A reset can fail one of our writes while input is still waiting to be read. This counts that
+// input, and returns whether it has a BYE, as it does if the caller left without its replies.
+fn Link.read_leftovers(edit self, connection: Connection) -> Bool {
   var tail = copy connection.buffered()
   while Net.read_some(connection.socket, edit tail, 64 << 10) is :ok(size) and size > 0 {
+    // There's no telling when these bytes arrived, so they prove no greater age.
+    meter = Meter { ..@gauge.meter, stamp: Live.next_stamp(), bytes: @gauge.meter.bytes + size }
+    @set_gauge(Gauge { ..@gauge, meter, is_mid_request: true })
     tail = copy tail.last_items("BYE\r\n".size)
     if not tasks.yield_now() { break }
   }

@@ -59,7 +59,16 @@ def check_every_byte_counts(process, site):
         assert f" bytes={greeting_size + len(sent)} " in cut, (greeting_size, len(sent), cut)
 
 
-CHECKS = {"limit": check_byte_limit, "bytes": check_every_byte_counts}
+def check_goodbye_in_a_file(process, site):
+    reset_and_report(process, site, b"PING\n" + part(0, b"Thanks for staying. GOODBYE\n"))
+    assert " cuts=1 " in report(site)[0], report(site)
+
+
+CHECKS = {
+    "limit": check_byte_limit,
+    "bytes": check_every_byte_counts,
+    "goodbye": check_goodbye_in_a_file,
+}
 
 with server(CHECKS) as process:
     for site, check in CHECKS.items():

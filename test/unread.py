@@ -64,10 +64,22 @@ def check_goodbye_in_a_file(process, site):
     assert " cuts=1 " in report(site)[0], report(site)
 
 
+def check_only_a_bye_is_deliberate(process, site):
+    rng = random.Random(2)
+    lookalikes = [b"DELETE BYE\n", b"FINISH GOODBYE\r\n", part(0, b"BYE\n"), part(0, b"\nBYE\r\n")]
+    for _ in range(30):
+        requests = [draw_request(rng) for _ in range(rng.randint(1, 5))] + [rng.choice(lookalikes)]
+        bye = rng.choice([b"", b"", b"BYE", b"BYE\n", b"BYE\r\n", b"BYE \n", b"BYE\nPING\n"])
+        number, _ = reset_and_report(process, site, b"".join(requests) + bye)
+        is_cut = any(line.startswith(f"cut {number} ") for line in report(site))
+        assert is_cut == (b"\n" not in bye), (requests[-1], bye, is_cut)
+
+
 CHECKS = {
     "limit": check_byte_limit,
     "bytes": check_every_byte_counts,
     "goodbye": check_goodbye_in_a_file,
+    "bye": check_only_a_bye_is_deliberate,
 }
 
 with server(CHECKS) as process:

@@ -4,7 +4,7 @@ import server/listener { Connection, EndReason }
 import ./history { Break, ConnectionId, Meter, Status }
 import ./live { Gauge, Live }
 import ./names { Name }
-import ./protocol
+import ./protocol { Skimmer }
 
 pub unique type Link {
   pub readonly site: Name,
@@ -12,6 +12,7 @@ pub unique type Link {
   pub readonly gauge: Gauge,
   opened_at: MonotonicTime,
   unconfirmed_bytes: Size = 0,  // What has been sent since the caller was last heard from.
+  body_left: Size = 0,          // What's still to be read of a part.
 } cleanup Live.remove(site, id)
 
 pub fn Link.new(site: Name, id: ConnectionId, opened_at: MonotonicTime, meter: Meter) -> Link {
@@ -32,9 +33,11 @@ pub fn Link.read_line(edit self, edit connection: Connection) -> List<u8> {
 
 pub fn Link.read_body(edit self, edit connection: Connection, size: Size) -> List<u8> {
   var body = List<u8>()
-  while body.size < size {
+  @body_left = size
+  while @body_left > 0 {
     if connection.buffered_size() == 0 { @wait_for_input(edit connection, is_mid_request: true) }
-    body.append(connection.read_some(size - body.size))
+    body.append(connection.read_some(@body_left))
+    @body_left = size - body.size
   }
 
   body
@@ -88,16 +91,18 @@ pub fn Link.ending(edit self, connection: Connection, reason: EndReason) -> Stat
 // A reset can fail one of our writes while input is still waiting to be read. This counts that
 // input, and returns whether it has a BYE, as it does if the caller left without its replies.
 fn Link.read_leftovers(edit self, connection: Connection) -> Bool {
-  var tail = copy connection.buffered()
-  while Net.read_some(connection.socket, edit tail, 64 << 10) is :ok(size) and size > 0 {
+  var skimmer = Skimmer(@body_left), input = List<u8>()
+  skimmer.add(connection.buffered())
+  while Net.read_some(connection.socket, edit input, 64 << 10) is :ok(size) and size > 0 {
     // There's no telling when these bytes arrived, so they prove no greater age.
     meter = Meter { ..@gauge.meter, stamp: Live.next_stamp(), bytes: @gauge.meter.bytes + size }
     @set_gauge(Gauge { ..@gauge, meter, is_mid_request: true })
-    tail = copy tail.last_items("BYE\r\n".size)
+    skimmer.add(input)
+    input.clear()
     if not tasks.yield_now() { break }
   }
 
-  tail.ends_with("BYE\n") or tail.ends_with("BYE\r\n")
+  skimmer.has_bye
 }
 
 // Says how a connection ended, from the listener's reason. A connection that's silent between

@@ -59,6 +59,31 @@ pub fn parse_query(line: [u8]) -> Query? {
   }
 }
 
+// Follows requests that won't be answered, to see whether one of them is BYE.
+pub type Skimmer { body_left: Size, line: List<u8> = [], pub readonly has_bye: Bool = false }
+
+// The input begins with the last `body_left` bytes of a part.
+pub fn Skimmer.new(body_left: Size) -> Skimmer { Skimmer { body_left } }
+
+pub fn Skimmer.add(edit self, input: [u8]) {
+  for byte in input {
+    if @body_left > 0 {
+      @body_left -= 1
+    } else if byte == '\n' {
+      @end_line()
+    } else if @line.size < max_line_size {
+      @line.push(byte)
+    }
+  }
+}
+
+fn Skimmer.end_line(edit self) {
+  line = replace(edit @line, [])
+  request = parse_request(line) catch :bad { return }
+  if request is none { @has_bye = true }
+  if request is some(:part(_, span, _)) { @body_left = span.size() }
+}
+
 fn part_span(start: Size, size: Size) -> Span {
   if size == 0 or size > max_part_size { fail Rejection.bad }
   end = Offset.of(start + size) else fail Rejection.bad

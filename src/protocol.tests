@@ -25,3 +25,11 @@ test "any numbers in a part are either refused or read exactly" (offset: Int, si
   request = parse_request("PART a {offset} {size} {digest}") catch :bad { return }
   expect request is some(:part(_, span, _)) and span.start == offset and span.size() == size
 }
+
+test "a skimmer finds a BYE among requests and never in a part, however the input is split" {
+  lookalikes = "BYE\nPART a 0 5 {digest}\r\n\nBYE\nDELETE BYE\n{"x".repeat(600)}BYE\n"
+  (last, is_bye) = each(("", false), ("BYE", false), ("BYE\n", true), ("BYE\r\nPI", true))
+  var skimmer = Skimmer(body_left: 4)
+  for chunk in (lookalikes + last).bytes.chunks(each(1, 7, 1_000)) { skimmer.add(chunk) }
+  expect skimmer.has_bye == is_bye
+}

@@ -244,6 +244,18 @@ test "parts are sized by the speed of sending, whatever pauses come between them
   })
 }
 
+test "a caller that checks on many uploads before it resumes one isn't cut by its next part" {
+  with_server(() => {
+    for name in ["a", "b"] { cut_at_age(name, 20s) }
+    gateway = Gateway { max_age_ms: 20_000 }
+    var wire = open_wire(1)
+    for _ in 0..60 { _ = begin("1", filler(1_000_000)) }
+    expect wire.carry(gateway, part_request(0, filler(1_000)))
+    expect field(wire.advice, "handover") == "no"
+    expect wire.carry(gateway, part_request(1_000, filler(number(wire.advice, "part"))))
+  })
+}
+
 test "cuts and survivors both outlast a power loss and a clock that's set back" {
   with_server(() => {
     for name in ["a", "b"] { cut_at_age(name, 20s) }

@@ -4,8 +4,8 @@ import net
 import sha256
 import tasks
 import server/scenarios {
-  checkpoint, close, kill, move_clock, power_loss, read_file, read_file_bytes, send_sigterm, start,
-  wait, write_bytes, write_bytes_until,
+  checkpoint, close, kill, move_clock, power_loss, read_file, read_file_bytes, send_sigterm,
+  set_disk_fault, start, wait, write_bytes, write_bytes_until,
 }
 
 with scenarios
@@ -228,12 +228,19 @@ test "a pause that was survived still counts after shorter ones" {
   })
 }
 
-test "parts are sized by the speed of sending, whatever pauses come between them" {
+test "parts are sized by the speed of sending, whatever comes before them" {
   with_server(() => {
     for name in ["a", "b"] { cut_at_age(name, 20s) }
     var wire = open_wire(1)
-    _ = begin("1", filler(200_000))
+    for _ in 0..each(1, 60) { _ = begin("1", filler(200_000)) }
     wait(each(0s, 10s))
+    if each(false, true) {
+      // The part is sent ahead, and much of it arrives while the server is busy.
+      set_disk_fault(:slow(1s))
+      _ = write_bytes("1", "PING\n", 50ms)
+      set_disk_fault(:ok)
+    }
+
     started_at = checkpoint().at
     expect wire.carry(Gateway {}, part_request(0, filler(20_000)))
     sending_ms = checkpoint().at - started_at

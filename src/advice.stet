@@ -149,10 +149,11 @@ fn aim_from(low: Size, suspect: Suspect) -> Size? {
 }
 
 fn latest_speed(records: [Record]) -> Size {
-  samples =
-    records.filter(record => record.meter.bytes >= min_speed_sample and record.meter.sending_us > 0)
+  samples = records.filter(
+    record => record.meter.sending_bytes >= min_speed_sample and record.meter.sending_us > 0
+  )
   latest = samples.max_by(record => record.meter.stamp) else return assumed_speed
-  latest.meter.bytes * 1000 / latest.meter.sending_us.ceil_div(1000)
+  latest.meter.sending_bytes * 1000 / latest.meter.sending_us.ceil_div(1000)
 }
 
 pub fn Advice.is_handover_due(self, meter: Meter) -> Bool {

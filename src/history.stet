@@ -11,7 +11,9 @@ pub data Meter {
   age_ms: Size = 0,
   bytes: Size = 0,  // In both directions.
   longest_idle_ms: Size = 0,
-  sending_us: Size = 0,  // How long its requests took to arrive, which gives its speed.
+  // These give its speed: the bytes whose arrival could be timed, and how long they took.
+  sending_us: Size = 0,
+  sending_bytes: Size = 0,
 }
 
 // The moment when a connection was found to be gone.

@@ -56,18 +56,24 @@ fn Link.wait_for_input(edit self, edit connection: Connection, is_mid_request: B
   @set_gauge(Gauge { ..@gauge, is_mid_request })
   size_before = connection.buffered_size()
 
+  // The input that ends a pause can't be timed, since there's no telling when it was sent.
+  is_sending = is_mid_request or Net.peek(connection.socket) is :has_input
+
   // Only this wait counts as idle, since input may have been arriving while the server was busy.
   waiting_since = Clock.monotonic()
   connection.fill_buffer()
   now = Clock.monotonic()
   waited = now - waiting_since
+  arrived = connection.buffered_size() - size_before
 
   meter = Meter {
     stamp: Live.next_stamp(),
     age_ms: (now - @opened_at).ms(),
-    bytes: @gauge.meter.bytes + @unconfirmed_bytes + connection.buffered_size() - size_before,
+    bytes: @gauge.meter.bytes + @unconfirmed_bytes + arrived,
     longest_idle_ms: max(@gauge.meter.longest_idle_ms, waited.ms()),
-    sending_us: @gauge.meter.sending_us + if is_mid_request { waited.micros() } else { 0 },
+    sending_us: @gauge.meter.sending_us
+      + if is_sending { (now - @gauge.heard_at).micros() } else { 0 },
+    sending_bytes: @gauge.meter.sending_bytes + if is_sending { arrived } else { 0 },
   }
 
   @unconfirmed_bytes = 0

@@ -29,6 +29,7 @@ pub fn Sample.meter(self, stamp: Size) -> Meter {
     bytes: @bytes,
     longest_idle_ms: @longest_idle.ms(),
     sending_us: @age.micros(),
+    sending_bytes: @bytes,
   }
 }
 

@@ -199,6 +199,16 @@ test "after two cuts at one age, that site alone is told to hand over beforehand
   })
 }
 
+test "a reply that's slow in coming says to hand over if that has fallen due meanwhile" {
+  with_server(() => {
+    for name in ["a", "b"] { cut_at_age(name, 20s) }
+    expect number(hello("c"), "max_age_ms") < 17_000
+    wait(15s)
+    set_disk_fault(:slow(3s))
+    expect field(send("c", "PING"), "handover") == "now"
+  })
+}
+
 test "a limit is dropped as soon as it's outlived, even in the middle of a request" {
   with_server(() => {
     for name in ["a", "b"] { cut_at_age(name, 20s) }

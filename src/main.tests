@@ -209,6 +209,43 @@ test "a reply that's slow in coming says to hand over if that has fallen due mea
   })
 }
 
+type Tenths = Int where 0 <= it <= 80
+type Burst = Int where 1 <= it <= 60
+
+test "each reply says to hand over just if its connection has by then reached what it advises" (
+  pause: Tenths,
+  disk_delay: Tenths,
+  pings: Burst,
+) {
+  with_server(() => {
+    for name in ["a", "b"] {
+      _ = hello(name)
+      wait(8s)
+      _ = write_bytes(name, part_request(0, filler(9_000))[..4_200], 100ms)
+    }
+
+    _ = hello("reporter")
+    for id in 1..=2 { _ = send("reporter", "LOST {id}") }
+    opened_at = checkpoint().at
+    socket = sign_in()
+    wait(pause * 100ms)
+    set_disk_fault(:slow(disk_delay * 100ms / pings))
+    var bytes = "HELLO seaview-0123456789abcdef\n".size + 5 * pings
+    expect Net.write(socket, "PING\n".repeat(pings)) is :sent
+    for _ in 0..pings {
+      reply = read_reply(socket)
+      overdue_ms =
+        checkpoint().at - opened_at - (field(reply, "max_age_ms").to_int() else 1_000_000)
+      excess = bytes - (field(reply, "max_bytes").to_int() else 1_000_000)
+
+      // The caller's reckoning is off by a trip across the network, and by the reply to its HELLO.
+      if overdue_ms > 200 or excess >= 0 { expect field(reply, "handover") == "now" }
+      if overdue_ms < 0 and excess < -100 { expect field(reply, "handover") == "no" }
+      bytes += reply.size
+    }
+  })
+}
+
 test "a limit is dropped as soon as it's outlived, even in the middle of a request" {
   with_server(() => {
     for name in ["a", "b"] { cut_at_age(name, 20s) }
@@ -661,8 +698,12 @@ fn sign_in() -> net.Conn {
 
 fn ask(socket: net.Conn, request: [u8]) -> Text {
   expect Net.write(socket, request) is :sent
+  read_reply(socket)
+}
+
+fn read_reply(socket: net.Conn) -> Text {
   var reply = List<u8>()
-  while not reply.ends_with("\n") { expect Net.read(socket, edit reply, 1_000) is :ok(_) }
+  while not reply.ends_with("\n") { expect Net.read(socket, edit reply, 1) is :ok(_) }
   reply.utf8_lossy()
 }
 
@@ -890,7 +931,6 @@ fn send_as_advised(first_id: Int, gateway: Gateway, start: Int, end: Int) {
 }
 
 type Overshoot = Int where 0 <= it <= 1_400
-type Tenths = Int where 0 <= it <= 80
 
 test "while some LOSTs are on their way, a caller's other connections aren't cut" (
   manner: Manner,

@@ -49,6 +49,18 @@ pub fn Link.send_line(edit self, edit connection: Connection, line: Str) {
   connection.flush()  // A caller that sends ahead still has to hear of a handover in time.
 }
 
+// How far the connection has got by now, if it hasn't been cut since it was last heard from.
+pub fn Link.expected_meter(self) -> Meter {
+  claim any Clock.monotonic returned now { result.age_ms == (now - @opened_at).ms() }
+  claim result.bytes == @gauge.meter.bytes + @unconfirmed_bytes
+
+  Meter {
+    ..@gauge.meter,
+    age_ms: (Clock.monotonic() - @opened_at).ms(),
+    bytes: @gauge.meter.bytes + @unconfirmed_bytes,
+  }
+}
+
 fn Link.wait_for_input(edit self, edit connection: Connection, is_mid_request: Bool) {
   // A later reading replaces an earlier one, so it mustn't lose a pause that was survived.
   claim @gauge.meter.longest_idle_ms >= old @gauge.meter.longest_idle_ms

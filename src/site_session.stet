@@ -145,14 +145,14 @@ fn send_reply(edit link: Link, edit connection: Connection, reply: Str) {
   claim before Link.send_line(_, _, line) {
     any history_of(site) returned records {
       site == old link.site
-        and line == with_advice(reply, advice.for_site(records), old link.gauge.meter)
+        and any Link.expected_meter returned meter {
+          line == with_advice(reply, advice.for_site(records), meter)
+        }
     }
   }
 
-  link.send_line(
-    edit connection,
-    with_advice(reply, advice.for_site(history_of(link.site)), link.gauge.meter),
-  )
+  advised = advice.for_site(history_of(link.site))
+  link.send_line(edit connection, with_advice(reply, advised, link.expected_meter()))
 }
 
 fn with_advice(reply: Str, advised: Advice, meter: Meter) -> Text {

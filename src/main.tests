@@ -230,7 +230,7 @@ test "each reply says to hand over just if its connection has by then reached wh
     socket = sign_in()
     wait(pause * 100ms)
     set_disk_fault(:slow(disk_delay * 100ms / pings))
-    var bytes = "HELLO seaview-0123456789abcdef\n".size + 5 * pings
+    var bytes = hello_request.size + 5 * pings
     expect Net.write(socket, "PING\n".repeat(pings)) is :sent
     for _ in 0..pings {
       reply = read_reply(socket)
@@ -272,6 +272,26 @@ test "a pause that was survived still counts after shorter ones" {
     for _ in 0..2 {
       expect number(send("survivor", "PING"), "keepalive_ms") == 300_000
     }
+  })
+}
+
+// Connections 1 and 2 are each lost after 2 s of silence.
+fn with_idle_limit(scenario: fn()) {
+  with_server(() => {
+    for id in 1..=2 { _ = hello("{id}") }
+    wait(2s)
+    _ = hello("reporter")
+    for id in 1..=2 { _ = send("reporter", "LOST {id}") }
+    expect number(send("reporter", "PING"), "keepalive_ms") < 2_000
+    scenario()
+  })
+}
+
+test "a successor that waits before its HELLO has outlived an idle limit" {
+  with_idle_limit(() => {
+    socket = connect()
+    wait(10s)
+    expect number(ask(socket, hello_request), "keepalive_ms") == 300_000
   })
 }
 
@@ -690,9 +710,16 @@ test "quitting an upload with parts sent ahead of their replies isn't blamed on 
 }
 
 // A scene can't reset one of its named connections, so the tests below hold sockets of their own.
-fn sign_in() -> net.Conn {
+fn connect() -> net.Conn {
   :ok(socket) = Net.connect("127.0.0.1", 8090) else panic("can't connect")
-  expect ask(socket, "HELLO seaview-0123456789abcdef\n").starts_with("OK connection=")
+  socket
+}
+
+const hello_request = "HELLO seaview-0123456789abcdef\n"
+
+fn sign_in() -> net.Conn {
+  socket = connect()
+  expect ask(socket, hello_request).starts_with("OK connection=")
   socket
 }
 

@@ -295,6 +295,47 @@ test "a successor that waits before its HELLO has outlived an idle limit" {
   })
 }
 
+test "a silence outlives an idle limit wherever it falls, and whoever is being waited for" {
+  with_idle_limit(() => {
+    socket = connect()
+    requests = [copy hello_request.bytes, begin_request(), part_request(0, photo)]
+    silent = each(0..requests.size)
+    for i, request in requests {
+      // The silence comes before the request, within it, or while the server works on it.
+      at = if i == silent { each(0, 3, request.size - 1, request.size) } else { -1 }
+      if 0 <= at < request.size {
+        expect Net.write(socket, request[..at]) is :sent
+        wait(4s)
+        _ = ask(socket, request[at..])
+      } else {
+        if at == request.size { set_disk_fault(:slow(4s)) }
+        _ = ask(socket, request)
+        set_disk_fault(:ok)
+      }
+    }
+
+    expect number(ask(socket, "PING\n"), "keepalive_ms") == 300_000
+  })
+}
+
+test "a wait for a reply isn't a silence if the caller sends meanwhile, or isn't heard again" {
+  with_idle_limit(() => {
+    socket = sign_in()
+    set_disk_fault(:slow(4s))
+    expect Net.write(socket, "PING\n") is :sent
+    wait(500ms)
+    set_disk_fault(:ok)
+    pings = each(0, 8)
+    for _ in 0..pings {
+      expect Net.write(socket, "PING\n") is :sent
+      wait(500ms)
+    }
+
+    for _ in 0..=pings { expect number(read_reply(socket), "keepalive_ms") < 2_000 }
+    expect report_on().contains("\nsuspect idle_ms=")
+  })
+}
+
 test "parts are sized by the speed of sending, whatever comes before them" {
   with_server(() => {
     for name in ["a", "b"] { cut_at_age(name, 20s) }

@@ -11,24 +11,33 @@ pub unique type Link {
   pub readonly id: ConnectionId,
   pub readonly gauge: Gauge,
   opened_at: MonotonicTime,
-  unconfirmed_bytes: Size = 0,  // What has been sent since the caller was last heard from.
-  body_left: Size = 0,          // What's still to be read of a part.
+  replied_at: MonotonicTime,
+  // These count once the caller is heard from again: what it has been sent, and the longest silence
+  // while it waited for a reply.
+  unconfirmed_bytes: Size = 0,
+  unconfirmed_idle: Duration = 0s,
+  body_left: Size = 0,  // What's still to be read of a part.
 } cleanup Live.remove(site, id)
 
 pub fn Link.new(site: Name, id: ConnectionId, opened_at: MonotonicTime, meter: Meter) -> Link {
   gauge = Gauge { meter, heard_at: opened_at + Duration.from_ms(meter.age_ms) }
   Live.put(site, id, gauge)
-  Link { site, id, gauge, opened_at }
+  Link { site, id, gauge, opened_at, replied_at: opened_at }
 }
 
 pub fn Link.read_line(edit self, edit connection: Connection) -> List<u8> {
-  while not connection.buffered().has('\n') {
-    // The extra byte may be the CR of a line's ending.
-    if connection.buffered_size() > protocol.max_line_size + 1 { fail EndReason.too_long }
+  while not has_line(connection) {
     @wait_for_input(edit connection, is_mid_request: connection.buffered_size() > 0)
   }
 
   connection.read_line(protocol.max_line_size)
+}
+
+// Whether a line can be read without waiting. The extra byte may be the CR of its ending.
+pub fn has_line(connection: Connection) -> Bool {
+  if connection.buffered().has('\n') { return true }
+  if connection.buffered_size() > protocol.max_line_size + 1 { fail EndReason.too_long }
+  false
 }
 
 pub fn Link.read_body(edit self, edit connection: Connection, size: Size) -> List<u8> {
@@ -44,9 +53,16 @@ pub fn Link.read_body(edit self, edit connection: Connection, size: Size) -> Lis
 }
 
 pub fn Link.send_line(edit self, edit connection: Connection, line: Str) {
+  // If input has arrived while the server was busy, there's no telling how long the silence was.
+  if Net.peek(connection.socket) is :quiet {
+    silence = Clock.monotonic() - max(@gauge.heard_at, @replied_at)
+    @unconfirmed_idle = max(@unconfirmed_idle, silence)
+  }
+
   @unconfirmed_bytes += line.size + 1
   connection.send("{line}\n")
   connection.flush()  // A caller that sends ahead still has to hear of a handover in time.
+  @replied_at = Clock.monotonic()
 }
 
 // How far the connection has got by now, if it hasn't been cut since it was last heard from.
@@ -71,24 +87,23 @@ fn Link.wait_for_input(edit self, edit connection: Connection, is_mid_request: B
   // The input that ends a pause can't be timed, since there's no telling when it was sent.
   is_sending = is_mid_request or Net.peek(connection.socket) is :has_input
 
-  // Only this wait counts as idle, since input may have been arriving while the server was busy.
   waiting_since = Clock.monotonic()
   connection.fill_buffer()
   now = Clock.monotonic()
-  waited = now - waiting_since
+  idle = max(now - waiting_since, @unconfirmed_idle)
   arrived = connection.buffered_size() - size_before
 
   meter = Meter {
     stamp: Live.next_stamp(),
     age_ms: (now - @opened_at).ms(),
     bytes: @gauge.meter.bytes + @unconfirmed_bytes + arrived,
-    longest_idle_ms: max(@gauge.meter.longest_idle_ms, waited.ms()),
+    longest_idle_ms: max(@gauge.meter.longest_idle_ms, idle.ms()),
     sending_us: @gauge.meter.sending_us
       + if is_sending { (now - @gauge.heard_at).micros() } else { 0 },
     sending_bytes: @gauge.meter.sending_bytes + if is_sending { arrived } else { 0 },
   }
 
-  @unconfirmed_bytes = 0
+  (@unconfirmed_bytes, @unconfirmed_idle) = (0, 0s)
   @set_gauge(Gauge { meter, heard_at: now })
 }
 

@@ -16,13 +16,15 @@ import ./rejection { Rejection }
 import ./state { database, history_of }
 import ./upload { Digest, Upload, UploadSize }
 
-// Takes over a connection whose HELLO has just been read, with `bytes` received so far.
+// Takes over a connection whose HELLO has just been read. `bytes` and `longest_idle` are what it
+// has carried and survived so far.
 pub fn serve(
   edit connection: Connection,
   photos: Photos,
   site: Name,
   opened_at: MonotonicTime,
   bytes: Size,
+  longest_idle: Duration,
 ) {
   // **Reporting.** A connection is only reported lost or closed if this caller has said so of that
   // very connection, which is one of its own site's.
@@ -52,7 +54,13 @@ pub fn serve(
   ]
   claim never uses Logbook.note except [open_record, report_lost, report_closed, save]
 
-  meter = Meter { stamp: Live.next_stamp(), age_ms: (Clock.monotonic() - opened_at).ms(), bytes }
+  meter = Meter {
+    stamp: Live.next_stamp(),
+    age_ms: (Clock.monotonic() - opened_at).ms(),
+    bytes,
+    longest_idle_ms: longest_idle.ms(),
+  }
+
   id = open_record(site, meter)
   var link = Link(site, id, opened_at, meter)
   answer_until_bye(edit link, edit connection, photos) catch e {

@@ -3,6 +3,7 @@ import net
 import server/listener
 import ./access { Access }
 import ./advice { max_part_size }
+import ./link
 import ./photos { Photos }
 import ./protocol
 import ./rejection { Rejection }
@@ -35,7 +36,7 @@ pub fn handle_connection(edit connection: listener.Connection, access: Access, p
 
 fn serve(edit connection: listener.Connection, access: Access, photos: Photos) {
   // A caller is served as the site, or as the staff, that its token belongs to.
-  claim before site_session.serve(_, _, site, _, _) {
+  claim before site_session.serve(_, _, site, _, _, _) {
     any Access.identify returned caller { caller == :site(site) }
   }
 
@@ -44,6 +45,7 @@ fn serve(edit connection: listener.Connection, access: Access, photos: Photos) {
   opened_at = Clock.monotonic()
   connection.idle_timeout = hello_timeout
   connection.mark_idle()
+  longest_idle = wait_for_hello(edit connection)
   hello = connection.read_line(protocol.max_line_size)
   caller = access.identify(connection.socket, protocol.parse_hello(hello))
   connection.idle_timeout = options.idle_timeout
@@ -52,9 +54,21 @@ fn serve(edit connection: listener.Connection, access: Access, photos: Photos) {
     :site(site) => {
       ending_size = if connection.had_crlf { 2 } else { 1 }
       received = hello.size + ending_size + connection.buffered_size()
-      site_session.serve(edit connection, photos, site, opened_at, received)
+      site_session.serve(edit connection, photos, site, opened_at, received, longest_idle)
     }
   }
+}
+
+// Waits until the first line has arrived, and returns the longest pause on the way.
+fn wait_for_hello(edit connection: listener.Connection) -> Duration {
+  var longest = 0s
+  while not link.has_line(connection) {
+    waiting_since = Clock.monotonic()
+    connection.fill_buffer()
+    longest = max(longest, Clock.monotonic() - waiting_since)
+  }
+
+  longest
 }
 
 // Says why the server is closing a connection, so that the caller doesn't take it for a cut.

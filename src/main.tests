@@ -78,6 +78,18 @@ test "a connection is closed unless it begins with a known token" {
   })
 }
 
+test "a stranger has 30 s to say HELLO, however it spreads out its bytes" {
+  with_server(() => {
+    (packet, packets) = each(("", 1), ("H", 1), ("H", 2), ("H", 29))
+    for _ in 0..packets {
+      expect not write_bytes("stranger", packet, 29s / packets).is_closed()
+    }
+
+    reply = write_bytes("stranger", "", 3s)
+    expect reply.bytes() == "BYE silent\n" and reply.is_closed()
+  })
+}
+
 // ## How connections end
 
 test "a site can speak only of its own earlier connections" {

@@ -1,5 +1,6 @@
 // Handles one connection, from its HELLO to its end.
 import net
+import tasks
 import server/listener
 import ./access { Access }
 import ./advice { max_part_size }
@@ -43,12 +44,10 @@ fn serve(edit connection: listener.Connection, access: Access, photos: Photos) {
   claim before staff_session.serve(_, _) { Access.identify returned :staff }
 
   opened_at = Clock.monotonic()
-  connection.idle_timeout = hello_timeout
   connection.mark_idle()
-  longest_idle = wait_for_hello(edit connection)
+  longest_idle = tasks.limit_waits(hello_timeout, () => wait_for_hello(edit connection))
   hello = connection.read_line(protocol.max_line_size)
   caller = access.identify(connection.socket, protocol.parse_hello(hello))
-  connection.idle_timeout = options.idle_timeout
   match caller {
     :staff => staff_session.serve(edit connection, access.site_names())
     :site(site) => {

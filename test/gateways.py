@@ -135,6 +135,15 @@ def check_quitting(site):
     assert [line.split()[:2] for line in breaks] == [["break", str(n)] for n in range(1, 11)], breaks
 
 
+def cuts_after_upload(site, uploader, size):
+    with open(f"{site}.jpg", "wb") as file:
+        file.write(bytes(size))
+    uploader.upload(file.name)
+    uploader.connection.leave()
+    wait_until_closed(site)
+    return [line.split()[1] for line in report(site) if line.startswith("cut ")]
+
+
 def check_interrupted_report(site):
     # The first successor breaks before it can say LOST, so the next one has two losses to report.
     uploader = Uploader(Gateway("reset", max_bytes=300_000).address, token(site))
@@ -147,13 +156,24 @@ def check_interrupted_report(site):
         return connection
 
     uploader.connect = connect_and_break
-    with open(f"{site}.jpg", "wb") as file:
-        file.write(bytes(500_000))
-    uploader.upload(file.name)
-    uploader.connection.leave()
-    wait_until_closed(site)
-    cuts = [line.split()[1] for line in report(site) if line.startswith("cut ")]
-    assert cuts == ["1", "2"], report(site)
+    assert cuts_after_upload(site, uploader, 500_000) == ["1", "2"], report(site)
+
+
+def check_refused_successor(site):
+    # Each handover's first try is refused, while the old connection is still fine.
+    uploader = Uploader(Gateway("reset", max_bytes=300_000).address, token(site))
+    connect, refused = uploader.connect, set()
+
+    def connect_at_second_try():
+        old = uploader.connection.fields
+        if old["handover"] == "now" and old["connection"] not in refused:
+            refused.add(old["connection"])
+            raise ConnectionRefusedError
+        return connect()
+
+    uploader.connect = connect_at_second_try
+    cuts = cuts_after_upload(site, uploader, 1_500_000)
+    assert refused and cuts == ["1", "2"], report(site)
 
 
 CHECKS = {
@@ -165,6 +185,7 @@ CHECKS = {
     "deliberate": check_deliberate_closes,
     "quitting": check_quitting,
     "interrupted": check_interrupted_report,
+    "refused": check_refused_successor,
 }
 
 with server(CHECKS), concurrent.futures.ThreadPoolExecutor(len(CHECKS)) as pool:

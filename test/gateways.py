@@ -176,6 +176,26 @@ def check_refused_successor(site):
     assert refused and cuts == ["1", "2"], report(site)
 
 
+def check_own_failures(site):
+    # Each step of an upload fails in turn, though nothing is wrong with the connection.
+    for failing in range(3):
+        uploader = Uploader(SERVER, token(site))
+        receive, replies = uploader.connection.receive, []
+
+        def receive_and_fail():
+            replies.append(receive())
+            if len(replies) == failing + 1:
+                raise OSError("the photo's disk failed")
+            return replies[-1]
+
+        uploader.connection.receive = receive_and_fail
+        assert cuts_after_upload(site, uploader, 1_000) == [], report(site)
+        assert len(replies) > failing + 1
+        cleaner = Connection(SERVER, token(site))
+        cleaner.ask(f"DELETE {site}.jpg")
+        cleaner.leave()
+
+
 CHECKS = {
     "reset": check_byte_limit,
     "close": check_byte_limit,
@@ -185,6 +205,7 @@ CHECKS = {
     "deliberate": check_deliberate_closes,
     "quitting": check_quitting,
     "interrupted": check_interrupted_report,
+    "own": check_own_failures,
     "refused": check_refused_successor,
 }
 

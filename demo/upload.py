@@ -3,6 +3,7 @@
 
     TOKEN=… demo/upload.py HOST:PORT FILE…
 """
+import contextlib
 import hashlib
 import os
 import socket
@@ -21,17 +22,28 @@ class Connection:
         self.socket = socket.create_connection(address, timeout)
         self.replies = self.socket.makefile("rb")
         self.fields = {}  # The latest value of each name=value word in the replies.
+        self.is_broken = False
         self.ask(f"HELLO {token}")
+
+    @contextlib.contextmanager
+    def noting_breaks(self):
+        try:
+            yield
+        except OSError:
+            self.is_broken = True
+            raise
 
     def send(self, line, body=b""):
         rest = memoryview(line.encode() + b"\n" + body)
-        while rest:  # Unlike sendall, this times out only when nothing is moving.
-            rest = rest[self.socket.send(rest):]
+        with self.noting_breaks():
+            while rest:  # Unlike sendall, this times out only when nothing is moving.
+                rest = rest[self.socket.send(rest):]
 
     def receive(self):
-        line = self.replies.readline().decode()
-        if not line.endswith("\n") or line.startswith(("BYE", "ERR down")):
-            raise ConnectionError(line)
+        with self.noting_breaks():
+            line = self.replies.readline().decode()
+            if not line.endswith("\n") or line.startswith(("BYE", "ERR down")):
+                raise ConnectionError(line)
         self.fields.update(word.split("=") for word in line.split() if "=" in word)
         if line.startswith("ERR"):
             raise Rejected(line.split()[1])
@@ -71,8 +83,10 @@ class Uploader:
             digest = hashlib.file_digest(file, "sha256").hexdigest()
             while True:
                 try:
-                    if self.failures_in_a_row:
+                    # The failure may have been the file's or a successor's, and that's no cut.
+                    if self.connection.is_broken:
                         self.replace_lost_connection()
+                    self.hand_over_if_due()
                     return self.resume(file, os.path.basename(path), os.path.getsize(path), digest)
                 except OSError:
                     if self.failures_in_a_row == MAX_FAILURES_IN_A_ROW:

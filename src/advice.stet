@@ -27,6 +27,9 @@ pub fn for_site(records: [Record]) -> Advice {
   claim result.keepalive_ms == 300_000 or is_warranted(result.keepalive_ms, records, :idle)
   claim if result.max_age_ms is none and result.max_bytes is none { result.part_size == 1 << 20 }
 
+  // **Handing over.** The advice stays short of every suspected limit.
+  claim every suspect in limits.all_suspects(records) { result.stays_short_of(suspect) }
+
   // **Few cuts.** Whichever limit is the true one, only so many of its cuts can be on record before
   // the advice is under it. That holds whatever other cuts there are.
   claim every limit: Size {
@@ -73,14 +76,7 @@ spec fn has_cut_enough(records: [Record], kind: Kind, limit: Int) -> Bool {
 }
 
 fn advise(suspects: [Suspect], speed: Size) -> Advice {
-  // **Handing over.** The advice stays short of every suspected limit.
-  claim every suspect in suspects {
-    match suspect.kind {
-      :age => result.max_age_ms is some(age) and is_short_of(age, suspect)
-      :bytes => result.max_bytes is some(bytes) and bytes + result.part_size < suspect.low
-      :idle => is_short_of(result.keepalive_ms, suspect)
-    }
-  }
+  claim every suspect in suspects { result.stays_short_of(suspect) }
 
   // It's also within each one's budget, which may be lower still.
   claim every suspect in suspects {
@@ -108,6 +104,14 @@ fn advise(suspects: [Suspect], speed: Size) -> Advice {
   if max_bytes is some(bytes) { part_size = min(part_size, bytes / parts_per_connection) }
   if tightest_budget(suspects, :idle) is some(idle_ms) { keepalive_ms = min(keepalive_ms, idle_ms) }
   Advice { part_size, keepalive_ms, max_age_ms, max_bytes }
+}
+
+spec fn Advice.stays_short_of(self, suspect: Suspect) -> Bool {
+  match suspect.kind {
+    :age => @max_age_ms is some(age) and is_short_of(age, suspect)
+    :bytes => @max_bytes is some(bytes) and bytes + @part_size < suspect.low
+    :idle => is_short_of(@keepalive_ms, suspect)
+  }
 }
 
 // An amount is well under the most that the limit can be, and if that's known to within a quarter,

@@ -64,6 +64,7 @@ pub fn Catalog.begin(edit self, key: UploadKey, size: UploadSize, digest: Digest
 // Saves a later stage of an upload that has begun.
 pub fn Catalog.update(edit self, key: UploadKey, take later: Upload) {
   claim changes_only(old self, self, key)
+  claim if succeeds { @uploads.row((key.site, key.name)) == later }
 
   if @get(key).size != later.size { panic("an upload keeps the size that it reserved") }
   @uploads.put((key.site, key.name), later)
@@ -71,6 +72,7 @@ pub fn Catalog.update(edit self, key: UploadKey, take later: Upload) {
 
 pub fn Catalog.remove(edit self, key: UploadKey) {
   claim changes_only(old self, self, key)
+  claim if succeeds { @uploads.row((key.site, key.name)) is none }
 
   size = @get(key).size
   reserved = @reserved_bytes.get(key.site) else panic("beginning an upload reserves its size")

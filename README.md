@@ -82,8 +82,8 @@ What a whole run costs is only tested. In drawn runs, a caller that obeys is cut
 - A connection is only reported lost when a caller of its own site has sent `LOST` with its number. A `LOST` that gets `OK` has been applied to that record, and changes no other, though the stalest may be forgotten.
 
 **Uploads**
-- In an upload's record, each byte is committed once however parts overlap, and a part commits all that's new in it. Only those new pieces are written, each at its own offset, and a part is saved as committed only after a sync of the file. That no piece is left unwritten, and the lock that connections take turns at, are only tested.
-- An upload is published only if its record has no gaps and has been matched with the digest that was worked out for its file. A `FINISH` that succeeds has moved the file, or synced an earlier move. The hashing itself is only tested.
+- In an upload's record, each byte is committed once however parts overlap, and a part commits all that's new in it. Only those new pieces are written, each at its own offset, and a part is saved as committed only after a sync of the file. That no piece is left unwritten or unrecorded, and the lock that connections take turns at, are only tested.
+- An upload is published only if its record has no gaps and has been matched with the digest that was worked out for its file. A `FINISH` that succeeds has moved the file, or synced the folder that an earlier one moved it to. It doesn't check that the file is still there. The hashing itself is only tested, and so is refusing a late `DELETE`.
 
 **Who may do what**
 - A caller is served as the site that its token was found to belong to. Its history and its uploads are looked up and changed under that site's name, and such a change leaves every other site's records, uploads and quota alone. Only staff get reports. Checking tokens is only tested, and so is that each site's files have folders of their own.

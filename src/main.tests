@@ -1044,7 +1044,7 @@ test "while some LOSTs are on their way, a caller's other connections aren't cut
   })
 }
 
-// This is where rule 7 gives way to rule 1. NOTES.md has the question.
+// This is where rule 7 of NOTES.md gives way to rule 1.
 test "a close or a silence past the other cuts lifts the advice until its LOST arrives" {
   with_server(() => {
     cut_together([50_000, 50_000, 53_000], each(:closes, :goes_silent))

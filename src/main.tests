@@ -625,6 +625,78 @@ test "whatever fails in a deletion, the name can then be used for another photo"
   })
 }
 
+// ## Requests that say which photo they mean
+
+const old_photo = "AAAAAAAA"
+const new_photo = "BBBBBBBB"
+
+fn without_advice(reply: Str) -> Text { reply.cut_text(" part=").0.trim_end() }
+
+// Sends a FINISH or a DELETE that's meant for that photo.
+fn ask_about(connection: Str, command: Str, meant: Str) -> Text {
+  without_advice(send(connection, "{command} pool.jpg {digest_of(meant)}"))
+}
+
+fn send_part_of(connection: Str, meant: Str, offset: Int, contents: Str) -> Text {
+  line = "PART pool.jpg {offset} {contents.size} {digest_of(contents)} {digest_of(meant)}"
+  without_advice(write_bytes(connection, "{line}\n{contents}", 10s).bytes().utf8_lossy())
+}
+
+fn with_two_connections(scenario: fn()) {
+  with_server(() => {
+    for name in ["1", "2"] { _ = hello(name) }
+    scenario()
+  })
+}
+
+test "a late DELETE or FINISH of the old photo leaves its replacement alone" {
+  with_two_connections(() => {
+    expect upload_whole("1", old_photo).starts_with("OK")
+    expect ask_about("2", "DELETE", old_photo) == "OK"
+    expect upload_whole("2", new_photo).starts_with("OK")
+
+    for command in ["DELETE", "FINISH"] {
+      expect ask_about("1", command, old_photo) == "ERR conflict"
+    }
+
+    expect ask_about("1", "FINISH", new_photo) == "OK" and published() == new_photo
+    expect send("1", "DELETE pool.jpg").starts_with("OK") and published() is none
+  })
+}
+
+test "a late part of the old photo doesn't land in its replacement" {
+  with_two_connections(() => {
+    _ = begin("1", old_photo)
+    expect send("2", "LOST 1").starts_with("OK")
+    expect ask_about("2", "DELETE", old_photo) == "OK"
+    _ = begin("2", new_photo)
+    expect send_part_of("2", new_photo, 4, "BBBB") == "OK committed=4 missing=4"
+
+    expect send_part_of("1", old_photo, 0, "AAAA") == "ERR conflict"
+    expect send_part_of("1", new_photo, 0, "BBBB") == "OK committed=4 missing=0"
+    expect send_part_of("2", new_photo, 0, "BBBB") == "OK committed=0 missing=0"
+    expect ask_about("2", "FINISH", new_photo) == "OK" and published() == new_photo
+    for meant in [old_photo, new_photo] {
+      expect ask_about("1", "DELETE", meant) == "ERR abandoned"
+    }
+  })
+}
+
+test "a conflict comes after what's wrong with a request, and before the upload's own state" {
+  with_two_connections(() => {
+    _ = begin("1", new_photo)
+    expect send("1", "FINISH other.jpg {digest_of(old_photo)}").starts_with("ERR missing ")
+    expect ask_about("1", "FINISH", old_photo) == "ERR conflict"
+    expect ask_about("1", "FINISH", new_photo) == "ERR incomplete"
+    expect send_part_of("1", old_photo, 6, "BBBB") == "ERR conflict"
+    expect send_part_of("1", new_photo, 6, "BBBB") == "ERR range"
+
+    damaged = "PART pool.jpg 0 4 {digest_of("AAAA")} {digest_of(old_photo)}\nAAA"
+    expect send("1", damaged).starts_with("ERR digest ")
+    expect send("1", "FINISH pool.jpg {digest_of(new_photo)[..63]}") == "ERR bad"
+  })
+}
+
 // ## A whole upload through a gateway
 
 // It silently drops whatever a connection sends past either limit.

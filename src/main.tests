@@ -637,9 +637,13 @@ fn ask_about(connection: Str, command: Str, meant: Str) -> Text {
   without_advice(send(connection, "{command} pool.jpg {digest_of(meant)}"))
 }
 
+fn part_of(meant: Str, offset: Int, contents: Str) -> Text {
+  "PART pool.jpg {offset} {contents.size} {digest_of(contents)} {digest_of(meant)}\n{contents}"
+}
+
 fn send_part_of(connection: Str, meant: Str, offset: Int, contents: Str) -> Text {
-  line = "PART pool.jpg {offset} {contents.size} {digest_of(contents)} {digest_of(meant)}"
-  without_advice(write_bytes(connection, "{line}\n{contents}", 10s).bytes().utf8_lossy())
+  reply = write_bytes(connection, part_of(meant, offset, contents), 10s)
+  without_advice(reply.bytes().utf8_lossy())
 }
 
 fn with_two_connections(scenario: fn()) {
@@ -694,6 +698,52 @@ test "a conflict comes after what's wrong with a request, and before the upload'
     damaged = "PART pool.jpg 0 4 {digest_of("AAAA")} {digest_of(old_photo)}\nAAA"
     expect send("1", damaged).starts_with("ERR digest ")
     expect send("1", "FINISH pool.jpg {digest_of(new_photo)[..63]}") == "ERR bad"
+  })
+}
+
+type Step = first_half | second_half | finish | delete
+
+fn Step.request(self, meant: Str) -> Text {
+  match self {
+    :first_half => part_of(meant, 0, meant[..4])
+    :second_half => part_of(meant, 4, meant[4..])
+    :finish => "FINISH pool.jpg {digest_of(meant)}\n"
+    :delete => "DELETE pool.jpg {digest_of(meant)}\n"
+  }
+}
+
+// Sends all of the requests at once, and then reads their replies.
+fn ask_ahead(socket: net.Conn, requests: [Text]) -> List<Text> {
+  expect Net.write(socket, requests.join("")) is :sent
+  requests.map(_ => without_advice(read_reply(socket)))
+}
+
+test "however the old photo's requests overlap with its replacement, they change none of it" (
+  late: [[Step; 3]; 3],
+) {
+  with_two_connections(() => {
+    _ = begin("1", old_photo)
+    _ = send_part("1", 0, old_photo[..4])
+    replacing = [Step.delete.request(old_photo), "BEGIN pool.jpg 8 {digest_of(new_photo)}\n"]
+      + [Step.first_half, :second_half, :finish].map(step => step.request(new_photo))
+
+    (replies, _) = simulate(
+      only: [],
+      () => tasks.all(
+        () => ask_ahead(sign_in(), replacing),
+        () => tasks.map(
+          late,
+          steps => ask_ahead(sign_in(), steps.map(it => it.request(old_photo))),
+        ),
+      ),
+    )
+    expect replies[0] is "OK" | "ERR missing"  // Another DELETE may have got there first.
+    expect replies[1..]
+      == ["OK gaps=0-8", "OK committed=4 missing=4", "OK committed=4 missing=0", "OK"]
+
+    afterwards = ask_ahead(sign_in(), Step.all.map(step => step.request(old_photo)))
+    expect afterwards.all(reply => reply == "ERR conflict") and published() == new_photo
+    expect field(begin("1", new_photo), "gaps") == "none"
   })
 }
 

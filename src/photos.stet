@@ -32,7 +32,13 @@ pub data Receipt { committed: Size, missing: Size }
 
 // The whole part has arrived before the lock is taken, so a connection that's cut partway through
 // one doesn't hold up its successor.
-pub fn Photos.commit_part(self, key: UploadKey, part: Span, contents: [u8]) -> Receipt {
+pub fn Photos.commit_part(
+  self,
+  key: UploadKey,
+  meant: Digest?,
+  part: Span,
+  contents: [u8],
+) -> Receipt {
   require contents.size == part.size()
 
   // A part counts as committed only after it has been synced.
@@ -49,11 +55,11 @@ pub fn Photos.commit_part(self, key: UploadKey, part: Span, contents: [u8]) -> R
   }
 
   claim before Catalog.get(_, used) { used == key }
-  claim before save(used, _) { used == key }
-  claim before Photos.incoming(_, used) { used == key }
+  claim before save(used, _) { may_change(used, key, meant) }
+  claim before Photos.incoming(_, used) { may_change(used, key, meant) }
 
-  while_locked(key, () => {
-    var draft = database.state().catalog.get(key)
+  while_locked(key, meant, found => {
+    var draft = found
     if part.end > draft.size { fail Rejection.range }
     pieces = draft.commit(part)
     if draft.gaps.size > max_gaps { fail Rejection.scattered }
@@ -74,18 +80,18 @@ pub fn Photos.commit_part(self, key: UploadKey, part: Span, contents: [u8]) -> R
 
 // Publishes an upload if it's whole. One that doesn't match its digest starts again from nothing,
 // since there's no telling which part is wrong. It's safe to repeat after a crash at any point.
-pub fn Photos.finish(self, key: UploadKey) {
+pub fn Photos.finish(self, key: UploadKey, meant: Digest?) {
   // It's the assembled file whose digest is checked.
   claim before Upload.verify(_, actual) { digest_of_file(@incoming(key)) returned actual }
   claim if succeeds { Photos.publish returned _ }
 
   claim before Catalog.get(_, used) { used == key }
-  claim before save(used, _) { used == key }
-  claim before Photos.incoming(_, used) { used == key }
-  claim before Photos.finished(_, used) { used == key }
+  claim before save(used, _) { may_change(used, key, meant) }
+  claim before Photos.incoming(_, used) { may_change(used, key, meant) }
+  claim before Photos.finished(_, used) { may_change(used, key, meant) }
 
-  while_locked(key, () => {
-    var draft = database.state().catalog.get(key)
+  while_locked(key, meant, found => {
+    var draft = found
     if not draft.gaps.is_empty() { fail Rejection.incomplete }
     if not draft.is_verified {
       if not draft.verify(digest_of_file(@incoming(key))) {
@@ -127,15 +133,15 @@ fn digest_of_file(path: Path) -> Digest {
 }
 
 // The row goes last, so that a crash can't leave a file that counts toward no quota.
-pub fn Photos.delete(self, key: UploadKey) {
-  claim before Catalog.remove(_, used) { used == key }
+pub fn Photos.delete(self, key: UploadKey, meant: Digest?) {
+  claim before Catalog.remove(_, used) { may_change(used, key, meant) }
   claim before Catalog.get(_, used) { used == key }
-  claim before save(used, _) { used == key }
-  claim before Photos.incoming(_, used) { used == key }
-  claim before Photos.finished(_, used) { used == key }
+  claim before save(used, _) { may_change(used, key, meant) }
+  claim before Photos.incoming(_, used) { may_change(used, key, meant) }
+  claim before Photos.finished(_, used) { may_change(used, key, meant) }
 
-  while_locked(key, () => {
-    @start_again(key, database.state().catalog.get(key))
+  while_locked(key, meant, found => {
+    @start_again(key, found)
     database.change(rules.no_caller(), (state, _) => state.catalog.remove(key))
   })
 }
@@ -146,9 +152,24 @@ fn Photos.start_again(self, key: UploadKey, earlier: Upload) {
   io.remove(@finished(key))
 }
 
-// Connections take turns at an upload, since its file and its row can't change in one step.
-fn while_locked<R, E>(key: UploadKey, work: fn() -> R fails E) -> R fails E | Rejection {
-  slots.run_when_free("{key.site}/{key.name}", () => 1, forever, work) else fail Rejection.down
+// Connections take turns at an upload, since its file and its row can't change in one step. The
+// digest is compared in that turn, as the photo may be replaced while a request waits for it.
+fn while_locked<R: Owned, E>(key: UploadKey, meant: Digest?, work: fn(Upload) -> R fails E) -> R
+    fails E | Rejection {
+  slots.run_when_free("{key.site}/{key.name}", () => 1, forever, () => {
+    found = database.state().catalog.get(key)
+    if meant is some(digest) and digest != found.digest { fail Rejection.conflict }
+    work(found)
+  }) else fail Rejection.down
+}
+
+// **The right photo.** A request only touches the record and files of the upload that it names, and
+// only once that has been found to have the digest that it gives, if any.
+spec fn may_change(used: UploadKey, named: UploadKey, meant: Digest?) -> Bool {
+  used == named
+    and any Catalog.get(_, asked) returned found {
+      asked == named and (meant is none or meant == found.digest)
+    }
 }
 
 fn save(key: UploadKey, later: Upload) {

@@ -8,11 +8,12 @@ import ./upload { Digest, Offset, Span, UploadSize }
 
 pub const max_line_size = 512
 
+// `meant` is the digest of the whole photo that a request is for, if it says.
 pub type Request =
   | begin(name: Name, size: UploadSize, digest: Digest)
-  | part(name: Name, span: Span, digest: Digest)  // The part's bytes follow the line.
-  | finish(name: Name)
-  | delete(name: Name)
+  | part(name: Name, span: Span, digest: Digest, meant: Digest?)  // Its bytes follow the line.
+  | finish(name: Name, meant: Digest?)
+  | delete(name: Name, meant: Digest?)
   | ping
   | lost(ConnectionId)
   | closed(ConnectionId)
@@ -31,16 +32,21 @@ pub fn parse_request(line: [u8]) -> Request? {
     words_of(line)[..] is ["LOST", number] and number.parse_digits(10) == Int(id)
   }
 
-  match words_of(line)[..] {
+  words = words_of(line)
+  match words[..] {
     ["BEGIN", name, size, digest] => :begin(
       parse_name(name),
       UploadSize.of(parse_size(size)) else fail Rejection.bad,
       parse_digest(digest),
     )
-    ["PART", name, offset, size, digest] =>
-      :part(parse_name(name), part_span(parse_size(offset), parse_size(size)), parse_digest(digest))
-    ["FINISH", name] => :finish(parse_name(name))
-    ["DELETE", name] => :delete(parse_name(name))
+    ["PART", name, offset, size, digest, ..] => :part(
+      parse_name(name),
+      part_span(parse_size(offset), parse_size(size)),
+      parse_digest(digest),
+      parse_meant(words[5..]),
+    )
+    ["FINISH", name, ..] => :finish(parse_name(name), parse_meant(words[2..]))
+    ["DELETE", name, ..] => :delete(parse_name(name), parse_meant(words[2..]))
     ["PING"] => :ping
     ["LOST", id] => :lost(ConnectionId(parse_size(id)))
     ["CLOSED", id] => :closed(ConnectionId(parse_size(id)))
@@ -81,13 +87,21 @@ fn Skimmer.end_line(edit self) {
   line = replace(edit @line, [])
   request = parse_request(line) catch :bad { return }
   if request is none { @has_bye = true }
-  if request is some(:part(_, span, _)) { @body_left = span.size() }
+  if request is some(:part(_, span, _, _)) { @body_left = span.size() }
 }
 
 fn part_span(start: Size, size: Size) -> Span {
   if size == 0 or size > max_part_size { fail Rejection.bad }
   end = Offset.of(start + size) else fail Rejection.bad
   Span { start, end }
+}
+
+fn parse_meant(last_words: [Str]) -> Digest? {
+  match last_words {
+    [] => none
+    [digest] => parse_digest(digest)
+    else => fail Rejection.bad
+  }
 }
 
 fn parse_digest(word: Str) -> Digest {

@@ -38,9 +38,9 @@ pub fn serve(
   claim before Live.put(owner, _, _) { owner == site }
   claim before Live.of_site(owner) { owner == site }
   claim before begin_upload(key, _, _) { key.site == site }
-  claim before Photos.commit_part(_, key, _, _) { key.site == site }
-  claim before Photos.finish(_, key) { key.site == site }
-  claim before Photos.delete(_, key) { key.site == site }
+  claim before Photos.commit_part(_, key, _, _, _) { key.site == site }
+  claim before Photos.finish(_, key, _) { key.site == site }
+  claim before Photos.delete(_, key, _) { key.site == site }
   claim never uses saved_state.Store except [
     open_record,
     report_lost,
@@ -88,7 +88,7 @@ fn answer_until_bye(edit link: Link, edit connection: Connection, photos: Photos
   loop {
     connection.mark_idle()
     request = protocol.parse_request(link.read_line(edit connection)) else return
-    body = if request is :part(_, span, _) {
+    body = if request is :part(_, span, _, _) {
       link.read_body(edit connection, span.size())
     } else {
       []
@@ -109,6 +109,14 @@ fn answer(link: Link, photos: Photos, request: Request, body: [u8]) -> Text {
   claim if succeeds and request is :lost(id) { report_lost(site: link.site, id: id) returned _ }
   claim if succeeds and request is :closed(id) { report_closed(site: link.site, id: id) returned _ }
 
+  // The digest that a request gives is the one that its upload has to have.
+  claim before Photos.commit_part(_, _, meant, _, _) {
+    request is :part(_, _, _, given) and meant == given
+  }
+
+  claim before Photos.finish(_, _, meant) { request is :finish(_, given) and meant == given }
+  claim before Photos.delete(_, _, meant) { request is :delete(_, given) and meant == given }
+
   site = link.site
   match request {
     :begin(name, size, digest) => {
@@ -116,14 +124,14 @@ fn answer(link: Link, photos: Photos, request: Request, body: [u8]) -> Text {
       gaps = upload.gaps.map(gap => "{gap.start}-{gap.end}")
       return "OK gaps={if gaps.is_empty() { "none" } else { gaps.join(",") }}"
     }
-    :part(name, span, digest) => {
+    :part(name, span, digest, meant) => {
       if sha256.sha256(body) != digest { fail Rejection.digest }
-      receipt = photos.commit_part(UploadKey { site, name }, span, body)
+      receipt = photos.commit_part(UploadKey { site, name }, meant, span, body)
       return "OK committed={receipt.committed} missing={receipt.missing}"
     }
-    :finish(name) => photos.finish(UploadKey { site, name })
-    :delete(_) if is_abandoned(link) => fail Rejection.abandoned
-    :delete(name) => photos.delete(UploadKey { site, name })
+    :finish(name, meant) => photos.finish(UploadKey { site, name }, meant)
+    :delete(_, _) if is_abandoned(link) => fail Rejection.abandoned
+    :delete(name, meant) => photos.delete(UploadKey { site, name }, meant)
     :ping => {}
     :lost(id) | :closed(id) if id == link.id => fail Rejection.bad
     :lost(id) => report_lost(site, id)

@@ -637,6 +637,8 @@ fn ask_about(connection: Str, command: Str, meant: Str) -> Text {
   without_advice(send(connection, "{command} pool.jpg {digest_of(meant)}"))
 }
 
+fn begin_of(meant: Str) -> Text { "BEGIN pool.jpg {meant.size} {digest_of(meant)}\n" }
+
 fn part_of(meant: Str, offset: Int, contents: Str) -> Text {
   "PART pool.jpg {offset} {contents.size} {digest_of(contents)} {digest_of(meant)}\n{contents}"
 }
@@ -724,7 +726,7 @@ test "however the old photo's requests overlap with its replacement, they change
   with_two_connections(() => {
     _ = begin("1", old_photo)
     _ = send_part("1", 0, old_photo[..4])
-    replacing = [Step.delete.request(old_photo), "BEGIN pool.jpg 8 {digest_of(new_photo)}\n"]
+    replacing = [Step.delete.request(old_photo), begin_of(new_photo)]
       + [Step.first_half, :second_half, :finish].map(step => step.request(new_photo))
 
     (replies, _) = simulate(
@@ -744,6 +746,23 @@ test "however the old photo's requests overlap with its replacement, they change
     afterwards = ask_ahead(sign_in(), Step.all.map(step => step.request(old_photo)))
     expect afterwards.all(reply => reply == "ERR conflict") and published() == new_photo
     expect field(begin("1", new_photo), "gaps") == "none"
+  })
+}
+
+// A BEGIN doesn't wait its turn, so it can come between a DELETE and the requests behind that.
+test "a request that waits its turn doesn't land on a photo that was begun meanwhile" {
+  with_two_connections(() => {
+    _ = begin("1", old_photo)
+    late = each(Step.all)
+    requests: List<List<Text>> = [
+      [Step.delete.request(old_photo)],
+      [late.request(old_photo)],
+      List.filled(6, begin_of(new_photo)),
+    ]
+    sockets = requests.map(_ => sign_in())
+    _ = simulate(only: [], () => tasks.map_index(3, i => ask_ahead(sockets[i], requests[i])))
+
+    expect field(begin("1", new_photo), "gaps") == "0-8"
   })
 }
 

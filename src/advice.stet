@@ -13,6 +13,10 @@ const usual_keepalive_ms = 300_000
 // begins just before the handover still ends by nine tenths.
 const parts_per_connection = 8
 
+// The most bytes that go with a small last part: the reply before it, its line with both digests,
+// its own reply and a BYE.
+const part_overhead = 520
+
 // Speeds are in bytes per second.
 const assumed_speed = 32_000
 const min_speed_sample = 4_096
@@ -98,18 +102,27 @@ fn advise(suspects: [Suspect], speed: Size) -> Advice {
   max_bytes = tightest_budget(suspects, :bytes)
   var part_size: Size = max_part_size, keepalive_ms: Size = usual_keepalive_ms
   if max_age_ms is some(age_ms) {
-    part_size = (speed * (age_ms / parts_per_connection) / 1000).clamp(min_part_size, max_part_size)
+    part_size = with_room_for_lines(speed * (age_ms / parts_per_connection) / 1000)
   }
 
-  if max_bytes is some(bytes) { part_size = min(part_size, bytes / parts_per_connection) }
+  if max_bytes is some(bytes) {
+    part_size = min(part_size, with_room_for_lines(bytes / parts_per_connection))
+  }
+
   if tightest_budget(suspects, :idle) is some(idle_ms) { keepalive_ms = min(keepalive_ms, idle_ms) }
   Advice { part_size, keepalive_ms, max_age_ms, max_bytes }
+}
+
+// There's room for two shares between a handover and its limit. A part gets one of them, unless its
+// lines need more than the other.
+fn with_room_for_lines(share: Int) -> Size {
+  min(share, 2 * share - part_overhead).clamp(min_part_size, max_part_size)
 }
 
 spec fn Advice.stays_short_of(self, suspect: Suspect) -> Bool {
   match suspect.kind {
     :age => @max_age_ms is some(age) and is_short_of(age, suspect)
-    :bytes => @max_bytes is some(bytes) and bytes + @part_size < suspect.low
+    :bytes => @max_bytes is some(bytes) and bytes + @part_size + 520 <= suspect.low
     :idle => is_short_of(@keepalive_ms, suspect)
   }
 }

@@ -57,7 +57,7 @@ test "two cuts at a slightly tighter limit on bytes move the advice under it" {
 // kind's own unit. Against a limit on time it only sends keepalives, so its cuts can't be timed.
 fn obey(advised: Advice, kind: Kind, limit: Int, delay: Duration) -> Sample {
   if kind is :bytes {
-    request_size = advised.part_size + 250  // That includes its line and its reply.
+    request_size = advised.part_size + 315  // That includes its line and its reply.
     bytes = (advised.max_bytes else 1_000_000_000).round_up(request_size)
     return if bytes > limit { busy_cut(500ms, limit) } else { Sample { age: 500ms, bytes } }
   }

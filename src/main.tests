@@ -838,6 +838,37 @@ test "a caller that follows the advice is cut twice, and then never again" {
   })
 }
 
+test "the advice leaves room for a part's whole line, however late before a handover it begins" {
+  with_server(() => {
+    cut_size = each(3_980, 4_400, 4_800, 5_200, 10_000)
+    cut_together([cut_size, cut_size], :resets)
+    _ = hello("reporter")
+    for id in 1..=2 { _ = send("reporter", "LOST {id}") }
+    limit = number(report_on().cut_text("\ncut 1 ").1 else panic("no cut"), "bytes")
+    (name, digest) = ("n".repeat(each(5, 64, 128)), digest_of(photo))
+    _ = send("reporter", "BEGIN {name} 4294967296 {digest}")
+
+    // The last request that isn't told to hand over ends one byte short of the advice.
+    socket = connect()
+    welcome = ask(socket, hello_request)
+    var carried = hello_request.size + welcome.size, reply = welcome
+    while carried < number(welcome, "max_bytes") {
+      room = number(welcome, "max_bytes") - 1 - carried
+      ping = "PING\n".pad_start(if room > 400 { 200 } else { room })
+      reply = ask(socket, ping)
+      carried += ping.size + reply.size
+    }
+
+    expect field(reply, "handover") == "no"
+    contents = filler(number(reply, "part"))
+    line = "PART {name} 100000 {contents.size} {digest_of(contents)} {digest}\r\n"
+    reply = ask(socket, concat([line, contents]))
+    expect reply.starts_with("OK committed={contents.size} ") and field(reply, "handover") == "now"
+    carried += line.size + contents.size + reply.size + "BYE\r\nOK\n".size
+    expect carried <= limit
+  })
+}
+
 // ## A quiet caller behind an idle limit
 
 test "a caller is cut for being idle until the advised keepalives stop that" {

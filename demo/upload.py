@@ -53,8 +53,9 @@ class Connection:
         self.send(line, body)
         return self.receive()
 
-    def send_part(self, name, offset, body):
-        self.send(f"PART {name} {offset} {len(body)} {hashlib.sha256(body).hexdigest()}", body)
+    def send_part(self, name, offset, body, photo_digest=None):
+        line = f"PART {name} {offset} {len(body)} {hashlib.sha256(body).hexdigest()}"
+        self.send(f"{line} {photo_digest}" if photo_digest else line, body)
 
     def close(self):
         self.replies.close()
@@ -105,17 +106,18 @@ class Uploader:
 
     def resume(self, file, name, size, digest):
         gaps = self.connection.ask(f"BEGIN {name} {size} {digest}")["gaps"]
+        self.hand_over_if_due()
         for gap in [] if gaps == "none" else gaps.split(","):
             offset, end = map(int, gap.split("-"))
             while offset < end:
                 file.seek(offset)
                 body = file.read(min(int(self.connection.fields["part"]), end - offset))
-                self.connection.send_part(name, offset, body)
+                self.connection.send_part(name, offset, body, digest)
                 self.connection.receive()
                 offset += len(body)
                 self.failures_in_a_row = 0
                 self.hand_over_if_due()
-        self.connection.ask(f"FINISH {name}")
+        self.connection.ask(f"FINISH {name} {digest}")
         self.failures_in_a_row = 0
         self.hand_over_if_due()
 

@@ -9,7 +9,7 @@ import sys
 import time
 
 sys.path.insert(0, str(pathlib.Path(__file__).resolve().parent.parent / "demo"))
-from upload import Connection, Uploader
+from upload import Connection, Rejected, Uploader
 
 SERVER = ("127.0.0.1", int(os.environ["PORT"]))
 

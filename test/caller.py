@@ -1,0 +1,87 @@
+#!/usr/bin/env python3
+"""Changes things under the sample caller while it uploads."""
+import hashlib
+import os
+import pathlib
+
+from support import SERVER, Connection, Rejected, Uploader, server, token, wait_until_closed
+
+
+def digest_of(contents):
+    return hashlib.sha256(contents).hexdigest()
+
+
+def watched_uploader(site, before_request):
+    """Returns a caller that calls before_request(connection, command) as it sends each request."""
+    uploader = Uploader(SERVER, token(site))
+
+    def watch(connection):
+        send = connection.send
+
+        def watch_and_send(line, body=b""):
+            before_request(connection, line.split()[0])
+            send(line, body)
+
+        connection.send = watch_and_send
+        return connection
+
+    watch(uploader.connection)
+    uploader.connect = lambda: watch(Connection(SERVER, token(site)))
+    return uploader
+
+
+def rejection_of(uploader, contents):
+    """Uploads a.jpg, and returns why that was rejected, if it was."""
+    pathlib.Path("a.jpg").write_bytes(contents)
+    try:
+        uploader.upload("a.jpg")
+    except Rejected as rejection:
+        return str(rejection)
+    finally:
+        uploader.connection.leave()
+
+
+def check_replaced_photo(site):
+    other = Connection(SERVER, token(site))
+    for late in ["PART", "FINISH"]:
+        def replace(_, command):
+            if command == late:
+                other.ask("DELETE a.jpg")
+                other.ask(f"BEGIN a.jpg 8 {digest_of(b'BBBBBBBB')}")
+
+        assert rejection_of(watched_uploader(site, replace), b"AAAAAAAA") == "conflict"
+        assert other.ask(f"BEGIN a.jpg 8 {digest_of(b'BBBBBBBB')}")["gaps"] == "0-8"
+        other.ask("DELETE a.jpg")
+    other.leave()
+
+
+def check_prompt_handovers(site):
+    for _ in range(2):
+        lost = Connection(SERVER, token(site))
+        for _ in range(9):
+            lost.ask("PING" + " " * 400)
+        lost.close()
+        wait_until_closed(site)
+        reporter = Connection(SERVER, token(site))
+        reporter.ask(f"LOST {lost.fields['connection']}")
+        reporter.leave()
+
+    def expect_no_handover(connection, command):
+        assert command == "BYE" or connection.fields["handover"] == "no", command
+
+    uploader = watched_uploader(site, expect_no_handover)
+    for size in range(100, 1_000, 20):
+        pathlib.Path(f"{size}.jpg").write_bytes(os.urandom(size))
+        uploader.upload(f"{size}.jpg")
+    uploader.connection.leave()
+    assert uploader.handovers >= 10
+
+
+CHECKS = {
+    "replaced": check_replaced_photo,
+    "prompt": check_prompt_handovers,
+}
+
+with server(CHECKS):
+    for site, check in CHECKS.items():
+        check(site)

@@ -1,11 +1,12 @@
 // These tests run the real main on a simulated network, disk and clock.
 import codec
+import io
 import net
 import sha256
 import tasks
 import server/scenarios {
-  checkpoint, close, kill, move_clock, power_loss, read_file, read_file_bytes, send_sigterm,
-  set_disk_fault, start, wait, write_bytes, write_bytes_until,
+  checkpoint, close, kill, main_host, move_clock, power_loss, read_file, read_file_bytes,
+  send_sigterm, set_disk_fault, start, wait, write_bytes, write_bytes_until,
 }
 
 with scenarios
@@ -763,6 +764,62 @@ test "a request that waits its turn doesn't land on a photo that was begun meanw
     _ = simulate(only: [], () => tasks.map_index(3, i => ask_ahead(sockets[i], requests[i])))
 
     expect field(begin("1", new_photo), "gaps") == "0-8"
+  })
+}
+
+// ## Files and folders that go missing
+
+fn move_away(from: Path, to: Path) { main_host().run_function(() => io.rename(from, to)) }
+
+fn clear_away(path: Path) { main_host().run_function(() => io.remove_tree(path)) }
+
+fn is_on_disk(path: Path) -> Bool { main_host().run_function(() => io.exists(path)) }
+
+test "uploads carry on after the booking site has collected a site's folder" {
+  with_upload(() => {
+    _ = upload_whole("old", photo)
+    move_away("photos/finished/seaview", "photos/collected")
+    expect finish("old").starts_with("OK") and published() is none
+
+    clear_away("photos/finished")
+    _ = send("old", "BEGIN spa.jpg 3 {digest_of("ab\n")}")
+    _ = send("old", "PART spa.jpg 0 3 {digest_of("ab\n")}\nab")
+    expect send("old", "FINISH spa.jpg").starts_with("OK")
+    expect read_file("photos/finished/seaview/spa.jpg") == "ab\n"
+  })
+}
+
+test "a part is taken after its site's incoming folder was removed" {
+  with_upload(() => {
+    clear_away("photos/incoming/seaview")
+    expect upload_whole("old", photo).starts_with("OK") and published() == photo
+  })
+}
+
+test "while the photos folder is away, nothing is made or discarded" {
+  with_upload(() => {
+    sent = each(0, 5, 10)
+    if sent > 0 { _ = send_part("old", 0, photo[..sent]) }
+    move_away("photos", "away")
+    if each(false, true) {
+      send_sigterm()
+      start([])
+    }
+
+    _ = hello("meanwhile")
+    reply = if sent < 10 {
+      send_part("meanwhile", sent, photo[sent..])
+    } else {
+      finish("meanwhile")
+    }
+
+    expect reply.trim_end() == "ERR down" and not is_on_disk("photos")
+
+    move_away("away", "photos")
+    _ = hello("later")
+    expect field(begin("later"), "gaps") == if sent < 10 { "{sent}-10" } else { "none" }
+    if sent < 10 { _ = send_part("later", sent, photo[sent..]) }
+    expect finish("later").starts_with("OK") and published() == photo
   })
 }
 

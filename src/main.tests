@@ -823,6 +823,83 @@ test "while the photos folder is away, nothing is made or discarded" {
   })
 }
 
+table Place     | path: Path                         | holds_parts: Bool {
+  incoming      | "photos/incoming"                  | true
+  site_incoming | "photos/incoming/seaview"          | true
+  incoming_file | "photos/incoming/seaview/pool.jpg" | true
+  finished      | "photos/finished"                  | false
+  site_finished | "photos/finished/seaview"          | false
+}
+
+test "whatever goes missing between requests, a caller that sends what it's asked for finishes" (
+  missing: [Place?; 3],
+) {
+  with_upload(() => {
+    var has_lost_parts = false, reply = ""
+    for i, step in [Step.first_half, :second_half, :finish] {
+      if missing[i] is some(place) and not (step is :finish and place.holds_parts) {
+        clear_away(place.path)
+        has_lost_parts = has_lost_parts or (i > 0 and place.holds_parts)
+      }
+
+      reply = ask_ahead(sign_in(), [step.request(photo)])[0]
+      if step is not :finish { expect reply.starts_with("OK committed=") }
+    }
+
+    if has_lost_parts {
+      expect reply == "ERR digest" and published() is none
+      expect field(begin("new"), "gaps") == "0-10"
+      reply = without_advice(upload_whole("new", photo))
+    }
+
+    expect reply == "OK" and published() == photo
+  })
+}
+
+test "photos that are finished at once all get OK, wherever a collection falls among them" {
+  with_server(() => {
+    names = ["a.jpg", "b.jpg"]
+    _ = hello("1")
+    for name in names {
+      _ = send("1", "BEGIN {name} 1 {digest_of("\n")}")
+      _ = send("1", "PART {name} 0 1 {digest_of("\n")}\n")
+    }
+
+    sockets = names.map(_ => sign_in())
+    (replies, _) = simulate(
+      only: [],
+      () => tasks.all(
+        () => tasks.map_index(2, i => ask_ahead(sockets[i], ["FINISH {names[i]}\n"])[0]),
+        () => {
+          wait(each(0..12) * 1ms)
+          move_away("photos/finished/seaview", "photos/collected")
+        },
+      ),
+    )
+    expect replies == ["OK", "OK"]
+    for name in names {
+      expect read_file("photos/collected/{name}") == "\n"
+        or read_file("photos/finished/seaview/{name}") == "\n"
+    }
+  })
+}
+
+test "whatever fails while folders are made again, what's then confirmed outlasts a power loss" {
+  with_upload(() => {
+    for place in [Place.incoming, :finished] { clear_away(place.path) }
+    is_finishing = each(false, true)
+    _ = simulate(() => (send_part("old", 0, photo), if is_finishing { finish("old") } else { "" }))
+
+    _ = hello("retry")
+    expect send_part("retry", 0, photo).starts_with("OK")
+    if is_finishing { expect finish("retry").starts_with("OK") }
+    power_loss()
+    start([])
+    stage = if is_finishing { "finished" } else { "incoming" }
+    expect read_file("photos/{stage}/seaview/pool.jpg") == photo
+  })
+}
+
 // ## A whole upload through a gateway
 
 // It silently drops whatever a connection sends past either limit.

@@ -1,5 +1,6 @@
 // Keeps the uploads' files in step with the catalog. An upload is assembled in incoming/SITE/NAME,
 // and moves to finished/SITE/NAME once it's known to be whole.
+import file_details
 import io
 import sha256 { Sha256 }
 import tasks
@@ -16,6 +17,12 @@ const max_gaps = 64
 pub type Photos { folder: Path }
 
 pub fn open(folder: Path, sites: [Name]) -> Photos {
+  // A new folder in place of one whose disk is away would seem to have lost every upload's file.
+  if not io.exists(folder) and database.state().catalog.uploads.size() > 0 {
+    Log.line("the photos folder {folder} is missing, so uploads will fail until it's back")
+    return Photos { folder }
+  }
+
   for site in sites {
     io.make_folders("{folder}/incoming/{site}")
     io.make_folders("{folder}/finished/{site}")
@@ -65,7 +72,7 @@ pub fn Photos.commit_part(
     if draft.gaps.size > max_gaps { fail Rejection.scattered }
 
     if not pieces.is_empty() {
-      file = io.open_to_write(@incoming(key))
+      file = @open_incoming(key)
       for piece in pieces {
         file.write_at(piece.start, contents[piece.start - part.start..piece.end - part.start])
       }
@@ -76,6 +83,12 @@ pub fn Photos.commit_part(
 
     Receipt { committed: pieces.sum(piece => piece.size()), missing: draft.missing_size() }
   })
+}
+
+fn Photos.open_incoming(self, key: UploadKey) -> io.File {
+  path = @incoming(key)
+  if io.exists(path) { return io.open_to_write(path) }
+  with_folders("{@folder}/incoming", key.site, () => io.open_to_write(path))
 }
 
 // Publishes an upload if it's whole. One that doesn't match its digest starts again from nothing,
@@ -116,9 +129,32 @@ fn Photos.publish(self, key: UploadKey, checked: Upload) {
   }
 
   if io.exists(@incoming(key)) {
-    io.rename(@incoming(key), @finished(key))
+    with_folders("{@folder}/finished", key.site, () => io.rename(@incoming(key), @finished(key)))
   } else {
     io.sync_parent(@finished(key))  // An earlier try may have stopped just after the rename.
+  }
+}
+
+// Puts a file in a site's folder under `stage`. The booking site may move that away at any moment,
+// even just after it has been made.
+fn with_folders<R: Owned>(stage: Path, site: Name, add_file: fn() -> R fails io.Error) -> R {
+  {
+    make_folders(stage, site)
+    add_file()
+  } catch io.Error { reason: :missing, .. } {
+    make_folders(stage, site)
+    add_file()
+  }
+}
+
+// Unlike io.make_folders, this fails if the photos folder itself is gone.
+fn make_folders(stage: Path, site: Name) {
+  for folder in [stage, "{stage}/{site}"] {
+    file_details.make_folder(folder, 0o700, durable: false) catch e {
+      if e.reason is not :exists { fail e }
+    }
+
+    io.sync_parent(folder)  // Whoever made it may not have got this far.
   }
 }
 

@@ -614,6 +614,22 @@ test "whatever fails, a confirmed part is kept, and the upload finishes whole" {
   })
 }
 
+test "a photo whose part was sent again after a failed sync outlasts a power loss" {
+  with_upload(() => {
+    set_disk_fault(:error_after(each(0..8)))
+    _ = send_part("old", 0, photo)
+    set_disk_fault(:ok)
+    kill()
+    start([])
+
+    _ = hello("retry")
+    expect upload_whole("retry", photo).starts_with("OK")
+    power_loss()
+    start([])
+    expect published() == photo
+  })
+}
+
 test "whatever fails in a deletion, the name can then be used for another photo" {
   with_upload(() => {
     _ = send_part("old", 0, photo)

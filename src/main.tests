@@ -630,6 +630,26 @@ test "a photo whose part was sent again after a failed sync outlasts a power los
   })
 }
 
+test "whatever failed in an earlier part, and wherever it lay, a later one is kept" {
+  with_server(() => {
+    contents = filler(20_000)
+    (confirmed, failing) = each((0, 10_000), (15_000, 0))
+    _ = hello("first")
+    _ = begin("first", contents)
+    _ = send_part("first", confirmed, contents[..5_000])
+    _ = simulate(() => send_part("first", failing, contents[..5_000]))
+
+    // This is either that part again, or one that shares a block of the disk with it.
+    later = failing + each(0, 5_000)
+    _ = hello("retry")
+    expect send_part("retry", later, contents[..5_000]).starts_with("OK")
+    power_loss()
+    start([])
+    kept = read_file_bytes("photos/incoming/seaview/pool.jpg") else panic("no file")
+    for offset in [confirmed, later] { expect kept[offset..offset + 5_000] == contents[..5_000] }
+  })
+}
+
 test "whatever fails in a deletion, the name can then be used for another photo" {
   with_upload(() => {
     _ = send_part("old", 0, photo)

@@ -616,7 +616,7 @@ test "whatever fails, a confirmed part is kept, and the upload finishes whole" {
 
 test "a photo whose part was sent again after a failed sync outlasts a power loss" {
   with_upload(() => {
-    set_disk_fault(:error_after(each(0..8)))
+    set_disk_fault(:error_after(each(0..6)))  // A first part takes six syncs.
     _ = send_part("old", 0, photo)
     set_disk_fault(:ok)
     kill()

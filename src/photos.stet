@@ -35,6 +35,10 @@ fn Photos.incoming(self, key: UploadKey) -> Path { "{@folder}/incoming/{key.site
 
 fn Photos.finished(self, key: UploadKey) -> Path { "{@folder}/finished/{key.site}/{key.name}" }
 
+// This empty file is there from just before an incoming file's sync until one has worked. No upload
+// has such a name.
+fn Photos.sync_marker(self, key: UploadKey) -> Path { "{@folder}/incoming/{key.site}/.{key.name}" }
+
 pub data Receipt { committed: Size, missing: Size }
 
 // The whole part has arrived before the lock is taken, so a connection that's cut partway through
@@ -77,7 +81,10 @@ pub fn Photos.commit_part(
         file.write_at(piece.start, contents[piece.start - part.start..piece.end - part.start])
       }
 
+      // The marker needn't be durable, as what a failed sync leaves behind is only in memory.
+      _ = io.open_to_write(@sync_marker(key), durable: false)
       file.sync()
+      io.remove(@sync_marker(key), durable: false)
       save(key, draft)
     }
 
@@ -87,8 +94,13 @@ pub fn Photos.commit_part(
 
 fn Photos.open_incoming(self, key: UploadKey) -> io.File {
   path = @incoming(key)
-  if io.exists(path) { return io.open_to_write(path) }
-  with_folders("{@folder}/incoming", key.site, () => io.open_to_write(path))
+  if not io.exists(path) {
+    return with_folders("{@folder}/incoming", key.site, () => io.open_to_write(path))
+  }
+
+  // After a failed sync, what's written to the same blocks may read back and never reach the disk.
+  if io.exists(@sync_marker(key)) { io.copy_file(path, path) }
+  io.open_to_write(path)
 }
 
 // Publishes an upload if it's whole. One that doesn't match its digest starts again from nothing,
@@ -185,6 +197,7 @@ pub fn Photos.delete(self, key: UploadKey, meant: Digest?) {
 fn Photos.start_again(self, key: UploadKey, earlier: Upload) {
   save(key, Upload(earlier.size, earlier.digest))
   io.remove(@incoming(key))
+  io.remove(@sync_marker(key), durable: false)
   io.remove(@finished(key))
 }
 

@@ -832,6 +832,17 @@ test "a part is taken after its site's incoming folder was removed" {
   })
 }
 
+test "an upload whose whole file was cleared away starts again" {
+  with_upload(() => {
+    _ = send_part("old", 0, photo)
+    clear_away("photos/incoming")
+    expect finish("old").starts_with("ERR digest ")
+    expect field(begin("old"), "gaps") == "0-10"
+    expect send_part("old", 0, photo).starts_with("OK committed=10 missing=0 ")
+    expect finish("old").starts_with("OK") and published() == photo
+  })
+}
+
 test "while the photos folder is away, nothing is made or discarded" {
   with_upload(() => {
     sent = each(0, 5, 10)

@@ -1,8 +1,11 @@
 #!/usr/bin/env python3
 """Changes things under the sample caller while it uploads."""
 import hashlib
+import inspect
 import os
 import pathlib
+import subprocess
+import sys
 
 from support import SERVER, Connection, Rejected, Uploader, server, token, wait_until_closed
 
@@ -55,6 +58,22 @@ def check_replaced_photo(site):
     other.leave()
 
 
+def check_cleared_file(site):
+    contents = os.urandom(1_000)
+    pathlib.Path("a.jpg").write_bytes(contents)
+    earlier = Connection(SERVER, token(site))
+    earlier.ask(f"BEGIN a.jpg 1000 {digest_of(contents)}")
+    earlier.send_part("a.jpg", 0, contents[:500])
+    earlier.receive()
+    earlier.leave()
+    os.remove(f"photos/incoming/{site}/a.jpg")
+
+    command = [sys.executable, inspect.getfile(Uploader), "%s:%d" % SERVER, "a.jpg"]
+    output = subprocess.check_output(command, env=os.environ | {"TOKEN": token(site)}, text=True)
+    assert output == "done, with 0 cuts and 0 handovers\n", output
+    assert pathlib.Path(f"photos/finished/{site}/a.jpg").read_bytes() == contents
+
+
 def check_prompt_handovers(site):
     for _ in range(2):
         lost = Connection(SERVER, token(site))
@@ -79,6 +98,7 @@ def check_prompt_handovers(site):
 
 CHECKS = {
     "replaced": check_replaced_photo,
+    "cleared": check_cleared_file,
     "prompt": check_prompt_handovers,
 }
 

@@ -884,7 +884,7 @@ test "whatever goes missing between requests, a caller that sends what it's aske
   with_upload(() => {
     var has_lost_parts = false, reply = ""
     for i, step in [Step.first_half, :second_half, :finish] {
-      if missing[i] is some(place) and not (step is :finish and place.holds_parts) {
+      if missing[i] is some(place) {
         clear_away(place.path)
         has_lost_parts = has_lost_parts or (i > 0 and place.holds_parts)
       }

@@ -2,8 +2,11 @@
 """Changes things under the sample caller while it uploads."""
 import hashlib
 import inspect
+import itertools
 import os
 import pathlib
+import shutil
+import socket
 import subprocess
 import sys
 
@@ -74,6 +77,27 @@ def check_cleared_file(site):
     assert pathlib.Path(f"photos/finished/{site}/a.jpg").read_bytes() == contents
 
 
+def check_one_more_try(site):
+    # The file is lost just before a FINISH, and the connection may be lost before the next one.
+    for losses, is_cut in itertools.product(range(4), [False, True]):
+        commands = []
+
+        def interfere(connection, command):
+            commands.append(command)
+            if command == "FINISH" and commands.count("FINISH") <= losses:
+                shutil.rmtree(f"photos/incoming/{site}")
+            if is_cut and command == "BEGIN" and commands.count("BEGIN") == 2:
+                connection.socket.shutdown(socket.SHUT_RDWR)
+
+        rejection = rejection_of(watched_uploader(site, interfere), b"AAAAAAAA")
+        assert rejection == (None if losses < 2 else "digest"), (losses, rejection)
+        assert commands.count("PART") == min(losses + 1, 2), commands
+        assert os.path.exists(f"photos/finished/{site}/a.jpg") == (losses < 2)
+        cleaner = Connection(SERVER, token(site))
+        cleaner.ask("DELETE a.jpg")
+        cleaner.leave()
+
+
 def check_prompt_handovers(site):
     for _ in range(2):
         lost = Connection(SERVER, token(site))
@@ -99,6 +123,7 @@ def check_prompt_handovers(site):
 CHECKS = {
     "replaced": check_replaced_photo,
     "cleared": check_cleared_file,
+    "again": check_one_more_try,
     "prompt": check_prompt_handovers,
 }
 

@@ -82,13 +82,22 @@ class Uploader:
     def upload(self, path):
         with open(path, "rb") as file:
             digest = hashlib.file_digest(file, "sha256").hexdigest()
+            name, size = os.path.basename(path), os.path.getsize(path)
+            has_started_again = False
             while True:
                 try:
                     # The failure may have been the file's or a successor's, and that's no cut.
                     if self.connection.is_broken:
                         self.replace_lost_connection()
                     self.hand_over_if_due()
-                    return self.resume(file, os.path.basename(path), os.path.getsize(path), digest)
+                    self.send_gaps(file, name, size, digest)
+                    try:
+                        return self.finish(name, digest)
+                    except Rejected as rejection:
+                        # The server has discarded the parts, perhaps because their file was lost.
+                        if str(rejection) != "digest" or has_started_again:
+                            raise
+                        has_started_again = True
                 except OSError:
                     if self.failures_in_a_row == MAX_FAILURES_IN_A_ROW:
                         raise
@@ -104,7 +113,7 @@ class Uploader:
             self.connection.ask(f"LOST {self.unreported[0]}")
             self.unreported.pop(0)
 
-    def resume(self, file, name, size, digest):
+    def send_gaps(self, file, name, size, digest):
         gaps = self.connection.ask(f"BEGIN {name} {size} {digest}")["gaps"]
         self.hand_over_if_due()
         for gap in [] if gaps == "none" else gaps.split(","):
@@ -117,6 +126,8 @@ class Uploader:
                 offset += len(body)
                 self.failures_in_a_row = 0
                 self.hand_over_if_due()
+
+    def finish(self, name, digest):
         self.connection.ask(f"FINISH {name} {digest}")
         self.failures_in_a_row = 0
         self.hand_over_if_due()

@@ -104,7 +104,8 @@ fn Photos.open_incoming(self, key: UploadKey) -> io.File {
 }
 
 // Publishes an upload if it's whole. One that doesn't match its digest starts again from nothing,
-// since there's no telling which part is wrong. It's safe to repeat after a crash at any point.
+// since there's no telling which part is wrong, and so does one whose file has been cleared away.
+// It's safe to repeat after a crash at any point.
 pub fn Photos.finish(self, key: UploadKey, meant: Digest?) {
   // It's the assembled file whose digest is checked.
   claim before Upload.verify(_, actual) { digest_of_file(@incoming(key)) returned actual }
@@ -119,7 +120,10 @@ pub fn Photos.finish(self, key: UploadKey, meant: Digest?) {
     var draft = found
     if not draft.gaps.is_empty() { fail Rejection.incomplete }
     if not draft.is_verified {
-      if not draft.verify(digest_of_file(@incoming(key))) {
+      // Hashing can take seconds, so the file is looked for afterwards too.
+      is_whole =
+        @has_incoming(key) and draft.verify(digest_of_file(@incoming(key))) and @has_incoming(key)
+      if not is_whole {
         @start_again(key, draft)
         fail Rejection.digest
       }
@@ -129,6 +133,17 @@ pub fn Photos.finish(self, key: UploadKey, meant: Digest?) {
 
     @publish(key, draft)
   })
+}
+
+// Fails if the photos folder is gone. It asks an open folder, since a path is also missing while
+// the disk is away.
+fn Photos.has_incoming(self, key: UploadKey) -> Bool {
+  if io.exists(@incoming(key)) { return true }
+  with_folders(
+    "{@folder}/incoming",
+    key.site,
+    () => io.Folder.open_to_read("{@folder}/incoming/{key.site}").exists(key.name),
+  )
 }
 
 fn Photos.publish(self, key: UploadKey, checked: Upload) {
@@ -147,15 +162,15 @@ fn Photos.publish(self, key: UploadKey, checked: Upload) {
   }
 }
 
-// Puts a file in a site's folder under `stage`. The booking site may move that away at any moment,
-// even just after it has been made.
-fn with_folders<R: Owned>(stage: Path, site: Name, add_file: fn() -> R fails io.Error) -> R {
+// Runs `work`, which needs a site's folder under `stage`. The booking site may move that away at
+// any moment, even just after it has been made.
+fn with_folders<R: Owned>(stage: Path, site: Name, work: fn() -> R fails io.Error) -> R {
   {
     make_folders(stage, site)
-    add_file()
+    work()
   } catch io.Error { reason: :missing, .. } {
     make_folders(stage, site)
-    add_file()
+    work()
   }
 }
 

@@ -8,7 +8,7 @@ pub table Rejection | ends_connection: Bool {
   quota             | false  // The site has too many uploads, or they're too large.
   range             | false  // The part goes past the end of its upload.
   scattered         | false  // The part would leave its upload with too many gaps.
-  digest            | false  // The bytes don't match their digest.
+  digest            | false  // The bytes don't match their digest, or their file is gone.
   incomplete        | false  // The upload still has gaps.
   abandoned         | false  // It's a DELETE on a connection that was reported lost or closed.
 }

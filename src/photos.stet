@@ -35,8 +35,7 @@ fn Photos.incoming(self, key: UploadKey) -> Path { "{@folder}/incoming/{key.site
 
 fn Photos.finished(self, key: UploadKey) -> Path { "{@folder}/finished/{key.site}/{key.name}" }
 
-// This empty file is there from just before an incoming file's sync until one has worked. No upload
-// has such a name.
+// This empty file says that a sync of the incoming file failed. No upload has such a name.
 fn Photos.sync_marker(self, key: UploadKey) -> Path { "{@folder}/incoming/{key.site}/.{key.name}" }
 
 pub data Receipt { committed: Size, missing: Size }
@@ -81,10 +80,12 @@ pub fn Photos.commit_part(
         file.write_at(piece.start, contents[piece.start - part.start..piece.end - part.start])
       }
 
-      // The marker needn't be durable, as what a failed sync leaves behind is only in memory.
-      _ = io.open_to_write(@sync_marker(key), durable: false)
-      file.sync()
-      io.remove(@sync_marker(key), durable: false)
+      file.sync() catch e {
+        // The marker needn't be durable, as what a failed sync leaves behind is only in memory.
+        _ = io.open_to_write(@sync_marker(key), durable: false)
+        fail e
+      }
+
       save(key, draft)
     }
 
@@ -99,7 +100,11 @@ fn Photos.open_incoming(self, key: UploadKey) -> io.File {
   }
 
   // After a failed sync, what's written to the same blocks may read back and never reach the disk.
-  if io.exists(@sync_marker(key)) { io.copy_file(path, path) }
+  if io.exists(@sync_marker(key)) {
+    io.copy_file(path, path)
+    io.remove(@sync_marker(key), durable: false)
+  }
+
   io.open_to_write(path)
 }
 

@@ -3,6 +3,7 @@
 // Takes uploads over TCP, works out what makes each site's gateway cut connections, and tells
 // callers to move to a fresh one just beforehand. README.md has the settings and the protocol.
 import cli
+import io
 import net
 import system
 import tasks
@@ -26,6 +27,9 @@ claim never uses Logbook.note except [site_session.serve]
 
 // Only staff see reports.
 claim never uses report.summary except [staff_session.serve]
+
+// No request makes the photos folder itself.
+claim never uses io.make_folders except [photos.open, saved_state.Database.open]
 
 data Options is cli.Cli {
   listen: net.Address,  // where sites and staff connect

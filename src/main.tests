@@ -870,6 +870,18 @@ test "while the photos folder is away, nothing is made or discarded" {
   })
 }
 
+test "while the photos folder is away, a request that needs no file is answered" {
+  with_upload(() => {
+    _ = upload_whole("old", photo)
+    move_away("photos", "away")
+    expect field(begin("old"), "gaps") == "none"
+    expect send_part("old", 0, photo).starts_with("OK committed=0 ")
+    expect ask_about("old", "FINISH", new_photo) == "ERR conflict"
+    for command in ["FINISH", "DELETE"] { expect ask_about("old", command, photo) == "OK" }
+    expect not is_on_disk("photos") and read_file("away/finished/seaview/pool.jpg") == photo
+  })
+}
+
 table Place     | path: Path                         | holds_parts: Bool {
   incoming      | "photos/incoming"                  | true
   site_incoming | "photos/incoming/seaview"          | true

@@ -17,6 +17,14 @@ Each of the two settings is a list of `name:token` pairs, separated by commas. T
     cmp SPEC.md photos/finished/seaview/SPEC.md
     (printf 'HELLO %s\nREPORT seaview\nBYE\n' $STAFF >&3; cat <&3) 3<>/dev/tcp/127.0.0.1/7070
 
+## The photos folder
+
+An upload is assembled in `incoming/SITE/NAME`, and moves to `finished/SITE/NAME`. The booking site may move finished files or their folders away at any time. A missing folder inside the photos folder is made again when it's needed, and a repeated `FINISH` of a collected photo gets `OK`.
+
+If an upload's file is removed from `incoming/`, its `FINISH` gets `ERR digest` and it starts again. **But once its digest has matched, `FINISH` gets `OK` even if the file was removed before it was moved,** since the server can't tell that from its being collected.
+
+If the photos folder itself is gone, as when its disk is away, it isn't made again, even by a restart, unless no upload is on record. Requests that have to write or check a file get `ERR down`, and no parts are discarded. So name a folder on that disk, and not its mount point, which would still be there.
+
 ## The protocol
 
 A request is one line, and gets a line that begins with `OK` or `ERR`. Requests may be sent ahead of their replies.
@@ -25,13 +33,17 @@ A request is one line, and gets a line that begins with `OK` or `ERR`. Requests 
 |-|-|-|
 | `HELLO token` | `OK connection=7` | This comes first. |
 | `BEGIN name size sha256` | `OK gaps=0-500,900-1000` | Starts or resumes an upload. A gap doesn't include its end, and there may be `none`. |
-| `PART name offset size sha256`, then the bytes | `OK committed=500 missing=100` | In any order, on any of the site's connections. `committed` counts only the new bytes. |
-| `FINISH name` | `OK` | Checks the whole file's digest, and moves it to `finished/SITE/NAME`. It's safe to repeat. |
-| `DELETE name` | `OK` | Removes an upload, finished or not. It's refused on a connection that was reported `LOST` or `CLOSED`. |
+| `PART name offset size sha256 [photo]`, then the bytes | `OK committed=500 missing=100` | In any order, on any of the site's connections. `committed` counts only the new bytes. |
+| `FINISH name [photo]` | `OK` | Checks the whole file's digest, and moves it to `finished/SITE/NAME`. It's safe to repeat. |
+| `DELETE name [photo]` | `OK` | Removes an upload, finished or not. It's refused on a connection that was reported `LOST` or `CLOSED`. |
 | `PING` | `OK` | A keepalive. |
 | `LOST 6` | `OK` | Connection 6 broke. Send this after each break, since only a stall is a cut without it. |
 | `CLOSED 6` | `OK` | Connection 6 was closed on purpose, though no `BYE` got through. |
 | `BYE` | `OK` | Closes on purpose. |
+
+`photo` is the whole file's digest, as given to `BEGIN`. Always send it, as the sample caller does, since a request that's held up can arrive after its photo has been replaced. If the upload of that name has another digest, the reply is `ERR conflict` and nothing changes. Only `ERR bad`, `ERR abandoned`, a part's own `ERR digest` and `ERR missing` come before that. **It can't protect against a request that leaves the digest out, or protect a photo that's deleted and uploaded again unchanged.** In either case a late `DELETE` can still remove the new upload.
+
+After `ERR digest` to a `FINISH`, the upload starts again from nothing. The sample caller sends the photo once more before it gives up.
 
 Each reply that leaves the connection open ends with advice:
 
@@ -70,7 +82,7 @@ A limit *explains* a cut if the connection could have broken there, to within a 
 - Each reply's advice, and each `REPORT`, is worked out from all of that site's saved and open connections, each counted once with its latest reading. Every suspect gets a line in the report. Measuring connections, and the wording of replies and reports, are only tested.
 - A site's records are forgotten stalest first, so a cut never outlasts the survivor that rules it out. That the order of readings outlasts a restart is only tested.
 - A caller is only moved on, or told to ping more often, for a limit that explains two cuts, and then at four fifths of it. The advice always allows some progress.
-- The advice stays short of every suspected limit. For bytes, that includes one more part. For age and idleness, it's under the whole suspected range if that's no wider than a quarter, and otherwise at most four fifths of its top.
+- The advice stays short of every suspected limit. For bytes, that includes one more part, and 520 bytes for its line and the replies around it. That those fit in 520 is only tested. For age and idleness, it's under the whole suspected range if that's no wider than a quarter, and otherwise at most four fifths of its top.
 - Whatever other cuts a site has had, only so many that one limit explains can be on record before the advice is under that limit. For bytes that's two. For age and idleness it's two if one was noticed within a third past the limit, five if one was noticed by twice the limit, and four or five more for each further multiple.
 - An unconfirmed reset that stayed within a limit doesn't stop that limit from explaining any cut, so the advice stays under it while the `LOST` is on its way. NOTES.md has the cases where waiting can still cost a cut.
 
@@ -83,10 +95,11 @@ What a whole run costs is only tested. In drawn runs, a caller that obeys is cut
 
 **Uploads**
 - In an upload's record, each byte is committed once however parts overlap, and a part commits all that's new in it. Only those new pieces are written, each at its own offset, and a part is saved as committed only after a sync of the file. That no piece is left unwritten or unrecorded, and the lock that connections take turns at, are only tested.
-- An upload is published only if its record has no gaps and has been matched with the digest that was worked out for its file. A `FINISH` that succeeds has moved the file, or synced the folder that an earlier one moved it to. It doesn't check that the file is still there. The hashing itself is only tested, and so is refusing a late `DELETE`.
+- A `PART`, `FINISH` or `DELETE` that gives a photo's digest only touches an upload's record or file after finding that digest in the record. Reading the digest from the line is only tested, and so is that the photo can't be replaced between the finding and the change.
+- An upload is published only if its record has no gaps and has been matched with the digest that was worked out for its file. A `FINISH` that succeeds has moved the file, or else synced the folder that it belongs in, if that's there. It doesn't check that the file is still there. The hashing itself is only tested, and so are refusing an abandoned connection's `DELETE` and carrying on after a file or folder goes missing.
 
 **Who may do what**
 - A caller is served as the site that its token was found to belong to. Its history and its uploads are looked up and changed under that site's name, and such a change leaves every other site's records, uploads and quota alone. Only staff get reports. Checking tokens is only tested, and so is that each site's files have folders of their own.
 - That a site's replies are the same whatever another site does is only tested as a whole. Sites do share the disk, the memory and the server's time.
 
-That confirmed parts survive crashes, power losses and disk faults is only tested. The scripts in test/ use real sockets and gateways, and slow/largest.py sends 4 GiB. They and the demo need Python 3.11.
+That confirmed parts survive crashes, power losses and disk faults is only tested. It isn't assured if a sync fails and the server can't note that, as when it's killed in the same instant. The scripts in test/ use real sockets and gateways, and slow/largest.py sends 4 GiB. They and the demo need Python 3.11.

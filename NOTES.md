@@ -30,7 +30,7 @@
 - A connection is as old as when the server reads its input. So a request that's sent ahead of a long `FINISH` can clear a true age limit, which takes two more cuts to learn again.
 - Limits under a second or under 4 KiB aren't considered. Bytes are counted in both directions, as the server sees them. So a gateway that drops what it has buffered looks tighter, or erratic, to a caller that sends faster than the server reads.
 - A silence counts against an idle limit once the caller is heard from again, even if it came before the `HELLO` or during a wait for a reply. Such a wait doesn't count if anything arrived during it.
-- A part is an eighth of what a connection is advised to carry. Behind a limit of under 5,200 bytes, or an age that allows as few, it's smaller, to leave room for its line and the replies. It's never advised to be under 256 bytes.
+- A part is an eighth of what a connection is advised to carry. Behind a limit of under 5,200 bytes, or an age that allows as few, it's smaller, to leave room for its line and the replies. It's never advised to be under 256 bytes, so there may be no such room if an age allows under about 3,900.
 - A site's speed is that of its latest connection with 4 KiB whose arrival could be timed, or else 32,000 bytes a second. A link that slows down can still be cut in a part that was sized before.
 - The system's TCP keepalive is on, so a gateway that's satisfied by its probes shows no idle limit.
 - Only a site's 500 most recently heard connections are kept. Once its cuts are forgotten, the advice is lifted, and a limit that's still there is learned again from new cuts.

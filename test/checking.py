@@ -14,9 +14,10 @@ BEGIN = f"BEGIN a.jpg 8 {hashlib.sha256(bytes(SIZE)).hexdigest()}"
 
 
 def wait_until_open(process, path):
+    open_files = pathlib.Path(f"/proc/{process.pid}/fd")
     for _ in range(30_000):
         with contextlib.suppress(FileNotFoundError):
-            if any(file.samefile(path) for file in pathlib.Path(f"/proc/{process.pid}/fd").iterdir()):
+            if any(file.samefile(path) for file in open_files.iterdir()):
                 return
         time.sleep(0.001)
     raise AssertionError(f"{path} wasn't opened")

@@ -1,20 +1,21 @@
 # Notes
 
 ## Open questions
-- **Should `DELETE`, or a `FINISH` whose digest had already matched, fail while the photos folder is gone?** Both get `OK`, as they always have. So a deleted upload's record goes while its file stays on the absent disk, and a matched file that hadn't been moved yet stays in `incoming/` until another `FINISH`.
-- **Should a start make a photos folder that's gone?** It does only if no upload is on record. Otherwise the folder is taken to be away, since a new one would have `FINISH` discard confirmed parts. If it's gone for good, make it by hand.
+- **Should a trial that breaks late still rest?** The 200 connections are counted from the trial's own number, as the ticket says. So if a site opens that many while a long age trial is running, its break gets no rest.
 
 ## Rules that must always hold
 1. A limit is never blamed if a connection from that site has since outlived it. A crash or a failing disk can lose what a connection proved after its last reply, and so bring such a limit back.
 2. A deliberate close, by the caller or by the server, never counts as a cut. A caller that quits, however abruptly its socket closes, never makes one unless its site says `LOST`.
 3. Each part is committed once, whichever connection carries it.
 4. A finished upload is whole, and a part that was confirmed is never lost, unless its file is removed.
-5. A caller is told to move on before a suspected limit, and not after it. Where a range of age or idleness is wider than a quarter, the advice may lie inside it.
+5. A caller is told to move on before a suspected limit, and not after it. Where a range of age or idleness is wider than a quarter, the advice may lie inside it. This gives way only on a trial, and only for its own kind.
 6. A site can't touch another site's uploads or evidence, and only staff see reports.
 7. Once two of a limit's cuts are on record, waiting for a further `LOST` costs no extra cuts to a caller that follows the advice, so long as that connection doesn't look like a survivor. Rules 1 and 2 come first. So before those two cuts there's no advice, and a caller's other connections can be cut. And a connection that got far enough to rule the limit out lifts the advice until its `LOST` arrives.
 8. A request that gives one photo's digest never changes or removes an upload that has another, however requests overlap.
 9. While the photos folder is there and the disk works, no missing file or folder inside it keeps a caller from finishing an upload by sending what it's asked for.
 10. Giving a photo's digest costs no extra cuts to a caller that follows the advice.
+11. No trial is granted while another of its kind is running at that site, or while that kind is resting, however requests overlap.
+12. A trial's cut never gets another kind of limit blamed.
 
 ## Other rules
 - A cut is a minute's silence within a request, or a connection that's reported `LOST`. Hearing from it again withdraws the cut.
@@ -34,9 +35,15 @@
 - A site's speed is that of its latest connection with 4 KiB whose arrival could be timed, or else 32,000 bytes a second. A link that slows down can still be cut in a part that was sized before.
 - The system's TCP keepalive is on, so a gateway that's satisfied by its probes shows no idle limit.
 - Only a site's 500 most recently heard connections are kept. Once its cuts are forgotten, the advice is lifted, and a limit that's still there is learned again from new cuts.
+- A trial "got" as far as it was last heard, and another connection is heard from "afterwards" if that's after the trial last was, even if the break hadn't been noticed yet.
+- A trial that was reported lost is running again once it's heard from, even if another has been granted meanwhile. If it then breaks, that's a new rest, which an earlier `RETEST` doesn't end.
+- A trial that the server closes, or that's open when it crashes, has no result unless it had passed. As in rule 1, a crash can lose a pass, or the end of a rest, that came after its connection's last reply.
+- A trial is forgotten with its record once it has ended, and so is its rest. That only cuts a rest short if over 300 older connections are heard from after the trial.
 - The name of a site or an upload has up to 128 ASCII letters, digits, dots, dashes and underscores, and doesn't begin with a dot.
 - An upload has from 1 byte to 4 GiB, and at most 64 gaps. A part has at most 1 MiB, and a line 512 bytes.
 - A site may have 100,000 uploads, of 100 GiB in all. Each counts from its `BEGIN` until its `DELETE`, even if the booking site has moved the finished file away.
 - A `DELETE` is refused on a connection that was reported `LOST` or `CLOSED` for as long as that connection's record is kept.
+- While the photos folder is gone, a `DELETE` or `FINISH` that would get `OK` gets `ERR down`, and changes nothing. If it goes in the middle of a `DELETE`, that gets `ERR down` too, but the upload may have to start again.
+- A start makes a photos folder that's gone only if no upload is on record, since a new one would have `FINISH` discard confirmed parts. If it's gone for good, make it by hand.
 - After a part's sync has failed, there's an empty `.NAME` beside its file. The upload's next new part then waits while the file is copied, which needs as much room again.
 - Where two parts disagree, the first to be committed stands. If the whole file then doesn't match its digest, `FINISH` discards all of its parts.

@@ -23,7 +23,7 @@ An upload is assembled in `incoming/SITE/NAME`, and moves to `finished/SITE/NAME
 
 If an upload's file is removed from `incoming/`, its `FINISH` gets `ERR digest` and it starts again. **But once its digest has matched, `FINISH` gets `OK` even if the file was removed before it was moved,** since the server can't tell that from its being collected.
 
-If the photos folder itself is gone, as when its disk is away, it isn't made again, even by a restart, unless no upload is on record. Requests that have to write or check a file get `ERR down`, and no parts are discarded. So name a folder on that disk, and not its mount point, which would still be there.
+If the photos folder itself is gone, as when its disk is away, it isn't made again, even by a restart, unless no upload is on record. Requests that have to write or check a file get `ERR down`, and no parts are discarded. So does any `DELETE` or `FINISH` that would get `OK`. So name a folder on that disk, and not its mount point, which would still be there.
 
 ## The protocol
 

@@ -877,8 +877,45 @@ test "while the photos folder is away, a request that needs no file is answered"
     expect field(begin("old"), "gaps") == "none"
     expect send_part("old", 0, photo).starts_with("OK committed=0 ")
     expect ask_about("old", "FINISH", new_photo) == "ERR conflict"
-    for command in ["FINISH", "DELETE"] { expect ask_about("old", command, photo) == "OK" }
+    expect ask_about("old", "DELETE", new_photo) == "ERR conflict"
+    expect send("old", "DELETE other.jpg").starts_with("ERR missing ")
     expect not is_on_disk("photos") and read_file("away/finished/seaview/pool.jpg") == photo
+  })
+}
+
+test "while the photos folder is away, a DELETE or a repeated FINISH fails and changes nothing" {
+  with_upload(() => {
+    _ = upload_whole("old", photo)
+    move_away("photos", "away")
+    for command in ["DELETE", "FINISH"] {
+      _ = hello(command)
+      expect send(command, "{command} pool.jpg") == "ERR down" and not is_on_disk("photos")
+    }
+
+    move_away("away", "photos")
+    expect field(begin("new"), "gaps") == "none" and published() == photo
+    expect send("new", "DELETE pool.jpg").starts_with("OK") and published() is none
+  })
+}
+
+test "whenever the photos folder goes, a DELETE or a FINISH only gets OK for work that was done" {
+  with_upload(() => {
+    _ = send_part("old", 0, photo)
+    command = each("DELETE", "FINISH")
+    socket = sign_in()
+    set_disk_fault(:slow(100ms))
+    expect Net.write(socket, "{command} pool.jpg\n") is :sent
+    wait(each(1..=12) * 50ms)
+    set_disk_fault(:ok)
+    move_away("photos", "away")
+    reply = without_advice(read_reply(socket))
+    move_away("away", "photos")
+    if reply != "OK" {
+      expect reply == "ERR down" and ask_about("new", command, photo) == "OK"
+    }
+
+    expect not is_on_disk("photos/incoming/seaview/pool.jpg")
+    expect published() == if command == "FINISH" { some(photo) } else { none }
   })
 }
 

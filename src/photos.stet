@@ -160,7 +160,7 @@ fn Photos.publish(self, key: UploadKey, checked: Upload) {
       or io.sync_parent(@finished(key)) returned _
   }
 
-  if io.exists(@incoming(key)) {
+  if @has_incoming(key) {
     with_folders("{@folder}/finished", key.site, () => io.rename(@incoming(key), @finished(key)))
   } else {
     io.sync_parent(@finished(key))  // An earlier try may have stopped just after the rename.
@@ -209,10 +209,15 @@ pub fn Photos.delete(self, key: UploadKey, meant: Digest?) {
   claim before Photos.finished(_, used) { may_change(used, key, meant) }
 
   while_locked(key, meant, found => {
+    @check_folder()
     @start_again(key, found)
+    @check_folder()  // Removing a file also succeeds if its disk has just gone away.
     database.change(rules.no_caller(), (state, _) => state.catalog.remove(key))
   })
 }
+
+// Fails if the photos folder is gone.
+fn Photos.check_folder(self) { _ = io.Folder.open_to_read(@folder) }
 
 fn Photos.start_again(self, key: UploadKey, earlier: Upload) {
   save(key, Upload(earlier.size, earlier.digest))

@@ -1,6 +1,6 @@
 // Which limits a site's records leave open, in the terms of SPEC.md and NOTES.md. Only claims use
 // this, and it shares no function or constant with the code that they check.
-import ./history { Record }
+import ./history { Record, Trial }
 import ./limits { Kind, Suspect }
 
 pub spec fn outlived(record: Record, kind: Kind, limit: Int) -> Bool {
@@ -9,9 +9,18 @@ pub spec fn outlived(record: Record, kind: Kind, limit: Int) -> Bool {
     or (kind is :idle and record.meter.longest_idle_ms > limit)
 }
 
-// It's a real cut, and no connection has outlived the limit since.
+pub spec fn is_trial_of(trial: Trial?, kind: Kind) -> Bool {
+  (kind is :age and trial?.kind is some(:age)) or (kind is :bytes and trial?.kind is some(:bytes))
+}
+
+// It's a real cut, and not that of a trial of another kind.
+pub spec fn is_evidence(cut: Record, kind: Kind) -> Bool {
+  cut.status is :cut(_, _) and (cut.trial is none or is_trial_of(cut.trial, kind))
+}
+
+// It's evidence for this kind, and no connection has outlived the limit since.
 pub spec fn supports(cut: Record, records: [Record], kind: Kind, limit: Int) -> Bool {
-  records.has(cut) and cut.status is :cut(_, _) and every other in records {
+  records.has(cut) and is_evidence(cut, kind) and every other in records {
     if other.meter.stamp >= cut.meter.stamp { not outlived(other, kind, limit) }
   }
 }

@@ -39,16 +39,25 @@ pub type Status =
 
 pub fn Status.is_deliberate(self) -> Bool { self is :closed_by_caller | :closed_by_server }
 
+pub type TrialKind = age | bytes
+
+// A connection's try at getting past one suspected limit. The target is in that limit's own unit.
+pub data Trial { kind: TrialKind, target: Size }
+
 pub type Record {
   pub readonly id: ConnectionId,
   pub readonly meter: Meter,
   pub readonly status: Status = :open,
   pub readonly is_reported_lost: Bool = false,  // Its site has said LOST.
+  pub readonly trial: Trial? = none,
 }
 
 pub Record is store.Row
 
 pub fn Record.new(id: ConnectionId, meter: Meter) -> Record { Record { id, meter } }
+
+// Takes in that the connection has become a trial, if it has. It then stays that one.
+pub fn Record.mark(edit self, trial: Trial?) { @trial = @trial else trial }
 
 // Takes in a reading, unless the record has a later one. A connection that's heard from after it
 // was reported lost was only slow, so that withdraws its cut.

@@ -5,10 +5,10 @@
 part proofs/limits
 
 import ./blame {
-  covers, cuts_down_to, cuts_explained, explains, highest_limit, is_fair, is_ruled_out_by,
-  latest_point, misses_nothing, outlived,
+  covers, cuts_down_to, cuts_explained, explains, highest_limit, is_evidence, is_fair,
+  is_ruled_out_by, latest_point, misses_nothing, outlived,
 }
-import ./history { Meter, Record }
+import ./history { Meter, Record, TrialKind }
 
 const packet_size = 1_500  // The packet that crosses a limit on bytes never arrives.
 
@@ -17,6 +17,11 @@ pub table Kind | label: Str | smallest: Size {
   age          | "age_ms"   | 1_000
   bytes        | "bytes"    | 4_096
   idle         | "idle_ms"  | 1_000
+}
+
+pub table tested_by(trial: TrialKind) -> Kind {
+  :age   => :age
+  :bytes => :bytes
 }
 
 // The limits that can still explain one cut.
@@ -40,12 +45,14 @@ pub fn reached(meter: Meter, kind: Kind) -> Size {
   }
 }
 
-// The furthest that a connection can have got before it was cut, or none if it wasn't.
+// The furthest that a connection can have got before it was cut, or none if it wasn't. That's
+// also none for a trial of another kind, which was sent to be cut by its own.
 pub fn broke_by(record: Record, kind: Kind) -> Size? {
-  claim (result is not none) == (record.status is :cut(_, _))
+  claim (result is not none) == is_evidence(record, kind)
   claim if result is some(point) { point == latest_point(record, kind) }
 
   :cut(symptom, found) = record.status else return none
+  if record.trial is some(trial) and tested_by(trial.kind) != kind { return none }
 
   // A request that just stops arriving was cut there and then, however late that's noticed.
   unseen_ms = if found.was_mid_request and symptom is not :reset { 0 } else { found.idle_ms }
@@ -62,7 +69,7 @@ fn with_jitter(amount: Size) -> Size { amount + amount / 10 }
 // Returns a connection that has got further since this cut than a limit of this kind would allow.
 pub fn survivor_of(cut: Record, records: [Record], kind: Kind) -> Record? {
   claim if result is some(found) { records.has(found) and is_ruled_out_by(cut, found, kind) }
-  claim if result is none and cut.status is :cut(_, _) {
+  claim if result is none and is_evidence(cut, kind) {
     every other in records { not is_ruled_out_by(cut, other, kind) }
   }
 

@@ -56,6 +56,17 @@ test "a pause that was survived narrows an idle limit" {
   expect blamed([quiet_cut(400s, 30s), quiet_cut(5s, 31s), paused]) == ["idle 20000..33000 [1, 2]"]
 }
 
+test "a trial's cut supports only its own kind of limit" {
+  cut = Sample { ..quiet_cut(60s, 2s), bytes: 500_000 }
+  expect blamed([cut, cut]).size == 3
+  expect blamed([cut, cut.on_trial(:age, 70_000)]) == ["age 60000..68200 [1, 2]"]
+  expect blamed([cut, cut.on_trial(:bytes, 600_000)]) == ["bytes 500000..551650 [1, 2]"]
+}
+
+test "how far a trial got rules out any kind of limit" {
+  expect blamed(age_cuts + [busy_cut(200s, 100).on_trial(each(:age, :bytes), 600_000)]).is_empty()
+}
+
 // A caller pauses once, and then sends at a steady speed.
 type Seconds = Int where 1 <= it <= 200
 data Call { pause: Seconds, sending: Seconds, speed: Speed, noticed_after: Seconds }

@@ -3,6 +3,7 @@ import ./advice
 import ./blame
 import ./history { Break, Record }
 import ./limits { Kind, Suspect }
+import ./trials
 
 pub fn summary(site: Str, records: [Record]) -> Text {
   claim before likeliest_kinds(suspects) {
@@ -33,6 +34,7 @@ pub fn evidence(site: Str, records: [Record]) -> List<Text> {
     lines += records.filter_map(cut => ruled_out_line(cut, records, kind))
   }
 
+  lines += records.sorted_by(record => Int(record.id)).filter_map(record => trial_line(record))
   lines += records.filter_map(record => cut_line(record))
   lines + records.filter_map(record => unconfirmed_line(record))
 }
@@ -48,6 +50,12 @@ fn ruled_out_line(cut: Record, records: [Record], kind: Kind) -> Text? {
   survivor = try limits.survivor_of(cut, records, kind)
   reached = limits.reached(survivor.meter, kind)
   "ruled-out {kind.label}={limit} cut={cut.id} survivor={survivor.id} reached={reached}"
+}
+
+fn trial_line(record: Record) -> Text? {
+  trial = try record.trial
+  outcome = try trials.outcome(record)
+  "trial {record.id} kind={trial.kind.name} target={trial.target} result={outcome.name}"
 }
 
 fn cut_line(record: Record) -> Text? {

@@ -37,3 +37,19 @@ test "an unconfirmed break has a line like a cut's, and supports no limit" {
       "break 2 at=1970-01-01T00:00:00.000Z how=closed while=sending age_ms=60000 bytes=500000 idle_ms=20",
     ]
 }
+
+test "trials that have a result come in order before the cuts, and are ruled out only in kind" {
+  records = records_of([
+    busy_cut(60s, 500_000).on_trial(:age, 66_001),
+    Sample { age: 1s }.on_trial(:age, 66_001),
+    Sample { age: 66_001ms, bytes: 2_000_000 }.on_trial(:age, 66_001),
+    Sample { age: 1s, status: :open }.on_trial(:bytes, 600_000),
+  ])
+  expect evidence("seaview", records.reversed())[2..] == [
+    "ruled-out age_ms=60000 cut=1 survivor=3 reached=66001",
+    "trial 1 kind=age target=66001 result=broke",
+    "trial 3 kind=age target=66001 result=passed",
+    "trial 4 kind=bytes target=600000 result=running",
+    "cut 1 at=1970-01-01T00:00:00.000Z how=stalled while=sending age_ms=60000 bytes=500000 idle_ms=60000",
+  ]
+}

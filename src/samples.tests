@@ -1,11 +1,12 @@
 // Builds sites' histories for tests.
-import ./history { Break, ConnectionId, Meter, Record, Status, Symptom }
+import ./history { Break, ConnectionId, Meter, Record, Status, Symptom, Trial, TrialKind }
 
 pub data Sample {
   age: Duration,
   bytes: Size = 100,
   longest_idle: Duration = 0s,
   status: Status = :closed_by_caller,
+  trial: Trial? = none,
 }
 
 pub fn cut_by(symptom: Symptom, idle: Duration, was_mid_request: Bool) -> Status {
@@ -20,6 +21,10 @@ pub fn busy_cut(age: Duration, bytes: Size) -> Sample {
 // A connection that was reset while it was between requests.
 pub fn quiet_cut(age: Duration, idle: Duration) -> Sample {
   Sample { age, status: cut_by(:reset, idle, was_mid_request: false) }
+}
+
+pub fn Sample.on_trial(self, kind: TrialKind, target: Size) -> Sample {
+  Sample { ..self, trial: Trial { kind, target } }
 }
 
 pub fn Sample.meter(self, stamp: Size) -> Meter {
@@ -38,6 +43,7 @@ pub fn records_of(samples: [Sample]) -> List<Record> {
   var records = List<Record>()
   for stamp, sample in samples {
     var record = Record(ConnectionId(stamp + 1), sample.meter(stamp))
+    record.mark(sample.trial)
     record.end(sample.status)
     records.push(record)
   }

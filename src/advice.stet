@@ -2,12 +2,13 @@
 part proofs/advice
 
 import ./blame { cuts_down_to, cuts_explained, explains, highest_limit }
-import ./history { Meter, Record }
+import ./history { Meter, Record, Trial }
 import ./limits { Clue, Kind, Suspect }
 
 pub const max_part_size = 1 << 20
 const min_part_size = 256
 const usual_keepalive_ms = 300_000
+const pings_per_age_trial = 20
 
 // A successor is due at four fifths of a limit, and a part is an eighth of that. So a part that
 // begins just before the handover still ends by nine tenths.
@@ -62,6 +63,20 @@ pub fn for_site(records: [Record]) -> Advice {
   }
 
   advise(suspects, latest_speed(records))
+}
+
+// A connection gets its site's advice, except that a trial is sent on to its target.
+pub fn for_connection(records: [Record], trial: Trial?) -> Advice {
+  usual = for_site(records)
+  Trial { kind, target } = trial else return usual
+  match kind {
+    :age => Advice {
+      ..usual,
+      keepalive_ms: min(usual.keepalive_ms, target / pings_per_age_trial),
+      max_age_ms: target,
+    }
+    :bytes => Advice { ..usual, max_bytes: target }
+  }
 }
 
 spec fn is_warranted(amount: Int, records: [Record], kind: Kind) -> Bool {

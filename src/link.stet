@@ -1,7 +1,7 @@
 // A site's connection. All of its reads and writes go through here, so that they're measured.
 import tasks
 import server/listener { Connection, EndReason }
-import ./history { Break, ConnectionId, Meter, Status }
+import ./history { Break, ConnectionId, Meter, Status, Trial }
 import ./live { Gauge, Live }
 import ./names { Name }
 import ./protocol { Skimmer }
@@ -104,8 +104,10 @@ fn Link.wait_for_input(edit self, edit connection: Connection, is_mid_request: B
   }
 
   (@unconfirmed_bytes, @unconfirmed_idle) = (0, 0s)
-  @set_gauge(Gauge { meter, heard_at: now })
+  @set_gauge(Gauge { ..@gauge, meter, heard_at: now, is_mid_request: false })
 }
+
+pub fn Link.begin_trial(edit self, trial: Trial) { @set_gauge(Gauge { ..@gauge, trial }) }
 
 fn Link.set_gauge(edit self, gauge: Gauge) {
   @gauge = gauge

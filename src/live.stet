@@ -1,9 +1,14 @@
 // The gauges of the connections that are open now. They change with every packet, which is too
 // often to save, but a connection can outlive a limit in the middle of a part.
-import ./history { Break, ConnectionId, Meter }
+import ./history { Break, ConnectionId, Meter, Trial }
 import ./names { Name }
 
-pub data Gauge { meter: Meter, heard_at: MonotonicTime, is_mid_request: Bool = false }
+pub data Gauge {
+  meter: Meter,
+  heard_at: MonotonicTime,
+  is_mid_request: Bool = false,
+  trial: Trial? = none,  // It's here before it's saved, and even if the record is forgotten.
+}
 
 // Describes a break that's being noticed now.
 pub fn Gauge.break_now(self) -> Break {

@@ -1,6 +1,6 @@
 // The saved records of each site's latest connections.
 import server/store
-import ./history { ConnectionId, Meter, Record, Status }
+import ./history { ConnectionId, Meter, Record, Status, Trial }
 import ./live { Gauge }
 import ./names { Name }
 import ./rejection { Rejection }
@@ -32,22 +32,29 @@ pub fn Logbook.open(edit self, site: Name, meter: Meter) -> ConnectionId {
 }
 
 // Notes how far a connection has got, and how it ended if it has.
-pub fn Logbook.note(edit self, site: Name, id: ConnectionId, meter: Meter, status: Status) {
+pub fn Logbook.note(
+  edit self,
+  site: Name,
+  id: ConnectionId,
+  meter: Meter,
+  status: Status,
+  trial: Trial? = none,
+) {
   claim changes_only(old self, self, site, id)
   claim if @records.row((site, id)) is some(record) {
-    record == noted((old @records).row((site, id)), id, meter, status)
+    record == noted((old @records).row((site, id)), id, meter, status, trial)
   }
 
   claim if @records.row((site, id)) is none { @is_full_since(site, meter.stamp) }
   claim every other: Name { forgets_in_order(old self, self, other) }
   claim @latest_stamp == max(old @latest_stamp, meter.stamp)
 
-  @records.put((site, id), noted(@records.get((site, id)), id, meter, status))
+  @records.put((site, id), noted(@records.get((site, id)), id, meter, status, trial))
   @latest_stamp = max(@latest_stamp, meter.stamp)
   if @records.count_under(site) > max_records_per_site { @forget_stalest(site) }
 }
 
-fn noted(saved: Record?, id: ConnectionId, meter: Meter, status: Status) -> Record {
+fn noted(saved: Record?, id: ConnectionId, meter: Meter, status: Status, trial: Trial?) -> Record {
   claim result.meter
     == if saved is some(was) and was.meter.stamp >= meter.stamp { was.meter } else { meter }
   claim if status is :cut(:reported, _) {
@@ -55,9 +62,11 @@ fn noted(saved: Record?, id: ConnectionId, meter: Meter, status: Status) -> Reco
   }
 
   claim if status is :closed_by_caller { result.status is :closed_by_caller | :closed_by_server }
+  claim result.trial == (saved?.trial else trial)
 
   // A connection that was quiet for long enough may have been forgotten.
   var record = saved else Record(id, meter)
+  record.mark(trial)
   record.hear(meter)
   record.end(status)
   record
@@ -156,7 +165,7 @@ pub fn Logbook.history(self, site: Name, gauges: Map<ConnectionId, Gauge>) -> Li
       }
     }
 
-    if not @records.has((site, id)) { records.push(Record(id, gauge.meter)) }
+    if not @records.has((site, id)) { records.push(updated(Record(id, gauge.meter), gauge)) }
   }
 
   records
@@ -167,6 +176,7 @@ fn updated(saved: Record, gauge: Gauge?) -> Record {
 
   var record = saved
   if gauge is some(current) {
+    record.mark(current.trial)
     record.hear(current.meter)
   } else if record.status is :open {
     record.end(:closed_by_server)  // It was open when the server crashed.
@@ -219,15 +229,19 @@ spec fn Logbook.are_all_since(self, site: Name, stamp: Int) -> Bool {
 }
 
 // The record has the later of the two readings. It ended as was saved, except that being heard
-// from again withdraws a cut, and that one which is saved as open but has no gauge was closed.
+// from again withdraws a cut, and that one which is saved as open but has no gauge was closed. It's
+// a trial if either says so.
 spec fn is_current(record: Record, saved: Record?, gauge: Gauge?) -> Bool {
-  match (saved, gauge) {
+  record.trial == (saved?.trial else gauge?.trial) and match (saved, gauge) {
     (some(row), some(current)) if current.meter.stamp > row.meter.stamp => record.meter
         == current.meter
       and record.status == if row.status is :cut(_, _) { :open } else { row.status }
     (some(row), none) if row.status is :open =>
       record.meter == row.meter and record.status is :closed_by_server
-    (some(row), _) => record == row
+    (some(row), _) => record.id == row.id
+      and record.meter == row.meter
+      and record.status == row.status
+      and record.is_reported_lost == row.is_reported_lost
     (none, some(current)) => record.meter == current.meter and record.status is :open
     (none, none) => false
   }

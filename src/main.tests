@@ -1459,6 +1459,201 @@ test "a close or a silence past the other cuts lifts the advice until its LOST a
   })
 }
 
+// ## Trials
+
+// Sends a line, and returns the reply without its advice.
+fn say(socket: net.Conn, line: Str) -> Text { without_advice(ask(socket, "{line}\n")) }
+
+// Has a new connection say HELLO and these lines, and leave. Returns the reply to its HELLO.
+fn visit(lines: [Str] = []) -> Text {
+  socket = connect()
+  welcome = without_advice(ask(socket, hello_request))
+  for line in lines { expect say(socket, line) == "OK" }
+  expect say(socket, "BYE") == "OK"
+  welcome
+}
+
+// Begins a new upload and sends it as one part, whatever the advice. Returns the last reply.
+fn carry(socket: net.Conn, size: Size) -> Text {
+  (name, digest) = ("{checkpoint().at.zero_pad(9)}.jpg", digest_of(filler(size)))
+  expect say(socket, "BEGIN {name} {size} {digest}") == "OK gaps=0-{size}"
+  ask(socket, concat(["PART {name} 0 {size} {digest}\n", filler(size)]))
+}
+
+// Connections 1 and 2 each carry 100,000 bytes and are reset, and 3 reports them. With no pause,
+// only bytes are suspected. With one of 2 s, so is age.
+fn with_cuts(pause: Duration, scenario: fn()) {
+  with_server(() => {
+    sockets = [sign_in(), sign_in()]
+    wait(pause)
+    for socket in sockets { _ = carry(socket, 100_000) }
+    for socket in sockets { reset(socket) }
+    _ = visit(["LOST 1", "LOST 2"])
+    expect field(report_on(), "likeliest") == if pause == 0s { "bytes" } else { "age,bytes" }
+    scenario()
+  })
+}
+
+fn take_trial(kind: Str) -> net.Conn {
+  socket = sign_in()
+  expect say(socket, "TRIAL {kind}").starts_with("OK target=")
+  socket
+}
+
+fn line_of(report: Str, start: Str) -> Text {
+  report.lines().first_where(line => line.starts_with(start)) else panic("no {start} in {report}")
+}
+
+fn trial_results() -> List<Text> {
+  report = report_on()
+  listed(report, "trial").map(id => "{id} {field(line_of(report, "trial {id} "), "result")}")
+}
+
+fn top_of_range(label: Str) -> Int {
+  range = field(line_of(report_on(), "suspect {label}="), label)
+  range.cut_text("..").1?.to_int() else panic("no range")
+}
+
+test "with no cuts no trial is due, and only a site can ask for one, of age or bytes" {
+  with_server(() => {
+    expect hello("a") == "OK connection=1 {usual_advice}"
+    for kind in ["age", "bytes"] {
+      expect send("a", "TRIAL {kind}") == "ERR undue {usual_advice}"
+    }
+
+    expect send("a", each("TRIAL idle", "TRIAL", "TRIAL age bytes")) == "ERR bad"
+    _ = hello("sam", "staff")
+    expect send("sam", "TRIAL age") == "ERR bad"
+  })
+}
+
+test "an age trial that reaches its target clears that limit, and nobody else is sent past it" {
+  with_cuts(2s, () => {
+    target = top_of_range("age_ms") + 1
+    welcome = hello("4")
+    expect without_advice(welcome) == "OK connection=4 trials=age,bytes"
+    var reply = send("4", "TRIAL age")
+    expect without_advice(reply) == "OK target={target}" and number(reply, "max_age_ms") == target
+    expect number(reply, "keepalive_ms") == target / 20
+    for name in ["part", "max_bytes"] { expect field(reply, name) == field(welcome, name) }
+    expect send("4", "TRIAL bytes").starts_with("ERR undue ")
+
+    expect without_advice(hello("5")) == "OK connection=5 trials=bytes"
+    refusal = send("5", "TRIAL age")
+    expect refusal.starts_with("ERR undue ")
+    expect field(refusal, "max_age_ms") == field(welcome, "max_age_ms")
+    expect send("5", "BYE") == "OK"
+    expect line_of(report_on(), "trial ") == "trial 4 kind=age target={target} result=running"
+
+    while field(reply, "handover") == "no" {
+      wait(number(reply, "keepalive_ms") * 1ms)
+      reply = send("4", "PING")
+      expect number(reply, "max_age_ms") == target
+    }
+
+    expect send("4", "BYE") == "OK" and trial_results() == ["4 passed"]
+    report = report_on()
+    expect field(report, "likeliest") == "bytes" and field(report, "max_age_ms") == "none"
+  })
+}
+
+test "an age trial's cut counts for age alone" {
+  with_cuts(2s, () => {
+    trial = take_trial("age")
+    opened_at = checkpoint().at
+    while checkpoint().at - opened_at < 2_000 {
+      wait(100ms)
+      _ = say(trial, "PING")
+    }
+
+    reset(trial)
+    expect trial_results() == ["4 broke"]
+    _ = visit(["LOST 4"])
+    report = report_on()
+    expect report.contains(" cuts=3 likeliest=age\n")
+    expect field(line_of(report, "suspect age_ms="), "cuts") == "1,2,4"
+    expect field(line_of(report, "suspect bytes="), "cuts") == "1,2"
+  })
+}
+
+test "a byte trial's cut counts for bytes alone, though it was as old as the others" {
+  with_cuts(2s, () => {
+    trial = take_trial("bytes")
+    wait(2s)
+    expect field(carry(trial, 100_000), "handover") == "now"  // It's still held to the site's age.
+    reset(trial)
+    _ = visit(["LOST 4"])
+    report = report_on()
+    expect field(report, "likeliest") == "bytes"
+    expect field(line_of(report, "suspect bytes="), "cuts") == "1,2,4"
+    expect field(line_of(report, "suspect age_ms="), "cuts") == "1,2"
+  })
+}
+
+test "a connection that was reported lost or closed can't become a trial" {
+  with_cuts(0s, () => {
+    socket = sign_in()
+    _ = visit(["{each("LOST", "CLOSED")} 4"])
+    expect say(socket, "TRIAL bytes") == "ERR undue" and say(socket, "PING") == "OK"
+    expect visit() == "OK connection=6 trials=bytes"
+  })
+}
+
+test "a trial that's closed on purpose short of its target has no result, and another is due" {
+  with_cuts(0s, () => {
+    trial = take_trial("bytes")
+    match each("bye", "owned up", "bad request", "shutdown", "crash") {
+      "bye" => expect say(trial, "BYE") == "OK"
+      "owned up" => {
+        reset(trial)
+        _ = visit(["CLOSED 4"])
+      }
+      "bad request" => expect say(trial, "DANCE") == "ERR bad"
+      how => {
+        if how == "crash" { power_loss() } else { send_sigterm() }
+        start([])
+      }
+    }
+
+    expect trial_results() == [] and visit().ends_with(" trials=bytes")
+  })
+}
+
+test "of several connections that ask at once, one gets each kind of trial" {
+  with_cuts(2s, () => {
+    kinds = ["age", "bytes", "age", "bytes", "age"]
+    sockets = kinds.map(_ => connect())
+    replies = simulate(
+      only: [],
+      () => tasks.map_index(
+        5,
+        i => ask_ahead(sockets[i], [hello_request, "TRIAL {kinds[i]}\n"])[1],
+      ),
+    )
+    expect replies.count(reply => reply == "ERR undue") == 3
+    report = report_on()
+    for kind in ["age", "bytes"] { expect report.count(" kind={kind} ") == 1 }
+  })
+}
+
+test "a trial is still one after being quiet for long enough to be forgotten" {
+  with_cuts(0s, () => {
+    trial = take_trial("bytes")
+    for _ in 0..500 { _ = visit() }
+    for _ in 0..2 { reset_after(100_000) }
+    _ = visit(["LOST 505", "LOST 506"])
+    expect field(report_on(), "likeliest") == "bytes"
+    expect say(sign_in(), "TRIAL bytes") == "ERR undue" and trial_results() == ["4 running"]
+
+    expect Net.write(trial, "PI") is :sent
+    wait(1s)
+    if each(false, true) { _ = visit(["LOST 4"]) } else { reset(trial) }
+    power_loss()
+    start([])
+    expect trial_results() == ["4 broke"]
+  })
+}
+
 // ## Sites are kept apart
 
 type SmallId = Int where 1 <= it <= 4

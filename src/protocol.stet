@@ -1,7 +1,7 @@
 // Parses a line into a request. README.md describes the protocol.
 import codec
 import ./advice { max_part_size }
-import ./history { ConnectionId }
+import ./history { ConnectionId, TrialKind }
 import ./names { Name }
 import ./rejection { Rejection }
 import ./upload { Digest, Offset, Span, UploadSize }
@@ -17,6 +17,7 @@ pub type Request =
   | ping
   | lost(ConnectionId)
   | closed(ConnectionId)
+  | trial(TrialKind)
 
 pub type Query = sites | report(site: Name)
 
@@ -50,6 +51,7 @@ pub fn parse_request(line: [u8]) -> Request? {
     ["PING"] => :ping
     ["LOST", id] => :lost(ConnectionId(parse_size(id)))
     ["CLOSED", id] => :closed(ConnectionId(parse_size(id)))
+    ["TRIAL", kind] => :trial(TrialKind.from_name(kind) else fail Rejection.bad)
     ["BYE"] => none
     else => fail Rejection.bad
   }

@@ -11,4 +11,5 @@ pub table Rejection | ends_connection: Bool {
   digest            | false  // The bytes don't match their digest, or their file is gone.
   incomplete        | false  // The upload still has gaps.
   abandoned         | false  // It's a DELETE on a connection that was reported lost or closed.
+  undue             | false  // That kind of trial isn't due, or this connection can't become one.
 }

@@ -5,7 +5,7 @@ import server/rules
 import server/saved_state
 import ./advice { Advice }
 import ./catalog { Catalog, UploadKey }
-import ./history { ConnectionId, Meter, Status }
+import ./history { ConnectionId, Meter, Status, TrialKind }
 import ./link { Link }
 import ./live { Live }
 import ./logbook { Logbook }
@@ -14,6 +14,7 @@ import ./photos { Photos }
 import ./protocol { Request }
 import ./rejection { Rejection }
 import ./state { database, history_of }
+import ./trials
 import ./upload { Digest, Upload, UploadSize }
 
 // Takes over a connection whose HELLO has just been read. `bytes` and `longest_idle` are what it
@@ -84,7 +85,7 @@ spec fn has_asked(request: Request) -> Bool {
 fn answer_until_bye(edit link: Link, edit connection: Connection, photos: Photos) {
   claim never uses Link.send_line except [send_reply]
 
-  send_reply(edit link, edit connection, "OK connection={link.id}")
+  send_reply(edit link, edit connection, greeting(link))
   loop {
     connection.mark_idle()
     request = protocol.parse_request(link.read_line(edit connection)) else return
@@ -94,7 +95,7 @@ fn answer_until_bye(edit link: Link, edit connection: Connection, photos: Photos
       []
     }
 
-    reply = answer(link, photos, request, body) catch Rejection(reason) {
+    reply = answer(edit link, photos, request, body) catch Rejection(reason) {
       if reason.ends_connection { fail reason }
       "ERR {reason.name}"
     }
@@ -105,7 +106,13 @@ fn answer_until_bye(edit link: Link, edit connection: Connection, photos: Photos
   }
 }
 
-fn answer(link: Link, photos: Photos, request: Request, body: [u8]) -> Text {
+fn greeting(link: Link) -> Text {
+  records = history_of(link.site)
+  kinds = TrialKind.all.filter_map(kind => trials.due(kind, records)?.kind.name)
+  "OK connection={link.id}" + if kinds.is_empty() { "" } else { " trials={kinds.join(",")}" }
+}
+
+fn answer(edit link: Link, photos: Photos, request: Request, body: [u8]) -> Text {
   claim if succeeds and request is :lost(id) { report_lost(site: link.site, id: id) returned _ }
   claim if succeeds and request is :closed(id) { report_closed(site: link.site, id: id) returned _ }
 
@@ -136,9 +143,19 @@ fn answer(link: Link, photos: Photos, request: Request, body: [u8]) -> Text {
     :lost(id) | :closed(id) if id == link.id => fail Rejection.bad
     :lost(id) => report_lost(site, id)
     :closed(id) => report_closed(site, id)
+    :trial(kind) => return "OK target={begin_trial(edit link, kind)}"
   }
 
   "OK"
+}
+
+// Returns the target. Nothing here waits, so the next request to ask finds this trial in its gauge.
+// It's saved with the connection's progress, before the reply.
+fn begin_trial(edit link: Link, kind: TrialKind) -> Size {
+  if link.gauge.trial is not none or is_abandoned(link) { fail Rejection.undue }
+  trial = trials.due(kind, history_of(link.site)) else fail Rejection.undue
+  link.begin_trial(trial)
+  trial.target
 }
 
 // Whether the site has said LOST or CLOSED of this connection. A request that was held up on it may
@@ -162,12 +179,12 @@ fn send_reply(edit link: Link, edit connection: Connection, reply: Str) {
     any history_of(site) returned records {
       site == old link.site
         and any Link.expected_meter returned meter {
-          line == with_advice(reply, advice.for_site(records), meter)
+          line == with_advice(reply, advice.for_connection(records, old link.gauge.trial), meter)
         }
     }
   }
 
-  advised = advice.for_site(history_of(link.site))
+  advised = advice.for_connection(history_of(link.site), link.gauge.trial)
   link.send_line(edit connection, with_advice(reply, advised, link.expected_meter()))
 }
 
@@ -176,7 +193,7 @@ fn with_advice(reply: Str, advised: Advice, meter: Meter) -> Text {
 }
 
 fn open_record(site: Name, meter: Meter) -> ConnectionId {
-  claim before Logbook.note(_, owner, _, _, status) { owner == site and status is :open }
+  claim before Logbook.note(_, owner, _, _, status, _) { owner == site and status is :open }
 
   database.change(rules.no_caller(), (state, _) => state.logbook.open(site, meter))
 }
@@ -184,7 +201,7 @@ fn open_record(site: Name, meter: Meter) -> ConnectionId {
 // After a silent cut the old socket still looks open here. It's left to time out, since anything
 // that still arrives on it shows that it wasn't cut.
 fn report_lost(site: Name, id: ConnectionId) {
-  claim before Logbook.note(_, owner, noted, _, status) {
+  claim before Logbook.note(_, owner, noted, _, status, _) {
     owner == site and noted == id and status is :cut(:reported, _)
   }
 
@@ -194,14 +211,17 @@ fn report_lost(site: Name, id: ConnectionId) {
 
   if Live.of_site(site).get(id) is some(gauge) {
     cut = Status.cut(:reported, gauge.break_now())
-    database.change(rules.no_caller(), (state, _) => state.logbook.note(site, id, gauge.meter, cut))
+    database.change(
+      rules.no_caller(),
+      (state, _) => state.logbook.note(site, id, gauge.meter, cut, gauge.trial),
+    )
   } else {
     database.change(rules.no_caller(), (state, _) => state.logbook.note_lost(site, id))
   }
 }
 
 fn report_closed(site: Name, id: ConnectionId) {
-  claim before Logbook.note(_, owner, noted, _, status) {
+  claim before Logbook.note(_, owner, noted, _, status, _) {
     owner == site and noted == id and status is :closed_by_caller
   }
 
@@ -214,7 +234,7 @@ fn report_closed(site: Name, id: ConnectionId) {
     // Its record may have been forgotten, and would come back as a cut if it then stalled.
     database.change(
       rules.no_caller(),
-      (state, _) => state.logbook.note(site, id, gauge.meter, :closed_by_caller),
+      (state, _) => state.logbook.note(site, id, gauge.meter, :closed_by_caller, gauge.trial),
     )
   } else {
     database.change(rules.no_caller(), (state, _) => state.logbook.note_closed(site, id))
@@ -223,12 +243,18 @@ fn report_closed(site: Name, id: ConnectionId) {
 
 fn save(link: Link, status: Status) {
   proved require status is not :cut(:reset | :reported, _)  // Those take the site's LOST.
-  claim before Logbook.note(_, owner, noted, meter, saved) {
-    owner == link.site and noted == link.id and meter == link.gauge.meter and saved == status
+  claim before Logbook.note(_, owner, noted, meter, saved, trial) {
+    owner == link.site
+      and noted == link.id
+      and meter == link.gauge.meter
+      and saved == status
+      and trial == link.gauge.trial
   }
 
   database.change(
     rules.no_caller(),
-    (state, _) => state.logbook.note(link.site, link.id, link.gauge.meter, status),
+    (state, _) => state.logbook.note(
+      link.site, link.id, link.gauge.meter, status, link.gauge.trial,
+    ),
   )
 }

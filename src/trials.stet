@@ -1,6 +1,6 @@
 // A trial is a connection that its caller offers to go past one suspected limit. This says how each
-// one has turned out.
-import ./history { Record }
+// one has turned out, and when another is due.
+import ./history { Record, Trial, TrialKind }
 import ./limits
 
 pub type Outcome = running | passed | broke
@@ -14,4 +14,12 @@ pub fn outcome(record: Record) -> Outcome? {
     :cut(_, _) | :reset(_) | :hung_up(_) => :broke
     :closed_by_caller | :closed_by_server => none
   }
+}
+
+// Returns the trial of this kind that the site may begin now, if one is due.
+pub fn due(kind: TrialKind, records: [Record]) -> Trial? {
+  is_held_up = records.any(record => record.trial?.kind == kind and outcome(record) == :running)
+  if is_held_up { return none }
+  top = try limits.suspects(records, limits.tested_by(kind)).map(suspect => suspect.high).min()
+  Trial { kind, target: top + 1 }
 }

@@ -64,7 +64,7 @@ pub fn broke_by(record: Record, kind: Kind) -> Size? {
 }
 
 // A gateway's timers and packets are coarse, so one limit's cuts may be a tenth apart.
-fn with_jitter(amount: Size) -> Size { amount + amount / 10 }
+pub fn with_jitter(amount: Size) -> Size { amount + amount / 10 }
 
 // Returns a connection that has got further since this cut than a limit of this kind would allow.
 pub fn survivor_of(cut: Record, records: [Record], kind: Kind) -> Record? {

@@ -4,6 +4,7 @@ import ./history { ConnectionId, Meter, Record, Status, Trial }
 import ./live { Gauge }
 import ./names { Name }
 import ./rejection { Rejection }
+import ./trials { RestEnds }
 
 // A caller that follows its advice never outlives a limit, so forgetting old cuts is also what
 // gets a limit tested again.
@@ -115,6 +116,10 @@ pub fn Logbook.note_lost(edit self, site: Name, id: ConnectionId) {
   if record.status is :hung_up(found) | :reset(found) {
     @note(site, id, record.meter, :cut(:reported, found))
   }
+}
+
+pub fn Logbook.rest_ends(self, site: Name) -> RestEnds {
+  RestEnds { latest_id: @latest_ids.get(site) else 0 }
 }
 
 // Returns a site's records, brought up to date with the gauges of its open connections.

@@ -1500,6 +1500,17 @@ fn take_trial(kind: Str) -> net.Conn {
   socket
 }
 
+fn break_byte_trial(size: Size) {
+  trial = take_trial("bytes")
+  _ = carry(trial, size)
+  reset(trial)
+}
+
+fn restart() {
+  power_loss()
+  start([])
+}
+
 fn line_of(report: Str, start: Str) -> Text {
   report.lines().first_where(line => line.starts_with(start)) else panic("no {start} in {report}")
 }
@@ -1568,7 +1579,7 @@ test "an age trial's cut counts for age alone" {
 
     reset(trial)
     expect trial_results() == ["4 broke"]
-    _ = visit(["LOST 4"])
+    expect visit(["LOST 4"]) == "OK connection=5 trials=bytes"
     report = report_on()
     expect report.contains(" cuts=3 likeliest=age\n")
     expect field(line_of(report, "suspect age_ms="), "cuts") == "1,2,4"
@@ -1619,6 +1630,37 @@ test "a trial that's closed on purpose short of its target has no result, and an
   })
 }
 
+test "a kind rests after its trial breaks, until another connection gets well past that" {
+  with_cuts(0s, () => {
+    expect say(take_trial("bytes"), "BYE") == "OK" and trial_results() == []
+    break_byte_trial(20_000)
+    socket = connect()
+    expect without_advice(ask(socket, hello_request)) == "OK connection=6"
+    expect say(socket, "LOST 5") == "OK" and say(socket, "TRIAL bytes") == "ERR undue"
+    _ = carry(socket, 30_000)
+    expect say(socket, "BYE") == "OK"
+    if each(false, true) { restart() }
+    expect visit() == "OK connection=7 trials=bytes"
+  })
+}
+
+test "no trial slips in while another is breaking" {
+  with_cuts(0s, () => {
+    trial = take_trial("bytes")
+    _ = carry(trial, 100_000)
+    (asker, reporter) = (sign_in(), sign_in())
+    (_, _, replies) = simulate(
+      only: [],
+      () => tasks.all(
+        () => reset(trial),
+        () => say(reporter, each("PING", "LOST 4")),
+        () => ask_ahead(asker, List.filled(5, "TRIAL bytes\n")),
+      ),
+    )
+    expect replies.all(reply => reply == "ERR undue") and trial_results() == ["4 broke"]
+  })
+}
+
 test "of several connections that ask at once, one gets each kind of trial" {
   with_cuts(2s, () => {
     kinds = ["age", "bytes", "age", "bytes", "age"]
@@ -1648,8 +1690,7 @@ test "a trial is still one after being quiet for long enough to be forgotten" {
     expect Net.write(trial, "PI") is :sent
     wait(1s)
     if each(false, true) { _ = visit(["LOST 4"]) } else { reset(trial) }
-    power_loss()
-    start([])
+    restart()
     expect trial_results() == ["4 broke"]
   })
 }

@@ -13,8 +13,7 @@ import ./names { Name }
 import ./photos { Photos }
 import ./protocol { Request }
 import ./rejection { Rejection }
-import ./state { database, history_of }
-import ./trials
+import ./state { database, due_trial, history_of }
 import ./upload { Digest, Upload, UploadSize }
 
 // Takes over a connection whose HELLO has just been read. `bytes` and `longest_idle` are what it
@@ -36,6 +35,7 @@ pub fn serve(
   claim before open_record(owner, _) { owner == site }
   claim before save(link, _) { link.site == site }
   claim before history_of(owner) { owner == site }
+  claim before due_trial(owner, _) { owner == site }
   claim before Live.put(owner, _, _) { owner == site }
   claim before Live.of_site(owner) { owner == site }
   claim before begin_upload(key, _, _) { key.site == site }
@@ -48,6 +48,7 @@ pub fn serve(
     report_closed,
     save,
     history_of,
+    due_trial,
     begin_upload,
     Photos.commit_part,
     Photos.finish,
@@ -107,8 +108,7 @@ fn answer_until_bye(edit link: Link, edit connection: Connection, photos: Photos
 }
 
 fn greeting(link: Link) -> Text {
-  records = history_of(link.site)
-  kinds = TrialKind.all.filter_map(kind => trials.due(kind, records)?.kind.name)
+  kinds = TrialKind.all.filter_map(kind => due_trial(link.site, kind)?.kind.name)
   "OK connection={link.id}" + if kinds.is_empty() { "" } else { " trials={kinds.join(",")}" }
 }
 
@@ -153,7 +153,7 @@ fn answer(edit link: Link, photos: Photos, request: Request, body: [u8]) -> Text
 // It's saved with the connection's progress, before the reply.
 fn begin_trial(edit link: Link, kind: TrialKind) -> Size {
   if link.gauge.trial is not none or is_abandoned(link) { fail Rejection.undue }
-  trial = trials.due(kind, history_of(link.site)) else fail Rejection.undue
+  trial = due_trial(link.site, kind) else fail Rejection.undue
   link.begin_trial(trial)
   trial.target
 }

@@ -2,10 +2,11 @@
 import server/saved_state
 import server/store
 import ./catalog { Catalog }
-import ./history { Record }
+import ./history { Record, Trial, TrialKind }
 import ./live { Live }
 import ./logbook { Logbook }
 import ./names { Name }
+import ./trials
 
 pub type State { pub logbook: Logbook = Logbook(), pub catalog: Catalog = Catalog() }
 
@@ -58,4 +59,8 @@ pub fn history_of(site: Name) -> List<Record> {
   }
 
   database.state().logbook.history(site, Live.of_site(site))
+}
+
+pub fn due_trial(site: Name, kind: TrialKind) -> Trial? {
+  trials.due(kind, history_of(site), database.state().logbook.rest_ends(site))
 }

@@ -1,7 +1,9 @@
 // A trial is a connection that its caller offers to go past one suspected limit. This says how each
 // one has turned out, and when another is due.
 import ./history { Record, Trial, TrialKind }
-import ./limits
+import ./limits { Kind }
+
+const connections_per_rest = 200
 
 pub type Outcome = running | passed | broke
 
@@ -16,10 +18,29 @@ pub fn outcome(record: Record) -> Outcome? {
   }
 }
 
+// What can end a site's rests, besides its records.
+pub data RestEnds { latest_id: Int }
+
 // Returns the trial of this kind that the site may begin now, if one is due.
-pub fn due(kind: TrialKind, records: [Record]) -> Trial? {
-  is_held_up = records.any(record => record.trial?.kind == kind and outcome(record) == :running)
+pub fn due(kind: TrialKind, records: [Record], ends: RestEnds) -> Trial? {
+  is_held_up = records.any(
+    record => record.trial?.kind == kind and match outcome(record) {
+      some(:running) => true
+      some(:broke) => not has_rested(record, limits.tested_by(kind), records, ends)
+      some(:passed) | none => false
+    }
+  )
   if is_held_up { return none }
+
   top = try limits.suspects(records, limits.tested_by(kind)).map(suspect => suspect.high).min()
   Trial { kind, target: top + 1 }
+}
+
+fn has_rested(broken: Record, kind: Kind, records: [Record], ends: RestEnds) -> Bool {
+  allowed = limits.with_jitter(limits.reached(broken.meter, kind))
+  ends.latest_id >= Int(broken.id) + connections_per_rest
+    or records.any(
+      other => other.meter.stamp > broken.meter.stamp
+        and limits.reached(other.meter, kind) > allowed
+    )
 }

@@ -14,6 +14,7 @@ pub type Logbook {
   pub readonly records: store.Table<(Name, ConnectionId), Record> = store.Table(),
   latest_ids: store.Table<Name, Int> = store.Table(),
   pub readonly latest_stamp: Size = 0,
+  retested: store.Table<Name, List<Size>> = store.Table(),  // See trials.RestEnds.
 }
 
 pub Logbook is store.Tables
@@ -119,7 +120,13 @@ pub fn Logbook.note_lost(edit self, site: Name, id: ConnectionId) {
 }
 
 pub fn Logbook.rest_ends(self, site: Name) -> RestEnds {
-  RestEnds { latest_id: @latest_ids.get(site) else 0 }
+  RestEnds { latest_id: @latest_ids.get(site) else 0, retested: @retested.get(site) else [] }
+}
+
+// Ends the site's rests that have begun.
+pub fn Logbook.retest(edit self, site: Name) {
+  broken = @history(site, Map()).filter(record => trials.outcome(record) == :broke)
+  @retested.put(site, broken.map(record => record.meter.stamp))
 }
 
 // Returns a site's records, brought up to date with the gauges of its open connections.

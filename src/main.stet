@@ -25,8 +25,9 @@ claim never uses site_session.serve except [talk.serve]
 claim never uses staff_session.serve except [talk.serve]
 claim never uses Logbook.note except [site_session.serve]
 
-// Only staff see reports.
+// Only staff see reports, or end a rest by asking.
 claim never uses report.summary except [staff_session.serve]
+claim never uses Logbook.retest except [staff_session.serve]
 
 // No request makes the photos folder itself.
 claim never uses io.make_folders except [photos.open, saved_state.Database.open]

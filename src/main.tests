@@ -1644,6 +1644,80 @@ test "a kind rests after its trial breaks, until another connection gets well pa
   })
 }
 
+fn retest(site: Str = "seaview") -> Text {
+  _ = hello("staff", "staff")
+  reply = send("staff", "RETEST {site}")
+  close("staff")
+  reply
+}
+
+test "only staff can ask for a retest, and only of a known site" {
+  with_server(() => {
+    _ = hello("site")
+    expect send("site", "RETEST seaview") == "ERR bad"
+    expect retest("seaview") == "OK" and retest("nowhere") == "ERR missing"
+  })
+}
+
+test "a rest lasts for 200 connections or until a retest, across restarts" {
+  with_cuts(0s, () => {
+    break_byte_trial(100_000)
+    restart()
+    for id in 5..=203 { expect visit() == "OK connection={id}" }
+    second = connect()
+    expect without_advice(ask(second, hello_request)) == "OK connection=204 trials=bytes"
+    expect say(second, "TRIAL bytes").starts_with("OK target=")
+    _ = carry(second, 100_000)
+    reset(second)
+    expect visit() == "OK connection=205"
+
+    evidence = report_on()
+    expect retest() == "OK"
+    restart()
+    expect report_on() == evidence
+
+    third = take_trial("bytes")
+    while field(carry(third, 10_000), "handover") == "no" {}
+    expect say(third, "BYE") == "OK"
+    report = report_on()
+    expect field(report, "likeliest") == "none" and field(report, "max_bytes") == "none"
+    expect trial_results() == ["4 broke", "204 broke", "206 passed"]
+  })
+}
+
+test "a retest ends only that site's rests, and only those that have begun" {
+  with_cuts(0s, () => {
+    trial = take_trial("bytes")
+    _ = carry(trial, 100_000)
+    is_reported = each(false, true)
+    if is_reported { _ = visit(["LOST 4"]) }
+    expect retest() == "OK"
+    expect visit().contains(" trials=") == is_reported
+
+    _ = say(trial, "PING")  // If it was reported lost, it was only slow.
+    expect trial_results() == ["4 running"] and not visit().contains(" trials=")
+    reset(trial)
+    expect retest("alpine") == "OK" and not visit().contains(" trials=")
+
+    // Confirming the break afterwards doesn't begin its rest again, and nor does a second retest.
+    expect retest() == "OK"
+    _ = visit(["LOST 4"])
+    expect visit().ends_with(" trials=bytes")
+    expect retest() == "OK" and visit().ends_with(" trials=bytes")
+  })
+}
+
+test "whatever fails, a retest that got OK has ended the rest" {
+  with_cuts(0s, () => {
+    break_byte_trial(100_000)
+    _ = hello("sam", "staff")
+    reply = simulate(() => send("sam", "RETEST seaview"))
+    restart()
+    expect trial_results() == ["4 broke"]
+    if reply == "OK" { expect visit().ends_with(" trials=bytes") }
+  })
+}
+
 test "no trial slips in while another is breaking" {
   with_cuts(0s, () => {
     trial = take_trial("bytes")

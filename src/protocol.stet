@@ -19,7 +19,7 @@ pub type Request =
   | closed(ConnectionId)
   | trial(TrialKind)
 
-pub type Query = sites | report(site: Name)
+pub type Query = sites | report(site: Name) | retest(site: Name)
 
 // Returns the token in a connection's first line.
 pub fn parse_hello(line: [u8]) -> Text {
@@ -62,6 +62,7 @@ pub fn parse_query(line: [u8]) -> Query? {
   match words_of(line)[..] {
     ["SITES"] => :sites
     ["REPORT", site] => :report(parse_name(site))
+    ["RETEST", site] => :retest(parse_name(site))
     ["BYE"] => none
     else => fail Rejection.bad
   }

@@ -1,9 +1,10 @@
-// Serves support staff, who can only read. Their connections aren't evidence about any site.
+// Serves support staff, who can't change any site's evidence, and whose connections add none.
 import server/listener { Connection }
+import server/rules
 import ./names { Name }
 import ./protocol { Query }
 import ./report
-import ./state { history_of }
+import ./state { database, history_of }
 
 pub fn serve(edit connection: Connection, sites: [Name]) {
   connection.send("OK staff\n")
@@ -19,14 +20,18 @@ fn answer(query: Query, sites: [Name]) -> Text {
   // A report is on all that's known of the site that was asked about.
   claim if query is :report(site) and sites.has(site) {
     any history_of(asked) returned records {
-      asked == site and result == listing(report.evidence(site, records))
+      succeeds and asked == site and result == listing(report.evidence(site, records))
     }
   }
 
   match query {
     :sites => listing(sites.map(site => report.summary(site, history_of(site))))
     :report(site) if sites.has(site) => listing(report.evidence(site, history_of(site)))
-    :report(_) => "ERR missing\n"
+    :retest(site) if sites.has(site) => {
+      database.change(rules.no_caller(), (state, _) => state.logbook.retest(site))
+      "OK\n"
+    }
+    :report(_) | :retest(_) => "ERR missing\n"
   }
 }
 

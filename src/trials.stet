@@ -19,7 +19,12 @@ pub fn outcome(record: Record) -> Outcome? {
 }
 
 // What can end a site's rests, besides its records.
-pub data RestEnds { latest_id: Int }
+pub data RestEnds {
+  latest_id: Int,
+  // The stamps of the trials that had broken by the latest RETEST. One that's heard from again gets
+  // a new stamp, so if it then breaks, that's a new rest.
+  retested: List<Size> = [],
+}
 
 // Returns the trial of this kind that the site may begin now, if one is due.
 pub fn due(kind: TrialKind, records: [Record], ends: RestEnds) -> Trial? {
@@ -39,6 +44,7 @@ pub fn due(kind: TrialKind, records: [Record], ends: RestEnds) -> Trial? {
 fn has_rested(broken: Record, kind: Kind, records: [Record], ends: RestEnds) -> Bool {
   allowed = limits.with_jitter(limits.reached(broken.meter, kind))
   ends.latest_id >= Int(broken.id) + connections_per_rest
+    or ends.retested.has(broken.meter.stamp)
     or records.any(
       other => other.meter.stamp > broken.meter.stamp
         and limits.reached(other.meter, kind) > allowed

@@ -1,5 +1,5 @@
 #!/usr/bin/env python3
-"""A small caller that follows the server's advice.
+"""A small caller that follows the server's advice, and takes the trials that it's offered.
 
     TOKEN=… demo/upload.py HOST:PORT FILE…
 """
@@ -22,7 +22,7 @@ class Connection:
         self.socket = socket.create_connection(address, timeout)
         self.replies = self.socket.makefile("rb")
         self.fields = {}  # The latest value of each name=value word in the replies.
-        self.is_broken = False
+        self.is_broken = self.is_trial = False
         self.ask(f"HELLO {token}")
 
     @contextlib.contextmanager
@@ -57,6 +57,13 @@ class Connection:
         line = f"PART {name} {offset} {len(body)} {hashlib.sha256(body).hexdigest()}"
         self.send(f"{line} {photo_digest}" if photo_digest else line, body)
 
+    def take_trial(self, kind):
+        try:
+            self.ask(f"TRIAL {kind}")
+            self.is_trial = True
+        except Rejected:
+            pass  # It's no longer due, as when another connection has taken it.
+
     def close(self):
         self.replies.close()
         self.socket.close()
@@ -89,7 +96,7 @@ class Uploader:
                     # The failure may have been the file's or a successor's, and that's no cut.
                     if self.connection.is_broken:
                         self.replace_lost_connection()
-                    self.hand_over_if_due()
+                    self.follow_advice()
                     self.send_gaps(file, name, size, digest)
                     try:
                         return self.finish(name, digest)
@@ -107,7 +114,10 @@ class Uploader:
     def replace_lost_connection(self):
         lost, self.connection = self.connection, self.connect()
         lost.close()
-        self.cuts += 1
+        if lost.is_trial:
+            print("trial cut", flush=True)
+        else:
+            self.cuts += 1
         self.unreported.append(lost.fields["connection"])
         while self.unreported:
             self.connection.ask(f"LOST {self.unreported[0]}")
@@ -115,7 +125,7 @@ class Uploader:
 
     def send_gaps(self, file, name, size, digest):
         gaps = self.connection.ask(f"BEGIN {name} {size} {digest}")["gaps"]
-        self.hand_over_if_due()
+        self.follow_advice()
         for gap in [] if gaps == "none" else gaps.split(","):
             offset, end = map(int, gap.split("-"))
             while offset < end:
@@ -125,12 +135,18 @@ class Uploader:
                 self.connection.receive()
                 offset += len(body)
                 self.failures_in_a_row = 0
-                self.hand_over_if_due()
+                self.follow_advice()
 
     def finish(self, name, digest):
         self.connection.ask(f"FINISH {name} {digest}")
         self.failures_in_a_row = 0
+        self.follow_advice()
+
+    def follow_advice(self):
         self.hand_over_if_due()
+        offered = self.connection.fields.pop("trials", "").split(",")
+        if "bytes" in offered:
+            self.connection.take_trial("bytes")
 
     def hand_over_if_due(self):
         if self.connection.fields["handover"] == "now":
@@ -139,6 +155,14 @@ class Uploader:
             if not old.leave():
                 self.connection.ask(f"CLOSED {old.fields['connection']}")
 
+    def leave(self):
+        self.connection.leave()
+
+    def give_up(self):
+        # A trial that just stopped would seem to have broken, and its kind would rest.
+        if self.connection.is_trial and not self.connection.is_broken:
+            self.connection.leave()
+
 
 def main():
     if len(sys.argv) < 3 or "TOKEN" not in os.environ:
@@ -146,11 +170,15 @@ def main():
     host, port = sys.argv[1].rsplit(":", 1)
     try:
         uploader = Uploader((host, int(port)), os.environ["TOKEN"])
-        for path in sys.argv[2:]:
-            uploader.upload(path)
+        try:
+            for path in sys.argv[2:]:
+                uploader.upload(path)
+        except (OSError, Rejected):
+            uploader.give_up()
+            raise
     except (OSError, Rejected) as failure:
         sys.exit(f"can't upload: {failure}")
-    uploader.connection.leave()
+    uploader.leave()
     print(f"done, with {uploader.cuts} cuts and {uploader.handovers} handovers")
 
 

@@ -99,8 +99,11 @@ def check_one_more_try(site):
 
 
 def check_prompt_handovers(site):
-    for _ in range(2):
+    # The third cut is a trial's, so that the caller isn't offered one that would clear the limit.
+    for is_trial in [False, False, True]:
         lost = Connection(SERVER, token(site))
+        if is_trial:
+            lost.ask("TRIAL bytes")
         for _ in range(9):
             lost.ask("PING" + " " * 400)
         lost.close()

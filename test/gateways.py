@@ -1,61 +1,12 @@
 #!/usr/bin/env python3
 """Uploads through real gateways that cut connections, and closes real sockets in several ways."""
 import concurrent.futures
-import contextlib
 import filecmp
-import math
 import os
-import select
 import socket
-import threading
 import time
 
-from support import (
-    SERVER, Connection, Uploader, report, reset_on_close, server, token, wait_until_closed,
-)
-
-
-class Gateway:
-    """Forwards each connection up to a limit, and then resets it, closes it or goes silent."""
-
-    def __init__(self, manner, max_age=math.inf, max_bytes=math.inf, max_idle=math.inf):
-        self.manner = manner
-        self.max_age, self.max_bytes, self.max_idle = max_age, max_bytes, max_idle
-        self.listener = socket.create_server(("127.0.0.1", 0))
-        self.address = self.listener.getsockname()
-        threading.Thread(target=self.accept, daemon=True).start()
-
-    def accept(self):
-        while True:
-            caller, _ = self.listener.accept()
-            threading.Thread(target=self.serve, args=(caller,), daemon=True).start()
-
-    def serve(self, caller):
-        with contextlib.suppress(OSError), caller, socket.create_connection(SERVER) as upstream:
-            if not self.forward_until_limit({caller: upstream, upstream: caller}):
-                return
-            if self.manner == "reset":
-                reset_on_close(caller)
-                reset_on_close(upstream)
-            elif self.manner == "silent":
-                caller.close()  # This saves waiting for the caller's timeout.
-                time.sleep(600)
-
-    def forward_until_limit(self, other_end):
-        opened = active = time.monotonic()
-        carried = 0
-        while True:
-            ready, _, _ = select.select(list(other_end), [], [], 0.01)
-            if time.monotonic() > min(opened + self.max_age, active + self.max_idle):
-                return True
-            for end in ready:
-                packet = end.recv(1400)
-                carried += len(packet)
-                if not packet or carried > self.max_bytes:
-                    return bool(packet)
-                other_end[end].sendall(packet)
-                active = time.monotonic()
-                time.sleep(0.001)
+from support import SERVER, Connection, Gateway, Uploader, report, server, token, wait_until_closed
 
 
 def upload_until_handed_over(site, gateway):
@@ -67,7 +18,7 @@ def upload_until_handed_over(site, gateway):
         uploader.upload(name)
         assert filecmp.cmp(name, f"photos/finished/{site}/{name}", shallow=False)
         if uploader.handovers >= 3:
-            uploader.connection.leave()
+            uploader.leave()
             print(f"{site}: {uploader.cuts} cuts, {uploader.handovers} handovers")
             return uploader
     raise AssertionError(report(site))
@@ -139,7 +90,7 @@ def cuts_after_upload(site, uploader, size):
     with open(f"{site}.jpg", "wb") as file:
         file.write(bytes(size))
     uploader.upload(file.name)
-    uploader.connection.leave()
+    uploader.leave()
     wait_until_closed(site)
     return [line.split()[1] for line in report(site) if line.startswith("cut ")]
 
@@ -173,7 +124,8 @@ def check_refused_successor(site):
 
     uploader.connect = connect_at_second_try
     cuts = cuts_after_upload(site, uploader, 1_500_000)
-    assert refused and cuts == ["1", "2"], report(site)
+    trials = [line.split()[1] for line in report(site) if " kind=bytes " in line]
+    assert refused and cuts == ["1", "2"] + trials[:1], report(site)
 
 
 def check_own_failures(site):

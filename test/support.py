@@ -1,11 +1,14 @@
 """What the scripts in this folder share."""
 import contextlib
+import math
 import os
 import pathlib
+import select
 import socket
 import struct
 import subprocess
 import sys
+import threading
 import time
 
 sys.path.insert(0, str(pathlib.Path(__file__).resolve().parent.parent / "demo"))
@@ -54,3 +57,46 @@ def wait_until_closed(site):
 
 def reset_on_close(sock):
     sock.setsockopt(socket.SOL_SOCKET, socket.SO_LINGER, struct.pack("ii", 1, 0))
+
+
+class Gateway:
+    """Forwards each connection up to a limit, and then resets it, closes it or goes silent."""
+
+    def __init__(self, manner, max_age=math.inf, max_bytes=math.inf, max_idle=math.inf):
+        self.manner = manner
+        self.max_age, self.max_bytes, self.max_idle = max_age, max_bytes, max_idle
+        self.listener = socket.create_server(("127.0.0.1", 0))
+        self.address = self.listener.getsockname()
+        threading.Thread(target=self.accept, daemon=True).start()
+
+    def accept(self):
+        while True:
+            caller, _ = self.listener.accept()
+            threading.Thread(target=self.serve, args=(caller,), daemon=True).start()
+
+    def serve(self, caller):
+        with contextlib.suppress(OSError), caller, socket.create_connection(SERVER) as upstream:
+            if not self.forward_until_limit({caller: upstream, upstream: caller}):
+                return
+            if self.manner == "reset":
+                reset_on_close(caller)
+                reset_on_close(upstream)
+            elif self.manner == "silent":
+                caller.close()  # This saves waiting for the caller's timeout.
+                time.sleep(600)
+
+    def forward_until_limit(self, other_end):
+        opened = active = time.monotonic()
+        carried = 0
+        while True:
+            ready, _, _ = select.select(list(other_end), [], [], 0.01)
+            if time.monotonic() > min(opened + self.max_age, active + self.max_idle):
+                return True
+            for end in ready:
+                packet = end.recv(1400)
+                carried += len(packet)
+                if not packet or carried > self.max_bytes:
+                    return bool(packet)
+                other_end[end].sendall(packet)
+                active = time.monotonic()
+                time.sleep(0.001)

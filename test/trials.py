@@ -1,0 +1,101 @@
+#!/usr/bin/env python3
+"""Has the sample caller take trials, through real gateways."""
+import filecmp
+import hashlib
+import inspect
+import os
+import pathlib
+import subprocess
+import sys
+import time
+
+from support import (
+    SERVER, Connection, Gateway, Uploader, report, reset_on_close, server, token, wait_until_closed,
+)
+
+
+def make_cuts(site, pause):
+    """Has two connections wait, carry 100,000 bytes each and be reset, and reports them lost."""
+    connections = [Connection(SERVER, token(site)) for _ in range(2)]
+    time.sleep(pause)
+    for number, connection in enumerate(connections):
+        connection.ask(f"BEGIN {number}.jpg 100000 {hashlib.sha256(bytes(100_000)).hexdigest()}")
+        connection.send_part(f"{number}.jpg", 0, bytes(100_000))
+        connection.receive()
+    for connection in connections:
+        reset_on_close(connection.socket)
+        connection.close()
+    wait_until_closed(site)
+    reporter = Connection(SERVER, token(site))
+    for number in [1, 2]:
+        reporter.ask(f"LOST {number}")
+    reporter.leave()
+
+
+def run_caller(site, address, *paths):
+    command = [sys.executable, inspect.getfile(Uploader), "%s:%d" % address, *paths]
+    return subprocess.run(
+        command, env=os.environ | {"TOKEN": token(site)}, text=True, capture_output=True
+    )
+
+
+def upload(site, address, size):
+    """Sends a photo, and returns the lines that the caller printed."""
+    name = f"{site}.jpg"
+    pathlib.Path(name).write_bytes(os.urandom(size))
+    caller = run_caller(site, address, name)
+    assert (caller.returncode, caller.stderr) == (0, ""), caller
+    assert filecmp.cmp(name, f"photos/finished/{site}/{name}", shallow=False)
+    return caller.stdout.splitlines()
+
+
+def results(site):
+    trials = [line.split() for line in report(site) if line.startswith("trial ")]
+    return sorted(f"{kind} {result}" for _, _, kind, _, result in trials)
+
+
+def check_false_byte_limit(site):
+    make_cuts(site, pause=0)
+    assert upload(site, SERVER, 1_000_000) == ["done, with 0 cuts and 1 handovers"]
+    assert results(site) == ["kind=bytes result=passed"], report(site)
+    assert report(site)[0].endswith(" cuts=2 likeliest=none"), report(site)
+
+
+def check_true_byte_limit(site):
+    make_cuts(site, pause=0)
+    trial, done = upload(site, Gateway("reset", max_bytes=100_000).address, 500_000)
+    assert trial == "trial cut" and done.startswith("done, with 0 cuts "), (trial, done)
+    assert results(site) == ["kind=bytes result=broke"], report(site)
+    assert report(site)[0].endswith(" cuts=3 likeliest=bytes"), report(site)
+
+
+def check_offer_taken_meanwhile(site):
+    make_cuts(site, pause=0)
+    uploader = Uploader(SERVER, token(site))
+    rival = Connection(SERVER, token(site))
+    rival.ask("TRIAL bytes")
+    pathlib.Path("small.jpg").write_bytes(b"small")
+    uploader.upload("small.jpg")
+    assert not uploader.connection.is_trial
+    uploader.leave()
+    rival.leave()
+
+
+def check_giving_up(site):
+    make_cuts(site, pause=0)
+    pathlib.Path("small.jpg").write_bytes(b"small")
+    assert run_caller(site, SERVER, "small.jpg", "absent.jpg").returncode == 1
+    wait_until_closed(site)
+    assert results(site) == [], report(site)
+
+
+CHECKS = {
+    "false-bytes": check_false_byte_limit,
+    "true-bytes": check_true_byte_limit,
+    "taken": check_offer_taken_meanwhile,
+    "giving-up": check_giving_up,
+}
+
+with server(CHECKS):
+    for site, check in CHECKS.items():
+        check(site)

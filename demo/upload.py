@@ -8,13 +8,19 @@ import hashlib
 import os
 import socket
 import sys
+import threading
 import time
 
 MAX_FAILURES_IN_A_ROW = 10
+SECONDS_TO_LEAVE = 2  # For an age trial's BYE, which a silent gateway would never answer.
 
 
 class Rejected(Exception):
     pass
+
+
+def say(line):
+    print(f"{line}\n", end="", flush=True)  # In one write, as two threads may print.
 
 
 class Connection:
@@ -79,12 +85,62 @@ class Connection:
             self.close()
 
 
+class AgeTrial(threading.Thread):
+    """A spare connection that only pings. It has its own thread, so uploads never wait for it."""
+
+    def __init__(self, connect):
+        super().__init__(daemon=True)
+        self.connect = connect
+        self.is_stopping = threading.Event()
+        self.unreported = None  # What the server has to be told, unless a BYE gets through.
+        self.start()
+
+    def run(self):
+        with contextlib.suppress(OSError, Rejected):
+            self.keep_alive(self.connect())
+        while self.unreported and not self.is_stopping.is_set():
+            self.report()
+            self.is_stopping.wait(1 if self.unreported else 0)
+
+    def keep_alive(self, spare):
+        self.unreported = f"CLOSED {spare.fields['connection']}"
+        try:
+            spare.take_trial("age")
+            while spare.is_trial and spare.fields["handover"] == "no":
+                if self.is_stopping.wait(int(spare.fields["keepalive_ms"]) / 1000):
+                    break
+                spare.ask("PING")
+        except OSError:
+            self.unreported = f"LOST {spare.fields['connection']}"
+            spare.close()
+            say("trial cut")
+        else:
+            if spare.leave():
+                self.unreported = None
+
+    def report(self):
+        """Has one try at telling the server how the trial ended, on a connection of its own."""
+        if line := self.unreported:
+            with contextlib.suppress(OSError, Rejected):
+                reporter = self.connect()
+                with contextlib.suppress(Rejected):  # The server may have forgotten the trial.
+                    reporter.ask(line)
+                self.unreported = None
+                reporter.leave()
+
+    def stop(self):
+        self.is_stopping.set()
+        self.join(SECONDS_TO_LEAVE)
+        self.report()
+
+
 class Uploader:
     def __init__(self, address, token, timeout=60):
         self.connect = lambda: Connection(address, token, timeout)
         self.connection = self.connect()
         self.cuts = self.handovers = self.failures_in_a_row = 0
         self.unreported = []  # Lost connections, which aren't cuts until the server is told.
+        self.age_trial = None
 
     def upload(self, path):
         with open(path, "rb") as file:
@@ -115,7 +171,7 @@ class Uploader:
         lost, self.connection = self.connection, self.connect()
         lost.close()
         if lost.is_trial:
-            print("trial cut", flush=True)
+            say("trial cut")
         else:
             self.cuts += 1
         self.unreported.append(lost.fields["connection"])
@@ -145,6 +201,8 @@ class Uploader:
     def follow_advice(self):
         self.hand_over_if_due()
         offered = self.connection.fields.pop("trials", "").split(",")
+        if "age" in offered and not (self.age_trial and self.age_trial.is_alive()):
+            self.age_trial = AgeTrial(self.connect)
         if "bytes" in offered:
             self.connection.take_trial("bytes")
 
@@ -157,11 +215,15 @@ class Uploader:
 
     def leave(self):
         self.connection.leave()
+        if self.age_trial:
+            self.age_trial.stop()
 
     def give_up(self):
         # A trial that just stopped would seem to have broken, and its kind would rest.
         if self.connection.is_trial and not self.connection.is_broken:
             self.connection.leave()
+        if self.age_trial:
+            self.age_trial.stop()
 
 
 def main():

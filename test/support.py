@@ -60,10 +60,18 @@ def reset_on_close(sock):
 
 
 class Gateway:
-    """Forwards each connection up to a limit, and then resets it, closes it or goes silent."""
+    """Forwards each connection up to a limit, and then resets it, closes it or goes silent.
 
-    def __init__(self, manner, max_age=math.inf, max_bytes=math.inf, max_idle=math.inf):
+    If it's "silent", the caller sees a close. If it's "mute", neither end sees anything.
+    """
+
+    def __init__(
+        self, manner, max_age=math.inf, max_bytes=math.inf, max_idle=math.inf,
+        speed=None, cut_at=None,
+    ):
         self.manner = manner
+        self.speed = speed  # In bytes a second.
+        self.cut_at = cut_at  # A packet that never gets through.
         self.max_age, self.max_bytes, self.max_idle = max_age, max_bytes, max_idle
         self.listener = socket.create_server(("127.0.0.1", 0))
         self.address = self.listener.getsockname()
@@ -84,9 +92,11 @@ class Gateway:
             elif self.manner == "silent":
                 caller.close()  # This saves waiting for the caller's timeout.
                 time.sleep(600)
+            elif self.manner == "mute":
+                time.sleep(600)
 
     def forward_until_limit(self, other_end):
-        opened = active = time.monotonic()
+        opened = active = free_at = time.monotonic()
         carried = 0
         while True:
             ready, _, _ = select.select(list(other_end), [], [], 0.01)
@@ -95,8 +105,10 @@ class Gateway:
             for end in ready:
                 packet = end.recv(1400)
                 carried += len(packet)
-                if not packet or carried > self.max_bytes:
+                if not packet or carried > self.max_bytes or packet == self.cut_at:
                     return bool(packet)
                 other_end[end].sendall(packet)
                 active = time.monotonic()
-                time.sleep(0.001)
+                if self.speed:
+                    free_at = max(free_at, active - 0.01) + len(packet) / self.speed
+                time.sleep(max(free_at - active, 0) if self.speed else 0.001)

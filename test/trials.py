@@ -69,6 +69,42 @@ def check_true_byte_limit(site):
     assert report(site)[0].endswith(" cuts=3 likeliest=bytes"), report(site)
 
 
+def check_true_age_limit(site):
+    make_cuts(site, pause=2)
+    trial, done = upload(site, Gateway("reset", max_age=2, speed=1_000_000).address, 3_000_000)
+    assert trial == "trial cut" and done.startswith("done, with 0 cuts and "), (trial, done)
+    assert int(done.split()[-2]) <= 5, done
+    assert results(site) == ["kind=age result=broke", "kind=bytes result=passed"], report(site)
+    summary, advice, *_ = report(site)
+    assert summary.endswith(" cuts=3 likeliest=age") and advice.endswith(" max_bytes=none"), summary
+
+
+def check_false_age_limit(site):
+    make_cuts(site, pause=2)
+    [done] = upload(site, Gateway("reset", speed=1_000_000).address, 3_500_000)
+    assert done.startswith("done, with 0 cuts and "), done
+    assert results(site) == ["kind=age result=passed", "kind=bytes result=passed"], report(site)
+    assert report(site)[0].endswith(" open=0 cuts=2 likeliest=none"), report(site)
+
+
+def check_unfinished_age_trial(site):
+    make_cuts(site, pause=4)
+    [done] = upload(site, Gateway("reset", speed=1_000_000).address, 500_000)
+    assert done.startswith("done, with 0 cuts and "), done
+    assert results(site) == ["kind=bytes result=passed"], report(site)
+    assert report(site)[0].endswith(" open=0 cuts=2 likeliest=age"), report(site)
+
+
+def check_unanswered_age_trial(site):
+    # The uploads end while a ping is unanswered, so no BYE gets through and it's reported CLOSED.
+    make_cuts(site, pause=2)
+    started = time.monotonic()
+    [done] = upload(site, Gateway("mute", speed=1_000_000, cut_at=b"PING\n").address, 1_000_000)
+    assert done.startswith("done, with 0 cuts and ") and time.monotonic() - started < 30, done
+    assert results(site) == ["kind=bytes result=passed"], report(site)
+    assert " open=0 cuts=2 " in report(site)[0], report(site)
+
+
 def check_offer_taken_meanwhile(site):
     make_cuts(site, pause=0)
     uploader = Uploader(SERVER, token(site))
@@ -92,6 +128,10 @@ def check_giving_up(site):
 CHECKS = {
     "false-bytes": check_false_byte_limit,
     "true-bytes": check_true_byte_limit,
+    "true-age": check_true_age_limit,
+    "false-age": check_false_age_limit,
+    "unfinished": check_unfinished_age_trial,
+    "unanswered": check_unanswered_age_trial,
     "taken": check_offer_taken_meanwhile,
     "giving-up": check_giving_up,
 }

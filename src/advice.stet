@@ -1,7 +1,7 @@
 // Turns a site's suspected limits into part sizes, keepalives and a time to open a successor.
 part proofs/advice
 
-import ./blame { cuts_down_to, cuts_explained, explains, highest_limit }
+import ./blame { cuts_down_to, cuts_explained, explains, highest_limit, is_trial_of }
 import ./history { Meter, Record, Trial }
 import ./limits { Clue, Kind, Suspect }
 
@@ -67,6 +67,23 @@ pub fn for_site(records: [Record]) -> Advice {
 
 // A connection gets its site's advice, except that a trial is sent on to its target.
 pub fn for_connection(records: [Record], trial: Trial?) -> Advice {
+  spec site = for_site(records)
+  claim result.part_size == site.part_size
+  claim match trial {
+    none => result == site
+    some(Trial { kind: :age, target }) => result.max_age_ms == target
+      and result.max_bytes == site.max_bytes
+      and result.keepalive_ms == min(site.keepalive_ms, target / 20)
+    some(Trial { kind: :bytes, target }) => result.max_bytes == target
+      and result.max_age_ms == site.max_age_ms
+      and result.keepalive_ms == site.keepalive_ms
+  }
+
+  // **Handing over.** Only a trial is sent past a suspected limit, and only one of its own kind.
+  claim every suspect in limits.all_suspects(records) {
+    result.stays_short_of(suspect) or is_trial_of(trial, suspect.kind)
+  }
+
   usual = for_site(records)
   Trial { kind, target } = trial else return usual
   match kind {

@@ -215,5 +215,14 @@ pub fn all_suspects(records: [Record]) -> List<Suspect> {
   claim every suspect in result { is_fair(suspect, records) }
   claim every kind: Kind { misses_nothing(result, records, kind) }
 
+  // **Trials.** A trial's cut is never among the cuts behind a limit of another kind.
+  claim every suspect in result {
+    every clue in suspect.clues {
+      if clue.cut.trial is some(trial) {
+        suspect.kind == if trial.kind is :age { Kind.age } else { Kind.bytes }
+      }
+    }
+  }
+
   suspects(records, :age) + suspects(records, :bytes) + suspects(records, :idle)
 }

@@ -80,6 +80,7 @@ pub fn Link.expected_meter(self) -> Meter {
 fn Link.wait_for_input(edit self, edit connection: Connection, is_mid_request: Bool) {
   // A later reading replaces an earlier one, so it mustn't lose a pause that was survived.
   claim @gauge.meter.longest_idle_ms >= old @gauge.meter.longest_idle_ms
+  claim @gauge.trial == old @gauge.trial
 
   @set_gauge(Gauge { ..@gauge, is_mid_request })
   size_before = connection.buffered_size()

@@ -125,6 +125,10 @@ pub fn Logbook.rest_ends(self, site: Name) -> RestEnds {
 
 // Ends the site's rests that have begun.
 pub fn Logbook.retest(edit self, site: Name) {
+  // It keeps all evidence, and leaves other sites' rests alone.
+  claim identical(@records, old @records) and identical(@latest_ids, old @latest_ids)
+  claim @retested.differs_only_at(old @retested, site)
+
   broken = @history(site, Map()).filter(record => trials.outcome(record) == :broke)
   @retested.put(site, broken.map(record => record.meter.stamp))
 }

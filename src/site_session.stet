@@ -31,6 +31,10 @@ pub fn serve(
   claim before report_lost(owner, id) { owner == site and has_asked(:lost(id)) }
   claim before report_closed(owner, id) { owner == site and has_asked(:closed(id)) }
 
+  // **Trials.** A connection only becomes one if its caller has asked for that kind.
+  claim before begin_trial(_, kind) { has_asked(:trial(kind)) }
+  claim never uses Link.begin_trial except [begin_trial]
+
   // **Its own site.** Whatever a caller sends, all that's read or changed for it is its site's.
   claim before open_record(owner, _) { owner == site }
   claim before save(link, _) { link.site == site }
@@ -149,9 +153,20 @@ fn answer(edit link: Link, photos: Photos, request: Request, body: [u8]) -> Text
   "OK"
 }
 
-// Returns the target. Nothing here waits, so the next request to ask finds this trial in its gauge.
-// It's saved with the connection's progress, before the reply.
-fn begin_trial(edit link: Link, kind: TrialKind) -> Size {
+// Returns the target. It may only use ports that don't wait, so the next request to ask finds this
+// trial in its gauge. It's saved with the connection's progress, before the reply.
+fn begin_trial(edit link: Link, kind: TrialKind) -> Size uses Live, saved_state.Store.state {
+  claim if succeeds {
+    (old link.gauge.trial) is none and any due_trial(site, asked) returned offered {
+      site == old link.site
+        and asked == kind
+        and link.gauge.trial == offered
+        and offered?.target == result
+    }
+  }
+
+  claim if fails { link.gauge.trial == old link.gauge.trial }
+
   if link.gauge.trial is not none or is_abandoned(link) { fail Rejection.undue }
   trial = due_trial(link.site, kind) else fail Rejection.undue
   link.begin_trial(trial)

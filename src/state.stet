@@ -62,5 +62,11 @@ pub fn history_of(site: Name) -> List<Record> {
 }
 
 pub fn due_trial(site: Name, kind: TrialKind) -> Trial? {
+  claim any history_of(asked) returned records {
+    any saved_state.Database<State>.state returned saved {
+      asked == site and result == trials.due(kind, records, saved.logbook.rest_ends(site))
+    }
+  }
+
   trials.due(kind, history_of(site), database.state().logbook.rest_ends(site))
 }

@@ -2,6 +2,7 @@
 
 ## Open questions
 - **Should a trial that breaks late still rest?** The 200 connections are counted from the trial's own number, as the ticket says. So if a site opens that many while a long age trial is running, its break gets no rest.
+- **Should a trial's cut keep a cut's margin against the other kind?** It does, "as for any connection". So if a byte trial outlives the suspected age by under a tenth and is then cut, age is suspected again, though only for the earlier cuts.
 
 ## Rules that must always hold
 1. A limit is never blamed if a connection from that site has since outlived it. A crash or a failing disk can lose what a connection proved after its last reply, and so bring such a limit back.
@@ -37,8 +38,8 @@
 - Only a site's 500 most recently heard connections are kept. Once its cuts are forgotten, the advice is lifted, and a limit that's still there is learned again from new cuts.
 - A trial "got" as far as it was last heard, and another connection is heard from "afterwards" if that's after the trial last was, even if the break hadn't been noticed yet.
 - A trial that was reported lost is running again once it's heard from, even if another has been granted meanwhile. If it then breaks, that's a new rest, which an earlier `RETEST` doesn't end.
-- A trial that the server closes, or that's open when it crashes, has no result unless it had passed. As in rule 1, a crash can lose a pass, or the end of a rest, that came after its connection's last reply.
-- A trial is forgotten with its record once it has ended, and so is its rest. That only cuts a rest short if over 300 older connections are heard from after the trial.
+- A trial that the server closes, or that's open when it crashes, has no result unless it had passed. As in rule 1, a crash or a failing disk can lose a pass, a break or the end of a rest that came after its connection's last reply.
+- A trial is forgotten with its record once it has ended, and so is its rest. That only cuts a rest short if over 300 older connections are heard from after the trial. One whose socket still looks open by then counts as running until it ends, even if it was reported.
 - The name of a site or an upload has up to 128 ASCII letters, digits, dots, dashes and underscores, and doesn't begin with a dot.
 - An upload has from 1 byte to 4 GiB, and at most 64 gaps. A part has at most 1 MiB, and a line 512 bytes.
 - A site may have 100,000 uploads, of 100 GiB in all. Each counts from its `BEGIN` until its `DELETE`, even if the booking site has moved the finished file away.

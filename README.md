@@ -11,7 +11,7 @@ A TCP server that takes photo uploads from hotels whose guest networks silently 
     STAFF=$(od -An -N16 -tx1 /dev/urandom | tr -d ' ')
     SITE_TOKENS=seaview:$TOKEN STAFF_TOKENS=sam:$STAFF tmp/main --listen 127.0.0.1:7070 --photos photos &
 
-Each of the two settings is a list of `name:token` pairs, separated by commas. The records go in the folder that `DATA` names, or else in `data`. Back that up together with the photos. Then, in bash:
+Each of the two settings is a list of `name:token` pairs, separated by commas. The records go in the folder that `DATA` names, or else in `data`. Back that up together with the photos. A build from before trials can't read it once this one has run. Then, in bash:
 
     demo/upload.py 127.0.0.1:7070 SPEC.md
     cmp SPEC.md photos/finished/seaview/SPEC.md
@@ -31,7 +31,7 @@ A request is one line, and gets a line that begins with `OK` or `ERR`. Requests 
 
 | A site sends | And gets | |
 |-|-|-|
-| `HELLO token` | `OK connection=7` | This comes first. |
+| `HELLO token` | `OK connection=7` | This comes first. It adds `trials=age,bytes` for any that are due. |
 | `BEGIN name size sha256` | `OK gaps=0-500,900-1000` | Starts or resumes an upload. A gap doesn't include its end, and there may be `none`. |
 | `PART name offset size sha256 [photo]`, then the bytes | `OK committed=500 missing=100` | In any order, on any of the site's connections. `committed` counts only the new bytes. |
 | `FINISH name [photo]` | `OK` | Checks the whole file's digest, and moves it to `finished/SITE/NAME`. It's safe to repeat. |
@@ -39,6 +39,7 @@ A request is one line, and gets a line that begins with `OK` or `ERR`. Requests 
 | `PING` | `OK` | A keepalive. |
 | `LOST 6` | `OK` | Connection 6 broke. Send this after each break, since only a stall is a cut without it. |
 | `CLOSED 6` | `OK` | Connection 6 was closed on purpose, though no `BYE` got through. |
+| `TRIAL kind` | `OK target=66001` | Offers this connection to go past the suspected limit on `age` or `bytes`. |
 | `BYE` | `OK` | Closes on purpose. |
 
 `photo` is the whole file's digest, as given to `BEGIN`. Always send it, as the sample caller does, since a request that's held up can arrive after its photo has been replaced. If the upload of that name has another digest, the reply is `ERR conflict` and nothing changes. Only `ERR bad`, `ERR abandoned`, a part's own `ERR digest` and `ERR missing` come before that. **It can't protect against a request that leaves the digest out, or protect a photo that's deleted and uploaded again unchanged.** In either case a late `DELETE` can still remove the new upload.
@@ -55,7 +56,7 @@ The server can't tell a gateway's reset from a caller that quit. So a reset, or 
 
 src/rejection.stet explains each `ERR`. The server closes the connection after `ERR bad`, `ERR denied` and `ERR down`, and after sending `BYE full`, `BYE silent` or `BYE shutdown`.
 
-Staff also begin with `HELLO`, and then send `SITES`, `REPORT site` or `BYE`. A report looks like this:
+Staff also begin with `HELLO`, and then send `SITES`, `REPORT site`, `RETEST site` or `BYE`. A report looks like this:
 
     OK lines=8
     site seaview connections=4 open=1 cuts=2 likeliest=age
@@ -71,22 +72,43 @@ Either age or bytes could explain these two cuts, but connection 3 has since car
 
 Unconfirmed breaks come last, in order of connection number, and aren't in `cuts=`. Their `how` is `reset` or `closed`. `LOST` turns such a line into a `cut` line, and `CLOSED` removes it.
 
-At a steady speed, age and bytes are both suspected, and the advice obeys both. To tell them apart, keep one extra connection open with `PING`s: it either outlives the age, or is cut with few bytes.
+## Trials
+
+At a steady speed, age and bytes are both suspected, and a caller that obeys both never finds out which is real. A trial is a connection that's sent past one of them.
+
+A kind is due if it has a `suspect` line, no trial of it is running, and it isn't resting. `TRIAL` gets `ERR undue` otherwise, and also on a connection that's already a trial or was reported `LOST` or `CLOSED`. The target is one more than the top of that kind's tightest range. From then on it's that connection's `max_age_ms` or `max_bytes`, and an age trial's `keepalive_ms` is at most a twentieth of it. The rest of its advice is the site's, and it may send any request.
+
+A trial has `passed` once it's heard from at or past its target. Short of that, it's `running` while open, it `broke` if it's a cut or an unconfirmed break, and it has no result if it was closed on purpose. How far it got rules limits out as usual, but its cut supports only its own kind. Each trial with a result has a line in the report, just before the cuts:
+
+    trial 4 kind=age target=66001 result=broke
+
+While a trial's result is `broke`, its kind rests until one of these:
+- The site opens the connection numbered 200 higher than the trial.
+- Another of its connections is heard from afterwards, more than a tenth further in that kind.
+- Staff send `RETEST site`, as when a gateway has been replaced. That ends the rests that have begun, and keeps all evidence.
+
+The sample caller takes the trials that it's offered. A byte trial carries parts as usual, and an age trial is a spare connection that only pings. When one breaks, the caller reports it `LOST` and prints `trial cut`, and doesn't count it as a cut. Once the uploads are done the spare says `BYE`, and it's reported `CLOSED` if that isn't answered within 2 seconds.
 
 ## What's proved
 
-A limit *explains* a cut if the connection could have broken there, to within a tenth, and no connection has since outlived the limit or ruled that cut out. src/blame.stet says that exactly. The proofs take the store's own code on trust.
+A limit *explains* a cut if the connection could have broken there, to within a tenth, and no connection has since outlived the limit or ruled that cut out. A trial's cut is only explained by a limit of its own kind. src/blame.stet says that exactly. The proofs take the store's own code on trust.
 
 **Limits and advice**
 - A limit is only blamed for two or more real cuts that it explains, so never if a connection has outlived it since any of them. And whenever a limit does explain two cuts, it or a tighter one is suspected.
 - Each reply's advice, and each `REPORT`, is worked out from all of that site's saved and open connections, each counted once with its latest reading. Every suspect gets a line in the report. Measuring connections, and the wording of replies and reports, are only tested.
 - A site's records are forgotten stalest first, so a cut never outlasts the survivor that rules it out. That the order of readings outlasts a restart is only tested.
-- A caller is only moved on, or told to ping more often, for a limit that explains two cuts, and then at four fifths of it. The advice always allows some progress.
-- The advice stays short of every suspected limit. For bytes, that includes one more part, and 520 bytes for its line and the replies around it. That those fit in 520 is only tested. For age and idleness, it's under the whole suspected range if that's no wider than a quarter, and otherwise at most four fifths of its top.
-- Whatever other cuts a site has had, only so many that one limit explains can be on record before the advice is under that limit. For bytes that's two. For age and idleness it's two if one was noticed within a third past the limit, five if one was noticed by twice the limit, and four or five more for each further multiple.
+- Apart from a trial, a caller is only moved on, or told to ping more often, for a limit that explains two cuts, and then at four fifths of it. The advice always allows some progress.
+- The advice stays short of every suspected limit, except on a trial of that limit's kind. For bytes, that includes one more part, and 520 bytes for its line and the replies around it. That those fit in 520 is only tested. For age and idleness, it's under the whole suspected range if that's no wider than a quarter, and otherwise at most four fifths of its top.
+- Whatever other cuts a site has had, only so many that one limit explains can be on record before the site's advice is under that limit. For bytes that's two. For age and idleness it's two if one was noticed within a third past the limit, five if one was noticed by twice the limit, and four or five more for each further multiple.
 - An unconfirmed reset that stayed within a limit doesn't stop that limit from explaining any cut, so the advice stays under it while the `LOST` is on its way. NOTES.md has the cases where waiting can still cost a cut.
 
-What a whole run costs is only tested. In drawn runs, a caller that obeys is cut at most twice by a limit on bytes. By a limit on time, it's cut at most 8 times, plus 5 for each multiple of the limit that it takes to notice a cut. That starts again when the cuts are forgotten, after 500 connections. Sizing parts by the caller's speed, so that the last one ends before an age limit, is only tested too.
+What a whole run costs is only tested. In drawn runs, a caller that obeys and takes no trials is cut at most twice by a limit on bytes. By a limit on time, it's cut at most 8 times, plus 5 for each multiple of the limit that it takes to notice a cut. That starts again when the cuts are forgotten, after 500 connections. Sizing parts by the caller's speed, so that the last one ends before an age limit, is only tested too.
+
+**Trials**
+- Going by all of a site's saved and open connections, a kind is due just if it's suspected and no trial of it is running or resting. A connection only becomes a trial by asking for a kind that's found to be due, and gets the target that was found. That two overlapping requests can't both be granted is only tested, and so are refusing an abandoned connection, which rests a `RETEST` ends, and that results and rests outlast a restart.
+- A trial's advice is its site's, but for its own limit and an age trial's keepalives.
+- A cut that's on record as a trial's is never among the cuts behind a limit of another kind. That a connection stays marked as a trial from its grant to its cut is only tested as a whole.
+- Only staff can ask for a `RETEST`, and it changes no connection's record.
 
 **Cuts and closes**
 - While a close is on record as deliberate, nothing makes it a cut, and the caller's word that it closed a connection withdraws one. That each way of closing is recognized is only tested.

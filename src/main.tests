@@ -240,10 +240,11 @@ test "each reply says to hand over just if its connection has by then reached wh
     _ = hello("reporter")
     for id in 1..=2 { _ = send("reporter", "LOST {id}") }
     opened_at = checkpoint().at
-    socket = sign_in()
+    socket = connect()
+    welcome = ask(socket, hello_request)
     wait(pause * 100ms)
     set_disk_fault(:slow(disk_delay * 100ms / pings))
-    var bytes = hello_request.size + 5 * pings
+    var bytes = hello_request.size + welcome.size + 5 * pings
     expect Net.write(socket, "PING\n".repeat(pings)) is :sent
     for _ in 0..pings {
       reply = read_reply(socket)
@@ -251,9 +252,9 @@ test "each reply says to hand over just if its connection has by then reached wh
         checkpoint().at - opened_at - (field(reply, "max_age_ms").to_int() else 1_000_000)
       excess = bytes - (field(reply, "max_bytes").to_int() else 1_000_000)
 
-      // The caller's reckoning is off by a trip across the network, and by the reply to its HELLO.
+      // The caller's reckoning is off by a trip across the network.
       if overdue_ms > 200 or excess >= 0 { expect field(reply, "handover") == "now" }
-      if overdue_ms < 0 and excess < -100 { expect field(reply, "handover") == "no" }
+      if overdue_ms < 0 and excess < 0 { expect field(reply, "handover") == "no" }
       bytes += reply.size
     }
   })

@@ -1,8 +1,7 @@
 # Notes
 
 ## Open questions
-- **Should a trial that breaks late still rest?** The 200 connections are counted from the trial's own number, as the ticket says. So if a site opens that many while a long age trial is running, its break gets no rest.
-- **Should a trial's cut keep a cut's margin against the other kind?** It does, "as for any connection". So if a byte trial outlives the suspected age by under a tenth and is then cut, age is suspected again, though only for the earlier cuts.
+None.
 
 ## Rules that must always hold
 1. A limit is never blamed if a connection from that site has since outlived it. A crash or a failing disk can lose what a connection proved after its last reply, and so bring such a limit back.
@@ -17,12 +16,16 @@
 10. Giving a photo's digest costs no extra cuts to a caller that follows the advice.
 11. No trial is granted while another of its kind is running at that site, or while that kind is resting, however requests overlap.
 12. A trial's cut never gets another kind of limit blamed.
+13. `CLEAR` never removes a cut.
+14. Only staff can clear, and only the site that they name is affected.
 
 ## Other rules
 - A cut is a minute's silence within a request, or a connection that's reported `LOST`. Hearing from it again withdraws the cut.
 - A `LOST` can overtake its connection's last bytes. So if a reset follows them, it's a cut with no second `LOST`. An orderly close needs a second one.
 - A break that's reported afterwards keeps the time and measurements from when it was noticed. Its cut has `how=reset` if it was a reset, and otherwise `how=reported`, as does one that's reported first.
 - A reset that's already saved as a cut stays one, whether or not it was reported.
+- `CLEAR` only takes a break out of the `break` lines and `connections=`. It's still evidence, as rules 1, 7 and 11 need. So the advice, the `suspect`, `ruled-out` and `trial` lines and the rests don't change, and it's still one of the site's 500 records.
+- A `LOST` makes a cut of a cleared break as of any other, and it then counts in `connections=` again. After a `CLOSED` alone it stays cleared.
 - Two cuts that agree to within a tenth make a limit.
 - To rule a limit out, an unconfirmed reset has to get more than a tenth past the cuts, as a cut must. Short of that, it only raises the suspected range. An orderly close or a silent connection gets no such margin.
 - What was survived before the latest two cuts doesn't hold the advice up, as the gateway may have been tightened. So the advice can be well under the range in a `suspect` line, which has to explain the older cuts too.
@@ -37,6 +40,8 @@
 - The system's TCP keepalive is on, so a gateway that's satisfied by its probes shows no idle limit.
 - Only a site's 500 most recently heard connections are kept. Once its cuts are forgotten, the advice is lifted, and a limit that's still there is learned again from new cuts.
 - A trial "got" as far as it was last heard, and another connection is heard from "afterwards" if that's after the trial last was, even if the break hadn't been noticed yet.
+- A rest's 200 connections count from the trial's own number, even if that leaves a long trial no rest.
+- A trial's cut keeps a cut's margin against the other kind. So if a byte trial outlives the suspected age by under a tenth and is then cut, age is suspected again, though only for the earlier cuts.
 - A trial that was reported lost is running again once it's heard from, even if another has been granted meanwhile. If it then breaks, that's a new rest, which an earlier `RETEST` doesn't end.
 - A trial that the server closes, or that's open when it crashes, has no result unless it had passed. As in rule 1, a crash or a failing disk can lose a pass, a break or the end of a rest that came after its connection's last reply.
 - A trial is forgotten with its record once it has ended, and so is its rest. That only cuts a rest short if over 300 older connections are heard from after the trial. One whose socket still looks open by then counts as running until it ends, even if it was reported.

@@ -50,7 +50,11 @@ pub type Record {
   pub readonly status: Status = :open,
   pub readonly is_reported_lost: Bool = false,  // Its site has said LOST.
   pub readonly trial: Trial? = none,
+  // Staff have cleared its break. That only shortens their report, and it's evidence as before.
+  pub readonly is_cleared: Bool = false,
 }
+  // **Clearing.** A cut is never cleared, and nor is a connection that has yet to break.
+  claim if @is_cleared { @status is :hung_up(_) | :reset(_) | :closed_by_caller }
 
 pub Record is store.Row
 
@@ -58,6 +62,13 @@ pub fn Record.new(id: ConnectionId, meter: Meter) -> Record { Record { id, meter
 
 // Takes in that the connection has become a trial, if it has. It then stays that one.
 pub fn Record.mark(edit self, trial: Trial?) { @trial = @trial else trial }
+
+// Clears its unconfirmed break, and returns whether it had one to clear.
+pub fn Record.clear(edit self) -> Bool {
+  if @is_cleared or @status is not :hung_up(_) | :reset(_) { return false }
+  @is_cleared = true
+  true
+}
 
 // Takes in a reading, unless the record has a later one. A connection that's heard from after it
 // was reported lost was only slow, so that withdraws its cut.
@@ -110,4 +121,6 @@ pub fn Record.end(edit self, ending: Status) {
     (:hung_up(first_noticed), :cut(:reported, _)) => :cut(:reported, first_noticed)
     else => return
   }
+
+  if @status is :cut(_, _) { @is_cleared = false }
 }

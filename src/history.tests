@@ -31,3 +31,25 @@ test "only a newer reading withdraws a cut" {
   record.hear(Meter { stamp: 6 })
   expect record.status is :open
 }
+
+test "only an unconfirmed break is cleared, and only once" (status: Status) {
+  var record = ended_by([status])
+  is_unconfirmed = status is :hung_up(_) | :reset(_)
+  expect record.clear() == is_unconfirmed
+  expect not record.clear() and record.is_cleared == is_unconfirmed
+}
+
+test "a cleared break stays cleared until it's confirmed, and ends as it would have anyway" (
+  later: List<Status>,
+) {
+  first = each(Status.hung_up(break_after(7)), :reset(break_after(7)))
+  var record = ended_by([first]), has_been_cut = false
+  _ = record.clear()
+  for ending in later {
+    record.end(ending)
+    if record.status is :cut(_, _) { has_been_cut = true }
+    expect record.is_cleared == not has_been_cut
+  }
+
+  expect record.status == ended_by([first] + later).status
+}

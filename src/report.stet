@@ -10,10 +10,11 @@ pub fn summary(site: Str, records: [Record]) -> Text {
     every suspect in suspects { blame.is_fair(suspect, records) }
   }
 
+  connections = records.count(record => not record.is_cleared)
   cuts = records.count(record => record.status is :cut(_, _))
   open = records.count(record => record.status is :open)
   likeliest = likeliest_kinds(limits.all_suspects(records))
-  "site {site} connections={records.size} open={open} cuts={cuts} likeliest={likeliest}"
+  "site {site} connections={connections} open={open} cuts={cuts} likeliest={likeliest}"
 }
 
 // Names the kind of limit that explains the most cuts, or all of those that tie.
@@ -64,6 +65,7 @@ fn cut_line(record: Record) -> Text? {
 }
 
 fn unconfirmed_line(record: Record) -> Text? {
+  if record.is_cleared { return none }
   match record.status {
     :reset(found) => "break {break_details(record, "reset", found)}"
     :hung_up(found) => "break {break_details(record, "closed", found)}"

@@ -38,6 +38,20 @@ test "an unconfirmed break has a line like a cut's, and supports no limit" {
     ]
 }
 
+test "a cleared break has no line and isn't counted, but it's still a survivor and a trial" {
+  found = Break { noticed_at: Moment.epoch(), idle_ms: 20, was_mid_request: true }
+  broken = Sample { age: 1s, bytes: 2_000_000, status: each(:reset(found), :hung_up(found)) }
+  var records = records_of([busy_cut(60s, 500_000), broken.on_trial(:age, 66_001)])
+  for edit record in records { _ = record.clear() }
+  expect evidence("seaview", records) == [
+    "site seaview connections=1 open=0 cuts=1 likeliest=none",
+    "advice part=1048576 keepalive_ms=300000 max_age_ms=none max_bytes=none",
+    "ruled-out bytes=501500 cut=1 survivor=2 reached=2000000",
+    "trial 2 kind=age target=66001 result=broke",
+    "cut 1 at=1970-01-01T00:00:00.000Z how=stalled while=sending age_ms=60000 bytes=500000 idle_ms=60000",
+  ]
+}
+
 test "trials that have a result come in order before the cuts, and are ruled out only in kind" {
   records = records_of([
     busy_cut(60s, 500_000).on_trial(:age, 66_001),

@@ -133,6 +133,21 @@ pub fn Logbook.retest(edit self, site: Name) {
   @retested.put(site, broken.map(record => record.meter.stamp))
 }
 
+// Clears the site's unconfirmed breaks, and returns how many that was.
+pub fn Logbook.clear_breaks(edit self, site: Name) -> Size {
+  rows = @records.all().under(site).to_list()
+  var cleared: Size = 0
+  for (key, saved) in rows {
+    var record = saved
+    if record.clear() {
+      @records.put(key, record)
+      cleared += 1
+    }
+  }
+
+  cleared
+}
+
 // Returns a site's records, brought up to date with the gauges of its open connections.
 pub fn Logbook.history(self, site: Name, gauges: Map<ConnectionId, Gauge>) -> List<Record> {
   // **No survivor is dropped.** Each of the site's saved or open connections is there once, as it

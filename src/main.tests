@@ -1645,12 +1645,7 @@ test "a kind rests after its trial breaks, until another connection gets well pa
   })
 }
 
-fn retest(site: Str = "seaview") -> Text {
-  _ = hello("staff", "staff")
-  reply = send("staff", "RETEST {site}")
-  close("staff")
-  reply
-}
+fn retest(site: Str = "seaview") -> Text { ask_as_staff("RETEST {site}") }
 
 test "only staff can ask for a retest, and only of a known site" {
   with_server(() => {
@@ -1767,6 +1762,118 @@ test "a trial is still one after being quiet for long enough to be forgotten" {
     if each(false, true) { _ = visit(["LOST 4"]) } else { reset(trial) }
     restart()
     expect trial_results() == ["4 broke"]
+  })
+}
+
+// ## Clearing breaks
+
+fn ask_as_staff(line: Str) -> Text {
+  _ = hello("staff", "staff")
+  reply = send("staff", line)
+  close("staff")
+  reply
+}
+
+fn clear() -> Text { ask_as_staff("CLEAR seaview") }
+
+// Has a connection sign in, and close in an orderly way with no BYE. Returns its number.
+fn quit_once(site: Str = "seaview") -> Int {
+  id = number(hello("quitter", site), "connection")
+  close("quitter")
+  wait(100ms)
+  id
+}
+
+test "cleared breaks leave the report and the count of connections, and are only cleared once" {
+  with_server(() => {
+    for _ in 0..2 { _ = quit_once() }
+    reset(sign_in())
+    _ = visit()
+    report = report_on()
+    expect number(report, "connections") == 4 and listed(report, "break") == [1, 2, 3]
+
+    expect clear() == "OK cleared=3"
+    summary = "site seaview connections=1 open=0 cuts=0 likeliest=none"
+    expect report_on().lines() == ["OK lines=2", summary, no_limits]
+    expect line_of(ask_as_staff("SITES"), "site seaview ") == summary
+    expect clear() == "OK cleared=0"
+  })
+}
+
+test "a connection that was open during a CLEAR gets its line when it breaks" {
+  with_server(() => {
+    _ = quit_once()
+    socket = sign_in()
+    expect clear() == "OK cleared=1" and report_on().contains(" connections=1 open=1 ")
+    expect say(socket, "PING") == "OK"
+    reset(socket)
+    report = report_on()
+    expect report.contains(" connections=1 open=0 ") and listed(report, "break") == [2]
+    expect visit() == "OK connection=3"
+  })
+}
+
+test "breaks stay cleared after a restart or a crash, and their numbers aren't used again" {
+  with_server(() => {
+    for _ in 0..2 { _ = quit_once() }
+    expect clear() == "OK cleared=2"
+    match each("kill", "power loss", "shutdown") {
+      "kill" => kill()
+      "power loss" => power_loss()
+      else => send_sigterm()
+    }
+
+    start([])
+    report = report_on()
+    expect number(report, "connections") == 0 and listed(report, "break") == []
+    expect quit_once() == 3 and clear() == "OK cleared=1"
+  })
+}
+
+// Returns a report without its breaks, or its counts of lines and connections.
+fn lasting_lines(report: Str) -> List<Text> {
+  [_, summary, ..] = report.lines()[..] else panic("{report}")
+  lines = report.lines()[2..].filter(line => not line.starts_with("break "))
+  [summary.replace(" connections={field(summary, "connections")} ", " ")] + lines.map(it => "{it}")
+}
+
+test "a CLEAR leaves cuts and their limit as they were" {
+  with_cuts(0s, () => {
+    _ = quit_once()
+    before = report_on()
+    expect before.contains(" connections=4 open=0 cuts=2 likeliest=bytes\n")
+    expect clear() == "OK cleared=1"
+    after = report_on()
+    expect number(after, "connections") == 3 and listed(after, "break") == []
+    expect lasting_lines(after) == lasting_lines(before)
+  })
+}
+
+test "only staff can clear, and only the one site that they name" {
+  with_server(() => {
+    for site in ["seaview", "alpine"] { _ = quit_once(site) }
+    _ = hello("sam", "staff")
+    expect send("sam", "CLEAR nowhere") == "ERR missing"
+    expect send("sam", "CLEAR alpine") == "OK cleared=1"
+    for line in ["CLEAR", "CLEAR seaview 1"] { expect ask_as_staff(line) == "ERR bad" }
+    _ = hello("site")
+    expect send("site", "CLEAR seaview") == "ERR bad"
+    expect listed(report_on("alpine"), "break") == [] and listed(report_on(), "break") == [1]
+  })
+}
+
+test "an upload carries on after its connection's break is cleared" {
+  with_server(() => {
+    (first, whole) = (sign_in(), "01234567")
+    _ = ask(first, begin_of(whole))
+    expect ask(first, part_request(0, whole[..4])).starts_with("OK committed=4 ")
+    reset(first)
+    expect clear() == "OK cleared=1"
+
+    _ = hello("second")
+    expect without_advice(begin("second", whole)) == "OK gaps=4-8"
+    _ = send_part("second", 4, whole[4..])
+    expect without_advice(finish("second")) == "OK" and published() == whole
   })
 }
 

@@ -19,7 +19,7 @@ pub type Request =
   | closed(ConnectionId)
   | trial(TrialKind)
 
-pub type Query = sites | report(site: Name) | retest(site: Name)
+pub type Query = sites | report(site: Name) | retest(site: Name) | clear(site: Name)
 
 // Returns the token in a connection's first line.
 pub fn parse_hello(line: [u8]) -> Text {
@@ -63,6 +63,7 @@ pub fn parse_query(line: [u8]) -> Query? {
     ["SITES"] => :sites
     ["REPORT", site] => :report(parse_name(site))
     ["RETEST", site] => :retest(parse_name(site))
+    ["CLEAR", site] => :clear(parse_name(site))
     ["BYE"] => none
     else => fail Rejection.bad
   }

@@ -31,7 +31,11 @@ fn answer(query: Query, sites: [Name]) -> Text {
       database.change(rules.no_caller(), (state, _) => state.logbook.retest(site))
       "OK\n"
     }
-    :report(_) | :retest(_) => "ERR missing\n"
+    :clear(site) if sites.has(site) => {
+      cleared = database.change(rules.no_caller(), (state, _) => state.logbook.clear_breaks(site))
+      "OK cleared={cleared}\n"
+    }
+    :report(_) | :retest(_) | :clear(_) => "ERR missing\n"
   }
 }
 

@@ -1877,6 +1877,93 @@ test "an upload carries on after its connection's break is cleared" {
   })
 }
 
+test "a limit that a break ruled out doesn't come back when the break is cleared" {
+  with_cuts(0s, () => {
+    socket = sign_in()
+    _ = carry(socket, 150_000)
+    if each(false, true) { reset(socket) } else { hang_up(socket) }
+    before = report_on()
+    expect before.contains(" likeliest=none\n{no_limits}\n") and before.contains(" survivor=4 ")
+    expect clear() == "OK cleared=1"
+    restart()
+    expect lasting_lines(report_on()) == lasting_lines(before)
+    expect hello("next") == "OK connection=5 {usual_advice}"
+  })
+}
+
+test "a LOST makes a cut of a cleared break, which a further CLEAR leaves alone" {
+  with_two_resets(() => {
+    expect clear() == "OK cleared=2"
+    report_both_lost()
+    expect clear() == "OK cleared=0"
+    report = report_on()
+    expect report.contains(" connections=3 open=1 cuts=2 likeliest=bytes\n")
+    expect listed(report, "cut") == [1, 2] and report.count(" how=reset ") == 2
+  })
+}
+
+test "a cleared break that the caller owns up to stays cleared, and can't then be reported lost" {
+  with_two_resets(() => {
+    expect clear() == "OK cleared=2"
+    _ = visit(["CLOSED 1", "LOST 1"])
+    expect report_on().contains(" connections=1 open=0 cuts=0 ") and clear() == "OK cleared=0"
+  })
+}
+
+test "a trial whose break is cleared keeps its result, and its kind rests until a retest" {
+  with_cuts(0s, () => {
+    break_byte_trial(100_000)
+    expect clear() == "OK cleared=1" and trial_results() == ["4 broke"]
+    socket = sign_in()
+    expect say(socket, "TRIAL bytes") == "ERR undue" and retest() == "OK"
+    expect say(socket, "TRIAL bytes").starts_with("OK target=")
+  })
+}
+
+test "when staff clear at once as a connection breaks, each break is counted once or still listed" {
+  with_two_resets(() => {
+    socket = sign_in()
+    for name in ["sam", "pat"] { _ = hello(name, "staff") }
+    (_, replies) = simulate(
+      only: [],
+      () => tasks.all(
+        () => reset(socket),
+        () => tasks.map(["sam", "pat"], name => send(name, "CLEAR seaview")),
+      ),
+    )
+    cleared = replies.sum(reply => number(reply, "cleared"))
+    left = listed(report_on(), "break")
+    expect (cleared == 3 and left == []) or (cleared == 2 and left == [3])
+  })
+}
+
+test "a LOST that races with a CLEAR makes a cut that's listed and counted" {
+  with_two_resets(() => {
+    _ = hello("reporter")
+    _ = hello("sam", "staff")
+    _ = simulate(
+      only: [],
+      () => tasks.all(() => send("sam", "CLEAR seaview"), () => send("reporter", "LOST 1")),
+    )
+    report = report_on()
+    expect listed(report, "cut") == [1] and listed(report, "break") == []
+    expect number(report, "connections") == 2
+  })
+}
+
+test "whatever fails, a CLEAR clears all of the breaks or none, and all if it got OK" {
+  with_cuts(0s, () => {
+    for _ in 0..2 { _ = quit_once() }
+    _ = hello("sam", "staff")
+    reply = simulate(() => send("sam", "CLEAR seaview"))
+    restart()
+    report = report_on()
+    left = listed(report, "break")
+    expect left == [] or (left == [4, 5] and not reply.starts_with("OK"))
+    expect listed(report, "cut") == [1, 2] and clear() == "OK cleared={left.size}"
+  })
+}
+
 // ## Sites are kept apart
 
 type SmallId = Int where 1 <= it <= 4

@@ -1,5 +1,5 @@
 #!/usr/bin/env python3
-"""Many callers at once, and a site whose whole history is cuts."""
+"""Many callers at once, and sites whose whole history is cuts or breaks."""
 import concurrent.futures
 import hashlib
 import os
@@ -7,7 +7,7 @@ import pathlib
 import socket
 import time
 
-from support import SERVER, Connection, report, server, token
+from support import SERVER, Connection, report, server, token, wait_until_closed
 
 PART = 1 << 20
 
@@ -48,6 +48,22 @@ def check_full_history():
     assert successor.leave()
 
 
-with server(["busy", "unlucky"]):
+def check_clearing_a_full_history():
+    for _ in range(600):
+        Connection(SERVER, token("quitting")).close()
+    wait_until_closed("quitting")
+    assert len(report("quitting")) == 502
+
+    staff = Connection(SERVER, token("sam"))
+    started = time.monotonic()
+    assert staff.ask("CLEAR quitting")["cleared"] == "500"
+    print(f"clearing 500 breaks took {time.monotonic() - started:.3f} s")
+    assert staff.leave()
+    summary, _advice = report("quitting")
+    assert summary == "site quitting connections=0 open=0 cuts=0 likeliest=none", summary
+
+
+with server(["busy", "unlucky", "quitting"]):
     check_many_callers()
     check_full_history()
+    check_clearing_a_full_history()

@@ -67,6 +67,14 @@ test "how far a trial got rules out any kind of limit" {
   expect blamed(age_cuts + [busy_cut(200s, 100).on_trial(each(:age, :bytes), 600_000)]).is_empty()
 }
 
+test "a trial's cut keeps a cut's margin against the other kind" {
+  cuts = List.filled(2, busy_cut(60s, 100))
+  trial = busy_cut(66s, 100).on_trial(:bytes, 600_000)
+  expect blamed(cuts + [Sample { ..trial, status: :open }]).is_empty()
+  expect blamed(cuts + [trial]) == ["age 66000..66000 [1, 2]"]
+  expect blamed(cuts + [Sample { ..trial, age: 66_001ms }]).is_empty()
+}
+
 // A caller pauses once, and then sends at a steady speed.
 type Seconds = Int where 1 <= it <= 200
 data Call { pause: Seconds, sending: Seconds, speed: Speed, noticed_after: Seconds }

@@ -1681,6 +1681,16 @@ test "a rest lasts for 200 connections or until a retest, across restarts" {
   })
 }
 
+test "a trial that breaks after 200 more connections have opened gets no rest" {
+  with_cuts(0s, () => {
+    trial = take_trial("bytes")
+    for id in 5..=204 { expect visit() == "OK connection={id}" }
+    _ = carry(trial, 100_000)
+    reset(trial)
+    expect trial_results() == ["4 broke"] and visit() == "OK connection=205 trials=bytes"
+  })
+}
+
 test "a retest ends only that site's rests, and only those that have begun" {
   with_cuts(0s, () => {
     trial = take_trial("bytes")

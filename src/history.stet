@@ -93,6 +93,7 @@ pub fn Record.end(edit self, ending: Status) {
   }
 
   claim @is_reported_lost == (old @is_reported_lost or ending is :cut(:reported, _))
+  claim @is_cleared == (old @is_cleared and @status is not :cut(_, _))
 
   // The first account is always recorded, so no break is missed.
   claim if old @status is :open {

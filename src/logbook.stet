@@ -135,9 +135,29 @@ pub fn Logbook.retest(edit self, site: Name) {
 
 // Clears the site's unconfirmed breaks, and returns how many that was.
 pub fn Logbook.clear_breaks(edit self, site: Name) -> Size {
+  // **Clearing.** Just that site's unconfirmed breaks change, and they keep all of their evidence.
+  claim every key: (Name, ConnectionId) {
+    if key.0 == site {
+      is_cleared_from((old @records).row(key), @records.row(key))
+    } else {
+      @records.row(key) == (old @records).row(key)
+    }
+  }
+
+  claim identical(self, Logbook { ..old self, records: @records })
+  claim every other: Name { forgets_in_order(old self, self, other) }
+
   rows = @records.all().under(site).to_list()
   var cleared: Size = 0
-  for (key, saved) in rows {
+  for done, (key, saved) in rows {
+    invariant every other: (Name, ConnectionId) {
+      if rows[..done].any(row => row.0 == other) {
+        is_cleared_from((old @records).row(other), @records.row(other))
+      } else {
+        @records.row(other) == (old @records).row(other)
+      }
+    }
+
     var record = saved
     if record.clear() {
       @records.put(key, record)
@@ -236,6 +256,17 @@ spec fn changes_only(before: Logbook, after: Logbook, site: Name, id: Connection
   }
 }
 
+// An unconfirmed break is marked as cleared, and nothing else is different.
+spec fn is_cleared_from(before: Record?, after: Record?) -> Bool {
+  match before {
+    some(was) if was.status is :hung_up(_) | :reset(_) => after is some(now)
+      and now.is_cleared
+      and (now.id, now.meter, now.status, now.is_reported_lost, now.trial)
+        == (was.id, was.meter, was.status, was.is_reported_lost, was.trial)
+    else => after == before
+  }
+}
+
 // A record is only forgotten when its site has 500 that were heard from as recently, and from then
 // on it always has. So a cut never outlasts a survivor that rules it out, even if it's noted again.
 pub spec fn forgets_in_order(before: Logbook, after: Logbook, site: Name) -> Bool {
@@ -261,8 +292,9 @@ spec fn Logbook.are_all_since(self, site: Name, stamp: Int) -> Bool {
 
 // The record has the later of the two readings. It ended as was saved, except that being heard
 // from again withdraws a cut, and that one which is saved as open but has no gauge was closed. It's
-// a trial if either says so.
+// a trial if either says so, and cleared if it was saved so.
 spec fn is_current(record: Record, saved: Record?, gauge: Gauge?) -> Bool {
+  if record.is_cleared != (saved?.is_cleared else false) { return false }
   record.trial == (saved?.trial else gauge?.trial) and match (saved, gauge) {
     (some(row), some(current)) if current.meter.stamp > row.meter.stamp => record.meter
         == current.meter

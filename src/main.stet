@@ -10,6 +10,7 @@ import tasks
 import server/listener
 import server/saved_state
 import ./access { Access }
+import ./history { Record }
 import ./live { Gauges, Live }
 import ./logbook { Logbook }
 import ./photos { Photos }
@@ -25,8 +26,10 @@ claim never uses site_session.serve except [talk.serve]
 claim never uses staff_session.serve except [talk.serve]
 claim never uses Logbook.note except [site_session.serve]
 
-// Only staff see reports, or end a rest by asking.
+// Only staff see reports, clear breaks, or end a rest by asking.
 claim never uses report.summary except [staff_session.serve]
+claim never uses Logbook.clear_breaks except [staff_session.serve]
+claim never uses Record.clear except [Logbook.clear_breaks]
 claim never uses Logbook.retest except [staff_session.serve]
 
 // No request makes the photos folder itself.

@@ -1,6 +1,7 @@
 // Serves support staff, who can't change any site's evidence, and whose connections add none.
 import server/listener { Connection }
 import server/rules
+import ./logbook { Logbook }
 import ./names { Name }
 import ./protocol { Query }
 import ./report
@@ -23,6 +24,9 @@ fn answer(query: Query, sites: [Name]) -> Text {
       succeeds and asked == site and result == listing(report.evidence(site, records))
     }
   }
+
+  // A site's breaks are only cleared for a CLEAR that names it.
+  claim before Logbook.clear_breaks(_, site) { query == :clear(site) }
 
   match query {
     :sites => listing(sites.map(site => report.summary(site, history_of(site))))

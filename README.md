@@ -11,7 +11,7 @@ A TCP server that takes photo uploads from hotels whose guest networks silently 
     STAFF=$(od -An -N16 -tx1 /dev/urandom | tr -d ' ')
     SITE_TOKENS=seaview:$TOKEN STAFF_TOKENS=sam:$STAFF tmp/main --listen 127.0.0.1:7070 --photos photos &
 
-Each of the two settings is a list of `name:token` pairs, separated by commas. The records go in the folder that `DATA` names, or else in `data`. Back that up together with the photos. A build from before trials can't read it once this one has run. Then, in bash:
+Each of the two settings is a list of `name:token` pairs, separated by commas. The records go in the folder that `DATA` names, or else in `data`. Back that up together with the photos. A build from before `CLEAR` can't read it once this one has run. Then, in bash:
 
     demo/upload.py 127.0.0.1:7070 SPEC.md
     cmp SPEC.md photos/finished/seaview/SPEC.md
@@ -56,7 +56,7 @@ The server can't tell a gateway's reset from a caller that quit. So a reset, or 
 
 src/rejection.stet explains each `ERR`. The server closes the connection after `ERR bad`, `ERR denied` and `ERR down`, and after sending `BYE full`, `BYE silent` or `BYE shutdown`.
 
-Staff also begin with `HELLO`, and then send `SITES`, `REPORT site`, `RETEST site` or `BYE`. A report looks like this:
+Staff also begin with `HELLO`, and then send `SITES`, `REPORT site`, `CLEAR site`, `RETEST site` or `BYE`. A report looks like this:
 
     OK lines=8
     site seaview connections=4 open=1 cuts=2 likeliest=age
@@ -71,6 +71,10 @@ Staff also begin with `HELLO`, and then send `SITES`, `REPORT site`, `RETEST sit
 Either age or bytes could explain these two cuts, but connection 3 has since carried far more. A cut's age and bytes are from when it was last heard, and its idle time runs from then until the break was noticed.
 
 Unconfirmed breaks come last, in order of connection number, and aren't in `cuts=`. Their `how` is `reset` or `closed`. `LOST` turns such a line into a `cut` line, and `CLOSED` removes it.
+
+`CLEAR site` clears the site's unconfirmed breaks that the server has noticed so far. It gets `OK cleared=N`, where N may be 0, or `ERR missing` for an unknown site. A cleared break has no `break` line and isn't in `connections=`, even after a restart. Cuts, uploads and connections that are still open are left alone.
+
+**A cleared break is still evidence,** so `CLEAR` changes no advice and ends no rest. The report can still name it as a `survivor` or in a `trial` line, and a later `LOST` makes it a cut, which is listed and counted like any other.
 
 ## Trials
 
@@ -114,6 +118,7 @@ What a whole run costs is only tested. In drawn runs, a caller that obeys and ta
 - While a close is on record as deliberate, nothing makes it a cut, and the caller's word that it closed a connection withdraws one. That each way of closing is recognized is only tested.
 - A connection is newly saved as a cut only if it stalled or was reported lost, so a reset, an orderly close or a shutdown is never one by itself. That report turns an unconfirmed break into a cut, as it was first noticed.
 - A connection is only reported lost when a caller of its own site has sent `LOST` with its number. A `LOST` that gets `OK` has been applied to that record, and changes no other, though the stalest may be forgotten.
+- Only staff can clear, and only the site that their `CLEAR` names. That marks each of its unconfirmed breaks as cleared, and changes nothing else in any record. A cut is never marked so, and all that's said above of limits, trials and `LOST` holds for a cleared break too. Reading the line, the count in the reply, what the report leaves out and that the mark outlasts a crash are only tested.
 
 **Uploads**
 - In an upload's record, each byte is committed once however parts overlap, and a part commits all that's new in it. Only those new pieces are written, each at its own offset, and a part is saved as committed only after a sync of the file. That no piece is left unwritten or unrecorded, and the lock that connections take turns at, are only tested.

@@ -95,38 +95,46 @@ The sample caller takes the trials that it's offered. A byte trial carries parts
 
 ## What's proved
 
-A limit *explains* a cut if the connection could have broken there, to within a tenth, and no connection has since outlived the limit or ruled that cut out. A trial's cut is only explained by a limit of its own kind. src/blame.stet says that exactly. The proofs take the store's own code on trust.
+The proofs take the store's own code on trust. These jobs, which many of the rules below rely on, are only tested:
+- Reading requests, checking tokens, and wording replies and reports.
+- Measuring connections, and recognizing how each one ended. So a *cut* below is one that's on record, whether or not a gateway made it.
+- Keeping the rules when requests overlap, as when two ask for a trial, or a photo is replaced during a request.
+- Keeping confirmed parts, evidence, rests and cleared breaks through restarts, crashes and disk faults. A part isn't assured if a sync fails and the server can't note that, as when it's killed in the same instant.
+
+A limit *explains* a cut if the connection could have broken there, to within a tenth, and no connection has since outlived the limit or ruled that cut out. Limits under a second or 4 KiB explain nothing, and a trial's cut is only explained by a limit of its own kind. src/blame.stet says that exactly.
 
 **Limits and advice**
-- A limit is only blamed for two or more real cuts that it explains, so never if a connection has outlived it since any of them. And whenever a limit does explain two cuts, it or a tighter one is suspected.
-- Each reply's advice, and each `REPORT`, is worked out from all of that site's saved and open connections, each counted once with its latest reading. Every suspect gets a line in the report. Measuring connections, and the wording of replies and reports, are only tested.
-- A site's records are forgotten stalest first, so a cut never outlasts the survivor that rules it out. That the order of readings outlasts a restart is only tested.
-- Apart from a trial, a caller is only moved on, or told to ping more often, for a limit that explains two cuts, and then at four fifths of it. The advice always allows some progress.
-- The advice stays short of every suspected limit, except on a trial of that limit's kind. For bytes, that includes one more part, and 520 bytes for its line and the replies around it. That those fit in 520 is only tested. For age and idleness, it's under the whole suspected range if that's no wider than a quarter, and otherwise at most four fifths of its top.
-- Whatever other cuts a site has had, only so many that one limit explains can be on record before the site's advice is under that limit. For bytes that's two. For age and idleness it's two if one was noticed within a third past the limit, five if one was noticed by twice the limit, and four or five more for each further multiple.
+- A limit is only blamed for two or more cuts that it explains, so never if a connection has outlived it since any of them. And whenever a limit does explain two cuts, it or a tighter one is suspected.
+- Each reply's advice, and each `REPORT`, is worked out from all of that site's saved and open connections, each counted once with its latest reading. Every suspect gets a line in the report.
+- A site's records are forgotten stalest first, so a cut never outlasts the survivor that rules it out.
+- Apart from a trial, a caller is only moved on, or told to ping more often, for a limit that explains two cuts, and then at four fifths of it. It's never advised an age or keepalive under 800 ms, or a part under 256 bytes.
+- The advice stays short of every suspected limit, except on a trial of that limit's kind. For bytes, it leaves room for one more part, and 520 bytes for its line and the replies around it. That those fit in 520 is only tested. For age and idleness, it's under the whole suspected range if the top is at most a quarter above the bottom, and otherwise at most four fifths of the top.
+- The advice gets under a limit once that limit explains enough cuts, whatever other cuts the site has had. For bytes, two are enough. For age and idleness, it depends on the cut that was noticed soonest. Two are enough if that was within a third past the limit, five if it was by twice the limit, and four or five more for each further multiple.
 - An unconfirmed reset that stayed within a limit doesn't stop that limit from explaining any cut, so the advice stays under it while the `LOST` is on its way. NOTES.md has the cases where waiting can still cost a cut.
 
-What a whole run costs is only tested. In drawn runs, a caller that obeys and takes no trials is cut at most twice by a limit on bytes. By a limit on time, it's cut at most 8 times, plus 5 for each multiple of the limit that it takes to notice a cut. That starts again when the cuts are forgotten, after 500 connections. Sizing parts by the caller's speed, so that the last one ends before an age limit, is only tested too.
+**It isn't proved that a part can be sent before an age limit.** Parts are sized by the speed of the site's latest connection, which may be another caller's, and that's only tested for one caller at a time.
+
+What a whole run costs is only tested too. In random runs, a caller that obeys and takes no trials is cut at most twice by a limit on bytes. By a limit on time, it's cut at most 8 times, plus 5 for each multiple of the limit that it takes to notice a cut. That starts again when the cuts are forgotten, after 500 connections.
 
 **Trials**
-- Going by all of a site's saved and open connections, a kind is due just if it's suspected and no trial of it is running or resting. A connection only becomes a trial by asking for a kind that's found to be due, and gets the target that was found. That two overlapping requests can't both be granted is only tested, and so are refusing an abandoned connection, which rests a `RETEST` ends, and that results and rests outlast a restart.
-- A trial's advice is its site's, but for its own limit and an age trial's keepalives.
-- A cut that's on record as a trial's is never among the cuts behind a limit of another kind. That a connection stays marked as a trial from its grant to its cut is only tested as a whole.
-- Only staff can ask for a `RETEST`, and it changes no connection's record.
+- A kind is due exactly when it's suspected and no trial of it is running or resting. A connection only becomes a trial by asking for a kind that's due, and its target is just past the tightest suspect. Refusing a connection that was reported `LOST` or `CLOSED` is only tested.
+- A trial's advice is its site's, except for its own limit and an age trial's keepalives.
+- A cut that's on record as a trial's is never among the cuts behind a limit of another kind. That a connection stays marked as a trial from its grant to its cut is only tested.
+- Only staff can ask for a `RETEST`, and it changes no connection's record. Which rests it ends is only tested.
 
 **Cuts and closes**
-- While a close is on record as deliberate, nothing makes it a cut, and the caller's word that it closed a connection withdraws one. That each way of closing is recognized is only tested.
+- While a close is on record as deliberate, nothing makes it a cut, and the caller's word that it closed a connection withdraws one. When the server drops a caller that has stopped reading its replies, that isn't recorded as deliberate.
 - A connection is newly saved as a cut only if it stalled or was reported lost, so a reset, an orderly close or a shutdown is never one by itself. That report turns an unconfirmed break into a cut, as it was first noticed.
 - A connection is only reported lost when a caller of its own site has sent `LOST` with its number. A `LOST` that gets `OK` has been applied to that record, and changes no other, though the stalest may be forgotten.
-- Only staff can clear, and only the site that their `CLEAR` names. That marks each of its unconfirmed breaks as cleared, and changes nothing else in any record. A cut is never marked so, and all that's said above of limits, trials and `LOST` holds for a cleared break too. Reading the line, the count in the reply, what the report leaves out and that the mark outlasts a crash are only tested.
+- Only staff can clear, and only the site that their `CLEAR` names. Clearing marks each of its unconfirmed breaks, never marks a cut, and changes nothing else in any record. The rules above hold for a cleared break too. That every `CLEAR` is carried out, its count, and what the report then leaves out are only tested.
 
 **Uploads**
-- In an upload's record, each byte is committed once however parts overlap, and a part commits all that's new in it. Only those new pieces are written, each at its own offset, and a part is saved as committed only after a sync of the file. That no piece is left unwritten or unrecorded, and the lock that connections take turns at, are only tested.
-- A `PART`, `FINISH` or `DELETE` that gives a photo's digest only touches an upload's record or file after finding that digest in the record. Reading the digest from the line is only tested, and so is that the photo can't be replaced between the finding and the change.
-- An upload is published only if its record has no gaps and has been matched with the digest that was worked out for its file. A `FINISH` that succeeds has moved the file, or else synced the folder that it belongs in, if that's there. It doesn't check that the file is still there. The hashing itself is only tested, and so are refusing an abandoned connection's `DELETE` and carrying on after a file or folder goes missing.
+- In an upload's record, each byte is committed once however parts overlap, and a part commits all that's new in it. Only those new pieces are written, each at its own offset, and a part is saved as committed only after a sync. That no piece is left unwritten or unrecorded is only tested.
+- A `PART`, `FINISH` or `DELETE` that gives a photo's digest only touches an upload's record or file after finding that digest in the record. Refusing a `DELETE` on a connection that was reported `LOST` or `CLOSED` is only tested.
+- An upload is published only if its record has no gaps and its file once matched its digest. **It isn't proved that the published file is whole,** since a later `FINISH` doesn't check again. That moves whatever then has the name in `incoming/`, and can succeed with no file at all. The hashing itself is only tested, and so is carrying on after a file or folder goes missing.
 
 **Who may do what**
-- A caller is served as the site that its token was found to belong to. Its history and its uploads are looked up and changed under that site's name, and such a change leaves every other site's records, uploads and quota alone. Only staff get reports. Checking tokens is only tested, and so is that each site's files have folders of their own.
-- That a site's replies are the same whatever another site does is only tested as a whole. Sites do share the disk, the memory and the server's time.
+- A caller is served as the site that its token was found to belong to. Its history and its uploads are looked up and changed under that site's name, and such a change leaves every other site's records, uploads and quota alone. Only staff get reports.
+- That each site's files have folders of their own is only tested, and so is that a site's replies are the same whatever another site does. Sites do share the disk, the memory and the server's time.
 
-That confirmed parts survive crashes, power losses and disk faults is only tested. It isn't assured if a sync fails and the server can't note that, as when it's killed in the same instant. The scripts in test/ use real sockets and gateways, and slow/largest.py sends 4 GiB. They and the demo need Python 3.11.
+The scripts in test/ use real sockets and gateways, and slow/largest.py sends 4 GiB. They and the demo need Python 3.11.

@@ -997,6 +997,39 @@ test "whatever fails while folders are made again, what's then confirmed outlast
   })
 }
 
+// ## Files that come back
+
+const waiting_path = "photos/incoming/seaview/pool.jpg"
+const finished_path = "photos/finished/seaview/pool.jpg"
+const large_photo: Text = photo.repeat(200)
+
+fn put_file(path: Path, contents: Str) { main_host().run_function(() => io.save(path, contents)) }
+
+test "a repeated FINISH doesn't replace a photo with the half that a backup had" {
+  with_two_connections(() => {
+    _ = upload_whole("1", large_photo)
+    put_file(waiting_path, large_photo[..1_000])
+    expect ask_about("1", "FINISH", large_photo) == "OK" and published() == large_photo
+  })
+}
+
+test "a collected photo starts again if a repeated FINISH finds half of it waiting" {
+  with_two_connections(() => {
+    _ = upload_whole("1", large_photo)
+    move_away(finished_path, "collected.jpg")
+    put_file(waiting_path, large_photo[..1_000])
+    restart()
+
+    _ = hello("3")
+    expect ask_about("3", "FINISH", large_photo) == "ERR digest" and published() is none
+    expect without_advice(begin("3", large_photo)) == "OK gaps=0-2000"
+    _ = send_part_of("3", large_photo, 0, large_photo)
+    expect ask_about("3", "FINISH", large_photo) == "OK" and published() == large_photo
+    move_away(finished_path, "collected.jpg")
+    expect ask_about("3", "FINISH", large_photo) == "OK"
+  })
+}
+
 // ## A whole upload through a gateway
 
 // It silently drops whatever a connection sends past either limit.

@@ -1030,6 +1030,56 @@ test "a collected photo starts again if a repeated FINISH finds half of it waiti
   })
 }
 
+table Version | contents: Str? {
+  absent      | none
+  whole       | "0123456789"
+  empty       | ""
+  short       | "01234"
+  altered     | "01234xxxxx"
+  long        | "0123456789x"
+}
+
+fn put_version(path: Path, version: Version) {
+  if version.contents is some(contents) { put_file(path, contents) } else { clear_away(path) }
+}
+
+test "whatever files a repeated FINISH finds, it leaves the whole photo or asks for it again" {
+  with_upload(() => {
+    _ = upload_whole("old", photo)
+    (waiting, finished) = (each(Version.all), each(Version.all))
+    put_version(waiting_path, waiting)
+    put_version(finished_path, finished)
+
+    reply = ask_about("new", "FINISH", photo)
+    if waiting is :absent {
+      expect reply == "OK" and published() == finished.contents
+    } else if waiting is :whole or finished is :whole {
+      expect reply == "OK" and published() == photo
+    } else {
+      expect reply == "ERR digest" and published() is none
+      expect field(begin("new"), "gaps") == "0-10"
+      expect upload_whole("new", photo).starts_with("OK") and published() == photo
+    }
+
+    // Nothing is left that would have the photo sent again once it's collected.
+    clear_away(finished_path)
+    expect ask_about("new", "FINISH", photo) == "OK" and published() is none
+  })
+}
+
+test "whatever fails in a repeated FINISH, a stale file doesn't cost the whole photo" {
+  with_upload(() => {
+    _ = upload_whole("old", photo)
+    put_version(waiting_path, :short)
+    _ = simulate(() => finish("old"))
+    restart()
+    expect published() == photo
+
+    _ = hello("retry")
+    expect ask_about("retry", "FINISH", photo) == "OK" and published() == photo
+  })
+}
+
 // ## A whole upload through a gateway
 
 // It silently drops whatever a connection sends past either limit.

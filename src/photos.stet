@@ -112,6 +112,11 @@ fn Photos.open_incoming(self, key: UploadKey) -> io.File {
 // since there's no telling which part is wrong, and so does one whose file has been cleared away.
 // It's safe to repeat after a crash at any point.
 pub fn Photos.finish(self, key: UploadKey, meant: Digest?) {
+  // **Whole.** A file is only moved if this very request has found that it has the upload's digest.
+  claim before io.rename(from, _) {
+    any Catalog.get returned found { digest_of_file(from) returned found.digest }
+  }
+
   // It's the assembled file whose digest is checked.
   claim before Upload.verify(_, actual) { digest_of_file(@incoming(key)) returned actual }
   claim if succeeds { Photos.publish returned _ }

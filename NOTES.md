@@ -18,6 +18,7 @@ None.
 12. A trial's cut never gets another kind of limit blamed.
 13. `CLEAR` never removes a cut.
 14. Only staff can clear, and only the site that they name is affected.
+15. `FINISH` only publishes a file that matches its digest, unless that file is altered during the request.
 
 ## Other rules
 - A cut is a minute's silence within a request, or a connection that's reported `LOST`. Hearing from it again withdraws the cut.

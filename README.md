@@ -21,6 +21,8 @@ Each of the two settings is a list of `name:token` pairs, separated by commas. T
 
 An upload is assembled in `incoming/SITE/NAME`, and moves to `finished/SITE/NAME`. The booking site may move finished files or their folders away at any time. A missing folder inside the photos folder is made again when it's needed, and a repeated `FINISH` of a collected photo gets `OK`.
 
+A repeated `FINISH` checks any file that's waiting in `incoming/`, as one may be after a backup is restored, and discards it if it doesn't match. If the whole photo is in `finished/`, that stays and the reply is `OK`. Otherwise the reply is `ERR digest`, and the upload starts again.
+
 If an upload's file is removed from `incoming/`, its `FINISH` gets `ERR digest` and it starts again. **But once its digest has matched, `FINISH` gets `OK` even if the file was removed before it was moved,** since the server can't tell that from its being collected.
 
 If the photos folder itself is gone, as when its disk is away, it isn't made again, even by a restart, unless no upload is on record. Requests that have to write or check a file get `ERR down`, and no parts are discarded. So does any `DELETE` or `FINISH` that would get `OK`. So name a folder on that disk, and not its mount point, which would still be there.
@@ -131,7 +133,7 @@ What a whole run costs is only tested too. In random runs, a caller that obeys a
 **Uploads**
 - In an upload's record, each byte is committed once however parts overlap, and a part commits all that's new in it. Only those new pieces are written, each at its own offset, and a part is saved as committed only after a sync. That no piece is left unwritten or unrecorded is only tested.
 - A `PART`, `FINISH` or `DELETE` that gives a photo's digest only touches an upload's record or file after finding that digest in the record. Refusing a `DELETE` on a connection that was reported `LOST` or `CLOSED` is only tested.
-- An upload is published only if its record has no gaps and its file once matched its digest. **It isn't proved that the published file is whole,** since a later `FINISH` doesn't check again. That moves whatever then has the name in `incoming/`, and can succeed with no file at all. The hashing itself is only tested, and so is carrying on after a file or folder goes missing.
+- `FINISH` only publishes a file if its record has no gaps and that same request has found the file to match its digest. A file that's altered during the request can still get through, and a repeated `FINISH` can succeed with no file at all. The hashing itself is only tested, and so are keeping a whole photo when a stale file turns up, and carrying on after a file or folder goes missing.
 
 **Who may do what**
 - A caller is served as the site that its token was found to belong to. Its history and its uploads are looked up and changed under that site's name, and such a change leaves every other site's records, uploads and quota alone. Only staff get reports.

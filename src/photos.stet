@@ -110,7 +110,8 @@ fn Photos.open_incoming(self, key: UploadKey) -> io.File {
 
 // Publishes an upload if it's whole. One that doesn't match its digest starts again from nothing,
 // since there's no telling which part is wrong, and so does one whose file has been cleared away.
-// It's safe to repeat after a crash at any point.
+// It's safe to repeat after a crash at any point. A file that's waiting then is checked again, as
+// it may have come from a backup.
 pub fn Photos.finish(self, key: UploadKey, meant: Digest?) {
   // **Whole.** A file is only moved if this very request has found that it has the upload's digest.
   claim before io.rename(from, _) {
@@ -119,7 +120,11 @@ pub fn Photos.finish(self, key: UploadKey, meant: Digest?) {
 
   // It's the assembled file whose digest is checked.
   claim before Upload.verify(_, actual) { digest_of_file(@incoming(key)) returned actual }
-  claim if succeeds { Photos.publish returned _ }
+  claim if succeeds {
+    Photos.publish returned _
+      or (io.sync_parent(@finished(key)) returned _
+        and any Catalog.get returned found { found.is_verified })
+  }
 
   claim before Catalog.get(_, used) { used == key }
   claim before save(used, _) { may_change(used, key, meant) }
@@ -129,20 +134,30 @@ pub fn Photos.finish(self, key: UploadKey, meant: Digest?) {
   while_locked(key, meant, found => {
     var draft = found
     if not draft.gaps.is_empty() { fail Rejection.incomplete }
-    if not draft.is_verified {
-      // Hashing can take seconds, so the file is looked for afterwards too.
-      is_whole =
-        @has_incoming(key) and draft.verify(digest_of_file(@incoming(key))) and @has_incoming(key)
-      if not is_whole {
-        @start_again(key, draft)
-        fail Rejection.digest
-      }
 
-      save(key, draft)
+    // Hashing can take seconds, so the file is looked for afterwards too.
+    is_waiting = @has_incoming(key)
+    if is_waiting and draft.verify(digest_of_file(@incoming(key))) and @has_incoming(key) {
+      if not found.is_verified { save(key, draft) }
+      @publish(key, draft)
+    } else if found.is_verified and (not is_waiting or @has_finished(key, found.digest)) {
+      io.sync_parent(@finished(key))  // An earlier try may have stopped just after the rename.
+      if is_waiting { io.remove(@incoming(key)) }
+    } else {
+      @start_again(key, draft)
+      fail Rejection.digest
     }
-
-    @publish(key, draft)
   })
+}
+
+// Whether the whole photo has yet to be collected. Fails if the photos folder is gone.
+fn Photos.has_finished(self, key: UploadKey, digest: Digest) -> Bool {
+  is_whole = (digest_of_file(@finished(key)) == digest) catch io.Error { reason: :missing, .. } {
+    false
+  }
+
+  @check_folder()
+  is_whole
 }
 
 // Fails if the photos folder is gone. It asks an open folder, since a path is also missing while
@@ -158,6 +173,7 @@ fn Photos.has_incoming(self, key: UploadKey) -> Bool {
 
 fn Photos.publish(self, key: UploadKey, checked: Upload) {
   proved require checked.is_verified
+  claim before io.rename(from, _) { from == @incoming(key) }
 
   // Either call makes the move outlast a power loss.
   claim if succeeds {
@@ -168,7 +184,7 @@ fn Photos.publish(self, key: UploadKey, checked: Upload) {
   if @has_incoming(key) {
     with_folders("{@folder}/finished", key.site, () => io.rename(@incoming(key), @finished(key)))
   } else {
-    io.sync_parent(@finished(key))  // An earlier try may have stopped just after the rename.
+    io.sync_parent(@finished(key))  // It has gone since it was checked, as if collected.
   }
 }
 

@@ -804,6 +804,36 @@ test "a request that waits its turn doesn't land on a photo that was begun meanw
   })
 }
 
+// ## Requests on a connection that was reported
+
+fn whole_upload(contents: Str) -> List<Text> {
+  [begin_of(contents), part_of(contents, 0, contents), Step.finish.request(contents)]
+}
+
+test "an upload that turns up late on an abandoned connection doesn't bring back a deleted photo" {
+  with_server(() => {
+    (old, new) = (sign_in(), sign_in())
+    expect say(new, "{each("LOST", "CLOSED")} 1") == "OK"
+    expect ask_ahead(new, whole_upload(large_photo))[2] == "OK"
+    expect say(new, "DELETE pool.jpg") == "OK"
+
+    expect ask_ahead(old, whole_upload(large_photo))
+      == ["ERR abandoned", "ERR missing", "ERR missing"]
+    expect published() is none and ask_ahead(new, [begin_of("other")]) == ["OK gaps=0-5"]
+    expect say(old, "BEGIN pool.jpg 5") == "ERR bad"
+  })
+}
+
+test "an abandoned connection can still carry and finish an upload that has begun" {
+  with_two_connections(() => {
+    _ = begin("1", large_photo)
+    expect send("2", "LOST 1").starts_with("OK")
+    expect send_part_of("1", large_photo, 0, large_photo) == "OK committed=2000 missing=0"
+    expect send_part_of("2", large_photo, 0, large_photo) == "OK committed=0 missing=0"
+    expect ask_about("1", "FINISH", large_photo) == "OK" and published() == large_photo
+  })
+}
+
 // ## Files and folders that go missing
 
 fn move_away(from: Path, to: Path) { main_host().run_function(() => io.rename(from, to)) }

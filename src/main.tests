@@ -834,6 +834,40 @@ test "an abandoned connection can still carry and finish an upload that has begu
   })
 }
 
+// Reports connection 1, and has another upload and delete a photo. Then sends these on the first.
+fn expect_to_stay_deleted(report: Str, visits: Size, late: [Text]) {
+  with_server(() => {
+    old = sign_in()
+    _ = visit([report])
+    expect ask_ahead(sign_in(), whole_upload(old_photo))[2] == "OK"
+    _ = visit(["DELETE pool.jpg"])
+    for _ in 0..visits { _ = visit() }
+
+    _ = ask_ahead(old, late)
+    expect say(sign_in(), "FINISH pool.jpg") == "ERR missing"
+    expect published() is none and not is_on_disk(waiting_path)
+  })
+}
+
+type LateRequest = begin | ping | step(Step)
+
+test "nothing that turns up on an abandoned connection brings back a deleted upload" (
+  is_lost: Bool,
+  late: [LateRequest; 5],
+) {
+  requests: List<Text> = late.map(request => match request {
+    :begin => begin_of(old_photo)
+    :ping => "PING\n"
+    :step(step) => step.request(old_photo)
+  })
+
+  expect_to_stay_deleted(if is_lost { "LOST 1" } else { "CLOSED 1" }, visits: 0, late: requests)
+}
+
+test "a connection is still abandoned after being quiet for long enough to be forgotten" {
+  expect_to_stay_deleted(each("LOST 1", "CLOSED 1"), visits: 500, late: whole_upload(old_photo))
+}
+
 // ## Files and folders that go missing
 
 fn move_away(from: Path, to: Path) { main_host().run_function(() => io.rename(from, to)) }

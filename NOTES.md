@@ -19,6 +19,7 @@ None.
 13. `CLEAR` never removes a cut.
 14. Only staff can clear, and only the site that they name is affected.
 15. `FINISH` only publishes a file that matches its digest, unless that file is altered during the request.
+16. Nothing that arrives on a connection after it was reported `LOST` or `CLOSED` brings back a deleted upload.
 
 ## Other rules
 - A cut is a minute's silence within a request, or a connection that's reported `LOST`. Hearing from it again withdraws the cut.
@@ -49,7 +50,7 @@ None.
 - The name of a site or an upload has up to 128 ASCII letters, digits, dots, dashes and underscores, and doesn't begin with a dot.
 - An upload has from 1 byte to 4 GiB, and at most 64 gaps. A part has at most 1 MiB, and a line 512 bytes.
 - A site may have 100,000 uploads, of 100 GiB in all. Each counts from its `BEGIN` until its `DELETE`, even if the booking site has moved the finished file away.
-- A `DELETE` is refused on a connection that was reported `LOST` or `CLOSED` for as long as that connection's record is kept.
+- A `BEGIN`, `DELETE` or `TRIAL` is refused on a connection that was reported `LOST` or `CLOSED` for as long as it's open, even if its record is forgotten.
 - While the photos folder is gone, a `DELETE` or `FINISH` that would get `OK` gets `ERR down`, and changes nothing. If it goes in the middle of a `DELETE`, that gets `ERR down` too, but the upload may have to start again.
 - A start makes a photos folder that's gone only if no upload is on record, since a new one would have `FINISH` discard confirmed parts. If it's gone for good, make it by hand.
 - After a part's sync has failed, there's an empty `.NAME` beside its file. The upload's next new part then waits while the file is copied, which needs as much room again.

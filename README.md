@@ -34,10 +34,10 @@ A request is one line, and gets a line that begins with `OK` or `ERR`. Requests 
 | A site sends | And gets | |
 |-|-|-|
 | `HELLO token` | `OK connection=7` | This comes first. It adds `trials=age,bytes` for any that are due. |
-| `BEGIN name size sha256` | `OK gaps=0-500,900-1000` | Starts or resumes an upload. A gap doesn't include its end, and there may be `none`. |
+| `BEGIN name size sha256` | `OK gaps=0-500,900-1000` | Starts or resumes an upload. A gap doesn't include its end, and there may be `none`. It gets `ERR abandoned` on a connection that was reported `LOST` or `CLOSED`. |
 | `PART name offset size sha256 [photo]`, then the bytes | `OK committed=500 missing=100` | In any order, on any of the site's connections. `committed` counts only the new bytes. |
 | `FINISH name [photo]` | `OK` | Checks the whole file's digest, and moves it to `finished/SITE/NAME`. It's safe to repeat. |
-| `DELETE name [photo]` | `OK` | Removes an upload, finished or not. It's refused on a connection that was reported `LOST` or `CLOSED`. |
+| `DELETE name [photo]` | `OK` | Removes an upload, finished or not. It gets `ERR abandoned` where `BEGIN` does. |
 | `PING` | `OK` | A keepalive. |
 | `LOST 6` | `OK` | Connection 6 broke. Send this after each break, since only a stall is a cut without it. |
 | `CLOSED 6` | `OK` | Connection 6 was closed on purpose, though no `BYE` got through. |
@@ -132,7 +132,8 @@ What a whole run costs is only tested too. In random runs, a caller that obeys a
 
 **Uploads**
 - In an upload's record, each byte is committed once however parts overlap, and a part commits all that's new in it. Only those new pieces are written, each at its own offset, and a part is saved as committed only after a sync. That no piece is left unwritten or unrecorded is only tested.
-- A `PART`, `FINISH` or `DELETE` that gives a photo's digest only touches an upload's record or file after finding that digest in the record. Refusing a `DELETE` on a connection that was reported `LOST` or `CLOSED` is only tested.
+- A `PART`, `FINISH` or `DELETE` that gives a photo's digest only touches an upload's record or file after finding that digest in the record.
+- A connection that's marked as abandoned never begins or deletes an upload. That a `LOST` or `CLOSED` marks it, for as long as it's open, is only tested.
 - `FINISH` only publishes a file if its record has no gaps and that same request has found the file to match its digest. A file that's altered during the request can still get through, and a repeated `FINISH` can succeed with no file at all. The hashing itself is only tested, and so are keeping a whole photo when a stale file turns up, and carrying on after a file or folder goes missing.
 
 **Who may do what**

@@ -16,9 +16,14 @@ pub fn Gauge.break_now(self) -> Break {
   Break { noticed_at: Clock.now(), idle_ms: idle.ms(), was_mid_request: @is_mid_request }
 }
 
-pub shared port Live = Gauges { next_stamp, put, remove, of_site }
+pub shared port Live = Gauges { next_stamp, put, remove, of_site, abandon, is_abandoned }
 
-pub type Gauges { latest_stamp: Size, sites: Map<Name, Map<ConnectionId, Gauge>> = Map() }
+pub type Gauges {
+  latest_stamp: Size,
+  sites: Map<Name, Map<ConnectionId, Gauge>> = Map(),
+  // The open connections that were reported LOST or CLOSED, whose records may be forgotten first.
+  abandoned: Set<(Name, ConnectionId)> = Set(),
+}
 
 pub fn Gauges.new(latest_stamp: Size) -> Gauges { Gauges { latest_stamp } }
 
@@ -37,6 +42,13 @@ pub fn Gauges.remove(edit self, site: Name, id: ConnectionId) {
   claim @gauge_of(site, id) is none and changes_only(old self, self, site, id)
 
   if edit @sites.get(site) is some(gauges) { gauges.swap_remove(id) }
+  @abandoned.swap_remove((site, id))
+}
+
+pub fn Gauges.abandon(edit self, site: Name, id: ConnectionId) { _ = @abandoned.add((site, id)) }
+
+pub fn Gauges.is_abandoned(self, site: Name, id: ConnectionId) -> Bool {
+  @abandoned.has((site, id))
 }
 
 pub fn Gauges.of_site(self, site: Name) -> Map<ConnectionId, Gauge> {

@@ -10,6 +10,6 @@ pub table Rejection | ends_connection: Bool {
   scattered         | false  // The part would leave its upload with too many gaps.
   digest            | false  // The bytes don't match their digest, or their file is gone.
   incomplete        | false  // The upload still has gaps.
-  abandoned         | false  // It's a DELETE on a connection that was reported lost or closed.
+  abandoned         | false  // It's a BEGIN or DELETE on a connection reported lost or closed.
   undue             | false  // That kind of trial isn't due, or this connection can't become one.
 }

@@ -42,6 +42,7 @@ pub fn serve(
   claim before due_trial(owner, _) { owner == site }
   claim before Live.put(owner, _, _) { owner == site }
   claim before Live.of_site(owner) { owner == site }
+  claim before Live.abandon(owner, _) { owner == site }
   claim before begin_upload(key, _, _) { key.site == site }
   claim before Photos.commit_part(_, key, _, _, _) { key.site == site }
   claim before Photos.finish(_, key, _) { key.site == site }
@@ -128,8 +129,14 @@ fn answer(edit link: Link, photos: Photos, request: Request, body: [u8]) -> Text
   claim before Photos.finish(_, _, meant) { request is :finish(_, given) and meant == given }
   claim before Photos.delete(_, _, meant) { request is :delete(_, given) and meant == given }
 
+  // **Late requests.** An abandoned connection can't make an upload, or remove one.
+  claim before begin_upload(_, _, _) { last is_abandoned returned false }
+  claim before Photos.delete(_, _, _) { last is_abandoned returned false }
+  claim never uses Catalog.begin except [begin_upload]
+
   site = link.site
   match request {
+    :begin(_, _, _) | :delete(_, _) if is_abandoned(link) => fail Rejection.abandoned
     :begin(name, size, digest) => {
       upload = begin_upload(UploadKey { site, name }, size, digest)
       gaps = upload.gaps.map(gap => "{gap.start}-{gap.end}")
@@ -141,7 +148,6 @@ fn answer(edit link: Link, photos: Photos, request: Request, body: [u8]) -> Text
       return "OK committed={receipt.committed} missing={receipt.missing}"
     }
     :finish(name, meant) => photos.finish(UploadKey { site, name }, meant)
-    :delete(_, _) if is_abandoned(link) => fail Rejection.abandoned
     :delete(name, meant) => photos.delete(UploadKey { site, name }, meant)
     :ping => {}
     :lost(id) | :closed(id) if id == link.id => fail Rejection.bad
@@ -175,12 +181,7 @@ fn begin_trial(edit link: Link, kind: TrialKind) -> Size uses Live, saved_state.
 
 // Whether the site has said LOST or CLOSED of this connection. A request that was held up on it may
 // have been repeated on a successor, and its name used again since.
-fn is_abandoned(link: Link) -> Bool {
-  history_of(link.site).any(
-    record => record.id == link.id
-      and (record.is_reported_lost or record.status is :closed_by_caller)
-  )
-}
+fn is_abandoned(link: Link) -> Bool { Live.is_abandoned(link.site, link.id) }
 
 fn begin_upload(key: UploadKey, size: UploadSize, digest: Digest) -> Upload {
   claim before Catalog.begin(_, begun, _, _) { begun == key }
@@ -216,6 +217,7 @@ fn open_record(site: Name, meter: Meter) -> ConnectionId {
 // After a silent cut the old socket still looks open here. It's left to time out, since anything
 // that still arrives on it shows that it wasn't cut.
 fn report_lost(site: Name, id: ConnectionId) {
+  claim before Live.abandon(owner, noted) { owner == site and noted == id }
   claim before Logbook.note(_, owner, noted, _, status, _) {
     owner == site and noted == id and status is :cut(:reported, _)
   }
@@ -225,6 +227,7 @@ fn report_lost(site: Name, id: ConnectionId) {
   }
 
   if Live.of_site(site).get(id) is some(gauge) {
+    Live.abandon(site, id)
     cut = Status.cut(:reported, gauge.break_now())
     database.change(
       rules.no_caller(),
@@ -236,6 +239,7 @@ fn report_lost(site: Name, id: ConnectionId) {
 }
 
 fn report_closed(site: Name, id: ConnectionId) {
+  claim before Live.abandon(owner, noted) { owner == site and noted == id }
   claim before Logbook.note(_, owner, noted, _, status, _) {
     owner == site and noted == id and status is :closed_by_caller
   }
@@ -246,6 +250,8 @@ fn report_closed(site: Name, id: ConnectionId) {
   }
 
   if Live.of_site(site).get(id) is some(gauge) {
+    Live.abandon(site, id)
+
     // Its record may have been forgotten, and would come back as a cut if it then stalled.
     database.change(
       rules.no_caller(),

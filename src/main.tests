@@ -1524,6 +1524,40 @@ test "a stall is a cut without being reported, and is listed before an earlier b
   })
 }
 
+// ## Callers that don't read
+
+// Has a new connection send requests until their replies no longer fit in the network.
+fn stop_reading(request: Str) -> net.Conn {
+  socket = sign_in()
+  expect Net.write(socket, request.repeat(1_000)) is :sent
+  socket
+}
+
+test "a caller that's dropped for not reading leaves no break, and its LOST makes no cut" {
+  with_server(() => {
+    for id in [1, 3] {
+      socket = stop_reading(begin_of(large_photo))
+      wait(90s)
+      expect report_on().contains(" open=0 ") and listed(report_on(), "break") == []
+      hang_up(socket)
+      _ = visit(["LOST {id}"])
+    }
+
+    expect report_on().ends_with(" cuts=0 likeliest=none\n{no_limits}")
+  })
+}
+
+test "a caller that's reset while it isn't reading leaves a break, which its LOST makes a cut" {
+  with_server(() => {
+    socket = stop_reading(begin_of(large_photo))
+    wait(2s)
+    reset(socket)
+    expect listed(report_on(), "break") == [1]
+    _ = visit(["LOST 1"])
+    expect field(line_of(report_on(), "cut 1 "), "how") == "reset"
+  })
+}
+
 // ## Several connections, whose losses are reported at different times
 
 type Manner = resets | closes | goes_silent

@@ -1558,6 +1558,22 @@ test "a caller that's reset while it isn't reading leaves a break, which its LOS
   })
 }
 
+test "a connection that isn't read is a cut just if it's reset or reported before it's dropped" {
+  with_server(() => {
+    socket = stop_reading(each("PING\n", "FINISH pool.jpg\n"))
+    delay = each(20s, 59s, 80s)
+    wait(delay)
+    if each(false, true) { reset(socket) } else { _ = visit(["LOST 1"]) }
+    wait(2m)
+    restart()
+
+    _ = visit(["LOST 1"])
+    report = report_on()
+    expect number(report, "cuts") == if delay < 60s { 1 } else { 0 }
+    expect listed(report, "break") == []
+  })
+}
+
 // ## Several connections, whose losses are reported at different times
 
 type Manner = resets | closes | goes_silent

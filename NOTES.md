@@ -32,6 +32,7 @@ None.
 - To rule a limit out, an unconfirmed reset has to get more than a tenth past the cuts, as a cut must. Short of that, it only raises the suspected range. An orderly close or a silent connection gets no such margin.
 - What was survived before the latest two cuts doesn't hold the advice up, as the gateway may have been tightened. So the advice can be well under the range in a `suspect` line, which has to explain the older cuts too.
 - The server closes a connection after 30 minutes of silence between requests, or 30 seconds without a `HELLO`. One that breaks before its `HELLO` belongs to no site, and isn't recorded.
+- The server drops a caller that reads none of its replies for a minute. That's a deliberate close, unless the connection had already been reported `LOST`.
 - "Since" means that the survivor was heard from after the cut connection last was. One from before doesn't count, as the gateway may have changed.
 - A connection's progress is saved before each reply and at its end.
 - A connection is as old as when the server reads its input. So a request that's sent ahead of a long `FINISH` can clear a true age limit, which takes two more cuts to learn again.

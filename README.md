@@ -56,7 +56,7 @@ Send parts of at most `part` bytes, and a `PING` after being quiet for `keepaliv
 
 The server can't tell a gateway's reset from a caller that quit. So a reset, or an orderly close with no `BYE`, is a cut only if the site reports that connection `LOST`, before or after the server notices. Until then it's an unconfirmed break, which supports no limit, though how far it got can rule one out. **A caller that never says `LOST` teaches the server only by its stalls,** which are a minute's silence within a request.
 
-src/rejection.stet explains each `ERR`. The server closes the connection after `ERR bad`, `ERR denied` and `ERR down`, and after sending `BYE full`, `BYE silent` or `BYE shutdown`.
+src/rejection.stet explains each `ERR`. The server closes the connection after `ERR bad`, `ERR denied` and `ERR down`, and after sending `BYE full`, `BYE silent` or `BYE shutdown`. It also drops a caller whose unread replies have held it up for a minute. That gives no `break` line, and a later `LOST` makes no cut.
 
 Staff also begin with `HELLO`, and then send `SITES`, `REPORT site`, `CLEAR site`, `RETEST site` or `BYE`. A report looks like this:
 
@@ -125,7 +125,7 @@ What a whole run costs is only tested too. In random runs, a caller that obeys a
 - Only staff can ask for a `RETEST`, and it changes no connection's record. Which rests it ends is only tested.
 
 **Cuts and closes**
-- While a close is on record as deliberate, nothing makes it a cut, and the caller's word that it closed a connection withdraws one. When the server drops a caller that has stopped reading its replies, that isn't recorded as deliberate.
+- While a close is on record as deliberate, nothing makes it a cut, and the caller's word that it closed a connection withdraws one. Telling a reset from the server's dropping a caller that doesn't read is only tested.
 - A connection is newly saved as a cut only if it stalled or was reported lost, so a reset, an orderly close or a shutdown is never one by itself. That report turns an unconfirmed break into a cut, as it was first noticed.
 - A connection is only reported lost when a caller of its own site has sent `LOST` with its number. A `LOST` that gets `OK` has been applied to that record, and changes no other, though the stalest may be forgotten.
 - Only staff can clear, and only the site that their `CLEAR` names. Clearing marks each of its unconfirmed breaks, never marks a cut, and changes nothing else in any record. The rules above hold for a cleared break too. That every `CLEAR` is carried out, its count, and what the report then leaves out are only tested.

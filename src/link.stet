@@ -6,6 +6,9 @@ import ./live { Gauge, Live }
 import ./names { Name }
 import ./protocol { Skimmer }
 
+// A caller that reads none of its replies for this long is dropped.
+pub const write_timeout = 60s
+
 pub unique type Link {
   pub readonly site: Name,
   pub readonly id: ConnectionId,
@@ -17,6 +20,7 @@ pub unique type Link {
   unconfirmed_bytes: Size = 0,
   unconfirmed_idle: Duration = 0s,
   body_left: Size = 0,  // What's still to be read of a part.
+  has_stopped_reading: Bool = false,
 } cleanup Live.remove(site, id)
 
 pub fn Link.new(site: Name, id: ConnectionId, opened_at: MonotonicTime, meter: Meter) -> Link {
@@ -60,8 +64,17 @@ pub fn Link.send_line(edit self, edit connection: Connection, line: Str) {
   }
 
   @unconfirmed_bytes += line.size + 1
-  connection.send("{line}\n")
-  connection.flush()  // A caller that sends ahead still has to hear of a handover in time.
+  writing_since = Clock.monotonic()
+  {
+    connection.send("{line}\n")
+    connection.flush()  // A caller that sends ahead still has to hear of a handover in time.
+  } catch e {
+    // The listener gives the same reason for its own timeout as for a reset.
+    @has_stopped_reading = Clock.monotonic() - writing_since >= write_timeout
+      and Net.peek(connection.socket) is not :broken
+    fail e
+  }
+
   @replied_at = Clock.monotonic()
 }
 
@@ -115,13 +128,20 @@ fn Link.set_gauge(edit self, gauge: Gauge) {
   Live.put(@site, @id, gauge)
 }
 
-pub fn Link.ending(edit self, connection: Connection, reason: EndReason) -> Status {
+pub fn Link.ending(
+  edit self,
+  connection: Connection,
+  reason: EndReason,
+  is_reported_lost: Bool,
+) -> Status {
   if reason is :aborted {
     has_said_bye = @read_leftovers(connection)
     if has_said_bye { return :closed_by_caller }
   }
 
-  ending_for(reason, @gauge.break_now(), listener.is_stopping())
+  // If the caller had already lost the connection, that's why its replies weren't read.
+  is_dropped = @has_stopped_reading and not is_reported_lost
+  ending_for(reason, @gauge.break_now(), is_dropped or listener.is_stopping())
 }
 
 // A reset can fail one of our writes while input is still waiting to be read. This counts that
@@ -143,16 +163,13 @@ fn Link.read_leftovers(edit self, connection: Connection) -> Bool {
 
 // Says how a connection ended, from the listener's reason. A connection that's silent between
 // requests has been answering TCP's keepalive probes, so it's the server that chose to end it.
-fn ending_for(reason: EndReason, found: Break, is_shutting_down: Bool) -> Status {
+fn ending_for(reason: EndReason, found: Break, is_own_close: Bool) -> Status {
   // **Deliberate closes.** Only a stall is a cut by itself. A reset may be the caller's own doing.
-  claim (result is :cut(_, _))
-    == (not is_shutting_down and reason is :idle and found.was_mid_request)
-  claim (result == :reset(found)) == (not is_shutting_down and reason is :aborted)
-  claim if is_shutting_down or reason is :full | :draining | :too_long {
-    result is :closed_by_server
-  }
+  claim (result is :cut(_, _)) == (not is_own_close and reason is :idle and found.was_mid_request)
+  claim (result == :reset(found)) == (not is_own_close and reason is :aborted)
+  claim if is_own_close or reason is :full | :draining | :too_long { result is :closed_by_server }
 
-  if is_shutting_down { return :closed_by_server }
+  if is_own_close { return :closed_by_server }
   match reason {
     :aborted => :reset(found)
     :idle if found.was_mid_request => :cut(:stalled, found)

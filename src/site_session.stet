@@ -72,7 +72,7 @@ pub fn serve(
   var link = Link(site, id, opened_at, meter)
   answer_until_bye(edit link, edit connection, photos) catch e {
     ending: Status = match e {
-      EndReason(reason) => link.ending(connection, reason)
+      EndReason(reason) => link.ending(connection, reason, is_reported_lost(link))
       else => :closed_by_server
     }
 
@@ -182,6 +182,10 @@ fn begin_trial(edit link: Link, kind: TrialKind) -> Size uses Live, saved_state.
 // Whether the site has said LOST or CLOSED of this connection. A request that was held up on it may
 // have been repeated on a successor, and its name used again since.
 fn is_abandoned(link: Link) -> Bool { Live.is_abandoned(link.site, link.id) }
+
+fn is_reported_lost(link: Link) -> Bool {
+  history_of(link.site).any(record => record.id == link.id and record.is_reported_lost)
+}
 
 fn begin_upload(key: UploadKey, size: UploadSize, digest: Digest) -> Upload {
   claim before Catalog.begin(_, begun, _, _) { begun == key }

@@ -18,6 +18,7 @@ pub const options: listener.Options = listener.Options {
   idle_timeout: 30m,
   // This is shorter than TCP's keepalive takes, so a reset within a request is a real one.
   read_timeout: 60s,
+  write_timeout: link.write_timeout,
   shutdown_timeout: 4s,
   memory_per_connection: 2 * max_part_size,
 }

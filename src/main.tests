@@ -1247,6 +1247,84 @@ test "the advice leaves room for a part's whole line, however late before a hand
   })
 }
 
+// ## Callers of different speeds, behind an age limit of 8 s
+
+type Speed = Int where 2_000 <= it <= 70_000  // In bytes a second.
+
+// Each of the packets with these numbers is held up for 1.5 s.
+data Uplink { speed: Speed, round_trip: Duration = 40ms, slow_packets: List<Int> = [] }
+
+fn with_age_limit(scenario: fn()) {
+  with_server(() => {
+    for name in ["a", "b"] { cut_at_age(name, 8s) }
+    scenario()
+  })
+}
+
+// Sends these photos' parts as advised, and expects each part to beat the limit. Returns how many
+// milliseconds the last photo took.
+fn Uplink.upload(self, sizes: [Int]) -> Int {
+  var opened_at = checkpoint().at, started_at = opened_at, socket = sign_in(), packets = 0
+  for size in sizes {
+    started_at = checkpoint().at
+    name = "{size}-{started_at}.jpg"
+    var reply = ask(socket, "BEGIN {name} {size} {digest_of(photo)}\n"), sent = 0
+    while sent < size {
+      if field(reply, "handover") == "now" {
+        expect say(socket, "BYE") == "OK"
+        (opened_at, socket) = (checkpoint().at, connect())
+        reply = ask(socket, hello_request)
+      }
+
+      contents = filler(min(number(reply, "part"), size - sent))
+      request = concat(["PART {name} {sent} {contents.size} {digest_of(contents)}\n", contents])
+      wait(@round_trip)
+      for packet in request.chunks(1_400) {
+        packets += 1
+        wait(packet.size * 1s / @speed + if @slow_packets.has(packets) { 1.5s } else { 0s })
+        expect Net.write(socket, packet) is :sent
+      }
+
+      reply = read_reply(socket)
+      expect reply.starts_with("OK ") and checkpoint().at - opened_at < 8_000
+      sent += contents.size
+    }
+  }
+
+  expect say(socket, "BYE") == "OK"
+  checkpoint().at - started_at
+}
+
+test "whatever another caller's speed, parts beat the limit and use most of their link" (
+  speeds: [Speed; 2],
+  head_start: Tenths,
+) {
+  with_age_limit(() => {
+    times = tasks.map_index(2, i => {
+      wait(i * head_start * 100ms)
+      Uplink { speed: speeds[i] }.upload([9 * speeds[i]])
+    })
+
+    expect times.all(ms => ms < 13_500)
+  })
+}
+
+test "wherever slow moments fell, the next photo takes at most twice as long as before" {
+  with_age_limit(() => {
+    steady = Uplink { speed: each(20_000, 70_000), round_trip: each(10ms, 40ms, 200ms) }
+    slow_packets: List<Int> = each([1], [3], [5], [6], [2, 5], [4, 5, 6])
+    size = 3 * steady.speed
+    before = steady.upload([size])
+    expect Uplink { ..steady, slow_packets }.upload([7_000, size]) <= 2 * before
+  })
+}
+
+test "parts grow to suit a link whose round trip takes longer than a part" {
+  with_age_limit(() => {
+    expect Uplink { speed: 70_000, round_trip: 1s }.upload([100_000]) < 7_000
+  })
+}
+
 // ## A quiet caller behind an idle limit
 
 test "a caller is cut for being idle until the advised keepalives stop that" {

@@ -20,6 +20,7 @@ None.
 14. Only staff can clear, and only the site that they name is affected.
 15. `FINISH` only publishes a file that matches its digest, unless that file is altered during the request.
 16. Nothing that arrives on a connection after it was reported `LOST` or `CLOSED` brings back a deleted upload.
+17. Neither a slow moment that has passed nor another caller's speed keeps a caller's parts from suiting its link.
 
 ## Other rules
 - A cut is a minute's silence within a request, or a connection that's reported `LOST`. Hearing from it again withdraws the cut.
@@ -39,7 +40,9 @@ None.
 - Limits under a second or under 4 KiB aren't considered. Bytes are counted in both directions, as the server sees them. So a gateway that drops what it has buffered looks tighter, or erratic, to a caller that sends faster than the server reads.
 - A silence counts against an idle limit once the caller is heard from again, even if it came before the `HELLO` or during a wait for a reply. Such a wait doesn't count if anything arrived during it.
 - A part is an eighth of what a connection is advised to carry. Behind a limit of under 5,200 bytes, or an age that allows as few, it's smaller, to leave room for its line and the replies. It's never advised to be under 256 bytes, so there may be no such room if an age allows under about 3,900.
-- A site's speed is that of its latest connection with 4 KiB whose arrival could be timed, or else 32,000 bytes a second. A link that slows down can still be cut in a part that was sized before.
+- A connection's speed comes from its own parts, each of which counts twice as much as the one before. Parts that are sent ahead count as one. The next part is at most eight times their weighted total. Until one has been timed, it may be 2 KiB, or four times what whole round trips suggest.
+- A part of one packet is only timed together with its round trip. So if that takes about as long as a part should, a slow moment can keep parts small until the next handover.
+- A link that slows down, or that lets a burst through, can still be cut in a part that was sized before the server could tell.
 - The system's TCP keepalive is on, so a gateway that's satisfied by its probes shows no idle limit.
 - Only a site's 500 most recently heard connections are kept. Once its cuts are forgotten, the advice is lifted, and a limit that's still there is learned again from new cuts.
 - A trial "got" as far as it was last heard, and another connection is heard from "afterwards" if that's after the trial last was, even if the break hadn't been noticed yet.

@@ -54,6 +54,10 @@ Each reply that leaves the connection open ends with advice:
 
 Send parts of at most `part` bytes, and a `PING` after being quiet for `keepalive_ms`. Open a successor once the connection reaches `max_age_ms` or `max_bytes`, which is when replies say `handover=now`. The old one can finish its part meanwhile, and then say `BYE`.
 
+Behind an age limit, each connection's parts are sized by its own recent speed. **A new connection starts at the smallest part, 256 bytes,** which is also what a report shows. On a fast link each part is then about eight times the last, until they suit it, so use the `part` of the latest reply.
+
+The slowest link that this serves carries about 1,000 bytes within the age limit, which is 500 bytes a second if that's 2 s, or 17 if it's a minute. One that carries under about 3,500 can be cut in each connection's second part, of up to 2 KiB, but keeps its first and so still finishes.
+
 The server can't tell a gateway's reset from a caller that quit. So a reset, or an orderly close with no `BYE`, is a cut only if the site reports that connection `LOST`, before or after the server notices. Until then it's an unconfirmed break, which supports no limit, though how far it got can rule one out. **A caller that never says `LOST` teaches the server only by its stalls,** which are a minute's silence within a request.
 
 src/rejection.stet explains each `ERR`. The server closes the connection after `ERR bad`, `ERR denied` and `ERR down`, and after sending `BYE full`, `BYE silent` or `BYE shutdown`. It also drops a caller whose unread replies have held it up for a minute. That gives no `break` line, and a later `LOST` makes no cut.
@@ -62,7 +66,7 @@ Staff also begin with `HELLO`, and then send `SITES`, `REPORT site`, `CLEAR site
 
     OK lines=8
     site seaview connections=4 open=1 cuts=2 likeliest=age
-    advice part=254000 keepalive_ms=300000 max_age_ms=50800 max_bytes=none
+    advice part=256 keepalive_ms=300000 max_age_ms=50800 max_bytes=none
     suspect age_ms=61000..66000 cuts=1,2
     ruled-out bytes=501500 cut=1 survivor=3 reached=2000000
     ruled-out bytes=501500 cut=2 survivor=3 reached=2000000
@@ -112,9 +116,10 @@ A limit *explains* a cut if the connection could have broken there, to within a 
 - Apart from a trial, a caller is only moved on, or told to ping more often, for a limit that explains two cuts, and then at four fifths of it. It's never advised an age or keepalive under 800 ms, or a part under 256 bytes.
 - The advice stays short of every suspected limit, except on a trial of that limit's kind. For bytes, it leaves room for one more part, and 520 bytes for its line and the replies around it. That those fit in 520 is only tested. For age and idleness, it's under the whole suspected range if the top is at most a quarter above the bottom, and otherwise at most four fifths of the top.
 - The advice gets under a limit once that limit explains enough cuts, whatever other cuts the site has had. For bytes, two are enough. For age and idleness, it depends on the cut that was noticed soonest. Two are enough if that was within a third past the limit, five if it was by twice the limit, and four or five more for each further multiple.
+- Behind an age limit, a connection with no measured part is advised 256 bytes. A larger part is at most what that connection's own measured speed carries in an eighth of the advised age. Unless bytes are suspected too, it's within 260 bytes of that, or is 1 MiB.
 - An unconfirmed reset that stayed within a limit doesn't stop that limit from explaining any cut, so the advice stays under it while the `LOST` is on its way. NOTES.md has the cases where waiting can still cost a cut.
 
-**It isn't proved that a part can be sent before an age limit.** Parts are sized by the speed of the site's latest connection, which may be another caller's, and that's only tested for one caller at a time.
+**It isn't proved that a part can be sent before an age limit.** Measuring a connection's speed is only tested, and so is how soon its parts grow again after a slow moment.
 
 What a whole run costs is only tested too. In random runs, a caller that obeys and takes no trials is cut at most twice by a limit on bytes. By a limit on time, it's cut at most 8 times, plus 5 for each multiple of the limit that it takes to notice a cut. That starts again when the cuts are forgotten, after 500 connections.
 
@@ -140,4 +145,4 @@ What a whole run costs is only tested too. In random runs, a caller that obeys a
 - A caller is served as the site that its token was found to belong to. Its history and its uploads are looked up and changed under that site's name, and such a change leaves every other site's records, uploads and quota alone. Only staff get reports.
 - That each site's files have folders of their own is only tested, and so is that a site's replies are the same whatever another site does. Sites do share the disk, the memory and the server's time.
 
-The scripts in test/ use real sockets and gateways, and slow/largest.py sends 4 GiB. They and the demo need Python 3.11.
+The scripts in test/ use real sockets and gateways, slow/largest.py sends 4 GiB, and slow/not_reading.py waits for callers to be dropped. They and the demo need Python 3.11.

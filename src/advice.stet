@@ -4,6 +4,7 @@ part proofs/advice
 import ./blame { cuts_down_to, cuts_explained, explains, highest_limit, is_trial_of }
 import ./history { Meter, Record, Trial }
 import ./limits { Clue, Kind, Suspect }
+import ./pace { Pace }
 
 pub const max_part_size = 1 << 20
 const min_part_size = 256
@@ -18,19 +19,25 @@ const parts_per_connection = 8
 // its own reply and a BYE.
 const part_overhead = 520
 
-// Speeds are in bytes per second.
-const assumed_speed = 32_000
-const min_speed_sample = 4_096
-
 pub data Advice { part_size: Size, keepalive_ms: Size, max_age_ms: Size?, max_bytes: Size? }
 
-pub fn for_site(records: [Record]) -> Advice {
+// Without a pace, this is the advice for a new connection.
+pub fn for_site(records: [Record], pace: Pace = Pace {}) -> Advice {
   // **No false alarm.** A caller is only held to four fifths of a limit that explains two cuts, and
   // that no connection has outlived since.
   claim if result.max_age_ms is some(age) { is_warranted(age, records, :age) }
   claim if result.max_bytes is some(bytes) { is_warranted(bytes, records, :bytes) }
   claim result.keepalive_ms == 300_000 or is_warranted(result.keepalive_ms, records, :idle)
   claim if result.max_age_ms is none and result.max_bytes is none { result.part_size == 1 << 20 }
+
+  // **Its own speed.** Behind an age limit, a part follows from this connection's pace and the
+  // limits, whatever speeds are on record. A new connection gets the smallest.
+  claim if result.max_age_ms is some(age) {
+    share = pace.bytes_in(age / 8)
+    result.part_size <= max(share, 256)
+      and (result.max_bytes is not none or result.part_size >= min(share - 260, 1 << 20))
+      and (pace.overall.bytes > 0 or result.part_size == 256)
+  }
 
   // **Handing over.** The advice stays short of every suspected limit.
   claim every suspect in limits.all_suspects(records) { result.stays_short_of(suspect) }
@@ -62,12 +69,12 @@ pub fn for_site(records: [Record]) -> Advice {
     }
   }
 
-  advise(suspects, latest_speed(records))
+  advise(suspects, pace)
 }
 
 // A connection gets its site's advice, except that a trial is sent on to its target.
-pub fn for_connection(records: [Record], trial: Trial?) -> Advice {
-  spec site = for_site(records)
+pub fn for_connection(records: [Record], trial: Trial?, pace: Pace) -> Advice {
+  spec site = for_site(records, pace)
   claim result.part_size == site.part_size
   claim match trial {
     none => result == site
@@ -84,7 +91,7 @@ pub fn for_connection(records: [Record], trial: Trial?) -> Advice {
     result.stays_short_of(suspect) or is_trial_of(trial, suspect.kind)
   }
 
-  usual = for_site(records)
+  usual = for_site(records, pace)
   Trial { kind, target } = trial else return usual
   match kind {
     :age => Advice {
@@ -111,7 +118,7 @@ spec fn has_cut_enough(records: [Record], kind: Kind, limit: Int) -> Bool {
   }
 }
 
-fn advise(suspects: [Suspect], speed: Size) -> Advice {
+fn advise(suspects: [Suspect], pace: Pace) -> Advice {
   claim every suspect in suspects { result.stays_short_of(suspect) }
 
   // It's also within each one's budget, which may be lower still.
@@ -134,7 +141,7 @@ fn advise(suspects: [Suspect], speed: Size) -> Advice {
   max_bytes = tightest_budget(suspects, :bytes)
   var part_size: Size = max_part_size, keepalive_ms: Size = usual_keepalive_ms
   if max_age_ms is some(age_ms) {
-    part_size = with_room_for_lines(speed * (age_ms / parts_per_connection) / 1000)
+    part_size = with_room_for_lines(pace.bytes_in(age_ms / parts_per_connection))
   }
 
   if max_bytes is some(bytes) {
@@ -195,14 +202,6 @@ fn aim_from(low: Size, suspect: Suspect) -> Size? {
     :age | :idle => low + (suspect.high - low) / cuts
     :bytes => low
   }
-}
-
-fn latest_speed(records: [Record]) -> Size {
-  samples = records.filter(
-    record => record.meter.sending_bytes >= min_speed_sample and record.meter.sending_us > 0
-  )
-  latest = samples.max_by(record => record.meter.stamp) else return assumed_speed
-  latest.meter.sending_bytes * 1000 / latest.meter.sending_us.ceil_div(1000)
 }
 
 pub fn Advice.is_handover_due(self, meter: Meter) -> Bool {

@@ -6,11 +6,17 @@ fn advice_after(connections: [Sample]) -> Text { "{for_site(records_of(connectio
 test "each kind of limit has its own remedy" {
   expect advice_after([]) == "part=1048576 keepalive_ms=300000 max_age_ms=none max_bytes=none"
   expect advice_after([busy_cut(60s, 9_000_000), busy_cut(60s, 600_000)])
-    == "part=63000 keepalive_ms=300000 max_age_ms=50400 max_bytes=none"
+    == "part=256 keepalive_ms=300000 max_age_ms=50400 max_bytes=none"
   expect advice_after([busy_cut(90s, 500_000), busy_cut(20s, 500_000)])
     == "part=50000 keepalive_ms=300000 max_age_ms=none max_bytes=400000"
   expect advice_after([quiet_cut(400s, 30s), quiet_cut(5s, 30s)])
     == "part=1048576 keepalive_ms=13600 max_age_ms=none max_bytes=none"
+}
+
+test "behind an age limit, a part is an eighth of what its own connection can carry" {
+  records = records_of([busy_cut(60s, 9_000_000), busy_cut(60s, 600_000)])
+  sent = pace.Transfer { bytes: 600_000, time: 60s }
+  expect for_site(records, Pace { overall: sent, timed: sent }).part_size == 63_000
 }
 
 test "keepalives get under an idle limit, even if each cut is noticed late" {

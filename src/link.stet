@@ -4,6 +4,7 @@ import server/listener { Connection, EndReason }
 import ./history { Break, ConnectionId, Meter, Status, Trial }
 import ./live { Gauge, Live }
 import ./names { Name }
+import ./pace { Pace, Transfer }
 import ./protocol { Skimmer }
 
 // A caller that reads none of its replies for this long is dropped.
@@ -13,6 +14,10 @@ pub unique type Link {
   pub readonly site: Name,
   pub readonly id: ConnectionId,
   pub readonly gauge: Gauge,
+  pub readonly pace: Pace = Pace {},
+  // The gauge before the request that's being read, and whether that request came with no pause.
+  before_request: Gauge,
+  was_sent_ahead: Bool = true,
   opened_at: MonotonicTime,
   replied_at: MonotonicTime,
   // These count once the caller is heard from again: what it has been sent, and the longest silence
@@ -26,10 +31,11 @@ pub unique type Link {
 pub fn Link.new(site: Name, id: ConnectionId, opened_at: MonotonicTime, meter: Meter) -> Link {
   gauge = Gauge { meter, heard_at: opened_at + Duration.from_ms(meter.age_ms) }
   Live.put(site, id, gauge)
-  Link { site, id, gauge, opened_at, replied_at: opened_at }
+  Link { site, id, gauge, before_request: gauge, opened_at, replied_at: opened_at }
 }
 
 pub fn Link.read_line(edit self, edit connection: Connection) -> List<u8> {
+  (@before_request, @was_sent_ahead) = (@gauge, true)
   while not has_line(connection) {
     @wait_for_input(edit connection, is_mid_request: connection.buffered_size() > 0)
   }
@@ -53,7 +59,19 @@ pub fn Link.read_body(edit self, edit connection: Connection, size: Size) -> Lis
     @body_left = size - body.size
   }
 
+  @pace.add(@pace_of_part(size), @was_sent_ahead)
   body
+}
+
+fn Link.pace_of_part(self, size: Size) -> Pace {
+  (start, end) = (@before_request, @gauge)
+  Pace {
+    overall: Transfer { bytes: size, time: end.heard_at - start.heard_at },
+    timed: Transfer {
+      bytes: end.meter.sending_bytes - start.meter.sending_bytes,
+      time: (end.meter.sending_us - start.meter.sending_us) * 1us,
+    },
+  }
 }
 
 pub fn Link.send_line(edit self, edit connection: Connection, line: Str) {
@@ -100,6 +118,7 @@ fn Link.wait_for_input(edit self, edit connection: Connection, is_mid_request: B
 
   // The input that ends a pause can't be timed, since there's no telling when it was sent.
   is_sending = is_mid_request or Net.peek(connection.socket) is :has_input
+  if not is_sending { @was_sent_ahead = false }
 
   waiting_since = Clock.monotonic()
   connection.fill_buffer()

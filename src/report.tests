@@ -6,7 +6,7 @@ test "a report shows the cuts behind a limit, and the survivor that clears anoth
   expect evidence("seaview", records_of([busy_cut(60s, 500_000), busy_cut(61s, 500_000), survivor]))
     == [
       "site seaview connections=3 open=1 cuts=2 likeliest=age",
-      "advice part=254000 keepalive_ms=300000 max_age_ms=50800 max_bytes=none",
+      "advice part=256 keepalive_ms=300000 max_age_ms=50800 max_bytes=none",
       "suspect age_ms=61000..66000 cuts=1,2",
       "ruled-out bytes=501500 cut=1 survivor=3 reached=2000000",
       "ruled-out bytes=501500 cut=2 survivor=3 reached=2000000",

@@ -28,14 +28,7 @@ pub fn Sample.on_trial(self, kind: TrialKind, target: Size) -> Sample {
 }
 
 pub fn Sample.meter(self, stamp: Size) -> Meter {
-  Meter {
-    stamp,
-    age_ms: @age.ms(),
-    bytes: @bytes,
-    longest_idle_ms: @longest_idle.ms(),
-    sending_us: @age.micros(),
-    sending_bytes: @bytes,
-  }
+  Meter { stamp, age_ms: @age.ms(), bytes: @bytes, longest_idle_ms: @longest_idle.ms() }
 }
 
 // The connections were last heard from in the order given.

@@ -199,12 +199,16 @@ fn send_reply(edit link: Link, edit connection: Connection, reply: Str) {
     any history_of(site) returned records {
       site == old link.site
         and any Link.expected_meter returned meter {
-          line == with_advice(reply, advice.for_connection(records, old link.gauge.trial), meter)
+          line == with_advice(
+            reply,
+            advice.for_connection(records, old link.gauge.trial, old link.pace),
+            meter,
+          )
         }
     }
   }
 
-  advised = advice.for_connection(history_of(link.site), link.gauge.trial)
+  advised = advice.for_connection(history_of(link.site), link.gauge.trial, link.pace)
   link.send_line(edit connection, with_advice(reply, advised, link.expected_meter()))
 }
 

@@ -109,10 +109,16 @@ def check_beside_fast_caller(site):
         slow.result()
 
 
+def check_slowest_link(site):
+    with caller_on(Link(600), site) as uploader:
+        seconds_to_upload(uploader, site, 1_000)
+
+
 CHECKS = {
     "moment": check_slow_moment,
     "beside": check_beside_fast_caller,
     "alone": lambda site: check_slow_caller(site, Link(4_000), 9_000),
+    "slowest": check_slowest_link,
     # This gateway passes a packet on at once, and makes the next one wait for it.
     "bursts": lambda site: check_slow_caller(site, Gateway("reset", max_age=2, speed=4_000), 9_000),
 }

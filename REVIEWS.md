@@ -1,5 +1,7 @@
 # Reviews
 
+Bugs 1 to 3 of the first review, and 1 and 2 of the second, have since been fixed. The other five are open.
+
 ## 2027-01-08, at f64faf3
 This used the built server, real sockets, the sample caller and the `Gateway` in test/support.py.
 

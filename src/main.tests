@@ -28,10 +28,12 @@ fn with_server(scenario: fn()) {
   )
 }
 
-// Sends a line on the named connection. Returns the reply, which is empty if there wasn't one.
-fn send(connection: Str, line: Str) -> Text {
-  write_bytes(connection, "{line}\n", 10s).bytes().utf8_lossy().trim_end()
+// Sends a request on the named connection. Returns the reply, which is empty if there wasn't one.
+fn send_request(connection: Str, request: Str) -> Text {
+  write_bytes(connection, request, 10s).bytes().utf8_lossy().trim_end()
 }
+
+fn send(connection: Str, line: Str) -> Text { send_request(connection, "{line}\n") }
 
 fn hello(connection: Str, caller: Str = "seaview") -> Text {
   send(connection, "HELLO {caller}-0123456789abcdef")
@@ -312,7 +314,7 @@ test "a successor that waits before its HELLO has outlived an idle limit" {
 test "a silence outlives an idle limit wherever it falls, and whoever is being waited for" {
   with_idle_limit(() => {
     socket = connect()
-    requests = [copy hello_request.bytes, begin_request(), part_request(0, photo)]
+    requests: List<Text> = [hello_request, begin_request(filler(200_000)), part_request(0, photo)]
     silent = each(0..requests.size)
     for i, request in requests {
       // The silence comes before the request, within it, or while the server works on it.
@@ -440,16 +442,26 @@ const photo = "0123456789"
 
 fn digest_of(contents: [u8]) -> Text { codec.hex(sha256.sha256(contents)) }
 
+fn begin_request(contents: [u8], name: Str = "pool.jpg") -> Text {
+  "BEGIN {name} {contents.size} {digest_of(contents)}\n"
+}
+
 fn begin(connection: Str, contents: [u8] = photo) -> Text {
-  send(connection, "BEGIN pool.jpg {contents.size} {digest_of(contents)}")
+  send_request(connection, begin_request(contents))
 }
 
-fn part_request(offset: Int, contents: [u8]) -> List<u8> {
-  concat(["PART pool.jpg {offset} {contents.size} {digest_of(contents)}\n", contents])
+// `meant` is the whole photo, if the request is to give its digest.
+fn part_line(offset: Int, contents: [u8], meant: Str? = none, name: Str = "pool.jpg") -> Text {
+  photo_digest = if meant is some(whole) { " {digest_of(whole)}" } else { "" }
+  "PART {name} {offset} {contents.size} {digest_of(contents)}{photo_digest}\n"
 }
 
-fn send_part(connection: Str, offset: Int, contents: [u8]) -> Text {
-  write_bytes(connection, part_request(offset, contents), 10s).bytes().utf8_lossy()
+fn part_request(offset: Int, contents: Str, meant: Str? = none, name: Str = "pool.jpg") -> Text {
+  part_line(offset, contents, meant, name) + contents
+}
+
+fn send_part(connection: Str, offset: Int, contents: Str, meant: Str? = none) -> Text {
+  send_request(connection, part_request(offset, contents, meant))
 }
 
 // Opens the connections "old" and "new", and begins the upload of `photo`.
@@ -552,7 +564,7 @@ test "an upload that doesn't match its digest starts again" {
 }
 
 // Does all of an upload on one connection, and returns the reply to its FINISH.
-fn upload_whole(connection: Str, contents: [u8]) -> Text {
+fn upload_whole(connection: Str, contents: Str) -> Text {
   _ = begin(connection, contents)
   _ = send_part(connection, 0, contents)
   finish(connection)
@@ -675,17 +687,6 @@ fn ask_about(connection: Str, command: Str, meant: Str) -> Text {
   without_advice(send(connection, "{command} pool.jpg {digest_of(meant)}"))
 }
 
-fn begin_of(meant: Str) -> Text { "BEGIN pool.jpg {meant.size} {digest_of(meant)}\n" }
-
-fn part_of(meant: Str, offset: Int, contents: Str) -> Text {
-  "PART pool.jpg {offset} {contents.size} {digest_of(contents)} {digest_of(meant)}\n{contents}"
-}
-
-fn send_part_of(connection: Str, meant: Str, offset: Int, contents: Str) -> Text {
-  reply = write_bytes(connection, part_of(meant, offset, contents), 10s)
-  without_advice(reply.bytes().utf8_lossy())
-}
-
 fn with_two_connections(scenario: fn()) {
   with_server(() => {
     for name in ["1", "2"] { _ = hello(name) }
@@ -714,11 +715,11 @@ test "a late part of the old photo doesn't land in its replacement" {
     expect send("2", "LOST 1").starts_with("OK")
     expect ask_about("2", "DELETE", old_photo) == "OK"
     _ = begin("2", new_photo)
-    expect send_part_of("2", new_photo, 4, "BBBB") == "OK committed=4 missing=4"
+    expect without_advice(send_part("2", 4, "BBBB", meant: new_photo)) == "OK committed=4 missing=4"
 
-    expect send_part_of("1", old_photo, 0, "AAAA") == "ERR conflict"
-    expect send_part_of("1", new_photo, 0, "BBBB") == "OK committed=4 missing=0"
-    expect send_part_of("2", new_photo, 0, "BBBB") == "OK committed=0 missing=0"
+    expect without_advice(send_part("1", 0, "AAAA", meant: old_photo)) == "ERR conflict"
+    expect without_advice(send_part("1", 0, "BBBB", meant: new_photo)) == "OK committed=4 missing=0"
+    expect without_advice(send_part("2", 0, "BBBB", meant: new_photo)) == "OK committed=0 missing=0"
     expect ask_about("2", "FINISH", new_photo) == "OK" and published() == new_photo
     for meant in [old_photo, new_photo] {
       expect ask_about("1", "DELETE", meant) == "ERR abandoned"
@@ -732,8 +733,8 @@ test "a conflict comes after what's wrong with a request, and before the upload'
     expect send("1", "FINISH other.jpg {digest_of(old_photo)}").starts_with("ERR missing ")
     expect ask_about("1", "FINISH", old_photo) == "ERR conflict"
     expect ask_about("1", "FINISH", new_photo) == "ERR incomplete"
-    expect send_part_of("1", old_photo, 6, "BBBB") == "ERR conflict"
-    expect send_part_of("1", new_photo, 6, "BBBB") == "ERR range"
+    expect without_advice(send_part("1", 6, "BBBB", meant: old_photo)) == "ERR conflict"
+    expect without_advice(send_part("1", 6, "BBBB", meant: new_photo)) == "ERR range"
 
     damaged = "PART pool.jpg 0 4 {digest_of("AAAA")} {digest_of(old_photo)}\nAAA"
     expect send("1", damaged).starts_with("ERR digest ")
@@ -745,8 +746,8 @@ type Step = first_half | second_half | finish | delete
 
 fn Step.request(self, meant: Str) -> Text {
   match self {
-    :first_half => part_of(meant, 0, meant[..4])
-    :second_half => part_of(meant, 4, meant[4..])
+    :first_half => part_request(0, meant[..4], meant)
+    :second_half => part_request(4, meant[4..], meant)
     :finish => "FINISH pool.jpg {digest_of(meant)}\n"
     :delete => "DELETE pool.jpg {digest_of(meant)}\n"
   }
@@ -764,7 +765,7 @@ test "however the old photo's requests overlap with its replacement, they change
   with_two_connections(() => {
     _ = begin("1", old_photo)
     _ = send_part("1", 0, old_photo[..4])
-    replacing = [Step.delete.request(old_photo), begin_of(new_photo)]
+    replacing = [Step.delete.request(old_photo), begin_request(new_photo)]
       + [Step.first_half, :second_half, :finish].map(step => step.request(new_photo))
 
     (replies, _) = simulate(
@@ -795,7 +796,7 @@ test "a request that waits its turn doesn't land on a photo that was begun meanw
     requests: List<List<Text>> = [
       [Step.delete.request(old_photo)],
       [late.request(old_photo)],
-      List.filled(6, begin_of(new_photo)),
+      List.filled(6, begin_request(new_photo)),
     ]
     sockets = requests.map(_ => sign_in())
     _ = simulate(only: [], () => tasks.map_index(3, i => ask_ahead(sockets[i], requests[i])))
@@ -806,20 +807,25 @@ test "a request that waits its turn doesn't land on a photo that was begun meanw
 
 // ## Requests on a connection that was reported
 
-fn whole_upload(contents: Str) -> List<Text> {
-  [begin_of(contents), part_of(contents, 0, contents), Step.finish.request(contents)]
+// The BEGIN, PART and FINISH of a photo, each of which gives its digest.
+fn upload_requests(contents: Str) -> List<Text> {
+  [
+    begin_request(contents),
+    part_request(0, contents, meant: contents),
+    Step.finish.request(contents),
+  ]
 }
 
 test "an upload that turns up late on an abandoned connection doesn't bring back a deleted photo" {
   with_server(() => {
     (old, new) = (sign_in(), sign_in())
     expect say(new, "{each("LOST", "CLOSED")} 1") == "OK"
-    expect ask_ahead(new, whole_upload(large_photo))[2] == "OK"
+    expect ask_ahead(new, upload_requests(large_photo))[2] == "OK"
     expect say(new, "DELETE pool.jpg") == "OK"
 
-    expect ask_ahead(old, whole_upload(large_photo))
+    expect ask_ahead(old, upload_requests(large_photo))
       == ["ERR abandoned", "ERR missing", "ERR missing"]
-    expect published() is none and ask_ahead(new, [begin_of("other")]) == ["OK gaps=0-5"]
+    expect published() is none and ask_ahead(new, [begin_request("other")]) == ["OK gaps=0-5"]
     expect say(old, "BEGIN pool.jpg 5") == "ERR bad"
   })
 }
@@ -828,8 +834,10 @@ test "an abandoned connection can still carry and finish an upload that has begu
   with_two_connections(() => {
     _ = begin("1", large_photo)
     expect send("2", "LOST 1").starts_with("OK")
-    expect send_part_of("1", large_photo, 0, large_photo) == "OK committed=2000 missing=0"
-    expect send_part_of("2", large_photo, 0, large_photo) == "OK committed=0 missing=0"
+    expect without_advice(send_part("1", 0, large_photo, meant: large_photo))
+      == "OK committed=2000 missing=0"
+    expect without_advice(send_part("2", 0, large_photo, meant: large_photo))
+      == "OK committed=0 missing=0"
     expect ask_about("1", "FINISH", large_photo) == "OK" and published() == large_photo
   })
 }
@@ -839,7 +847,7 @@ fn expect_to_stay_deleted(report: Str, visits: Size, late: [Text]) {
   with_server(() => {
     old = sign_in()
     _ = visit([report])
-    expect ask_ahead(sign_in(), whole_upload(old_photo))[2] == "OK"
+    expect ask_ahead(sign_in(), upload_requests(old_photo))[2] == "OK"
     _ = visit(["DELETE pool.jpg"])
     for _ in 0..visits { _ = visit() }
 
@@ -856,7 +864,7 @@ test "nothing that turns up on an abandoned connection brings back a deleted upl
   late: [LateRequest; 5],
 ) {
   requests: List<Text> = late.map(request => match request {
-    :begin => begin_of(old_photo)
+    :begin => begin_request(old_photo)
     :ping => "PING\n"
     :step(step) => step.request(old_photo)
   })
@@ -865,7 +873,7 @@ test "nothing that turns up on an abandoned connection brings back a deleted upl
 }
 
 test "a connection is still abandoned after being quiet for long enough to be forgotten" {
-  expect_to_stay_deleted(each("LOST 1", "CLOSED 1"), visits: 500, late: whole_upload(old_photo))
+  expect_to_stay_deleted(each("LOST 1", "CLOSED 1"), visits: 500, late: upload_requests(old_photo))
 }
 
 // ## Files and folders that go missing
@@ -925,7 +933,7 @@ test "while the photos folder is away, nothing is made or discarded" {
       finish("meanwhile")
     }
 
-    expect reply.trim_end() == "ERR down" and not is_on_disk("photos")
+    expect reply == "ERR down" and not is_on_disk("photos")
 
     move_away("away", "photos")
     _ = hello("later")
@@ -1087,7 +1095,7 @@ test "a collected photo starts again if a repeated FINISH finds half of it waiti
     _ = hello("3")
     expect ask_about("3", "FINISH", large_photo) == "ERR digest" and published() is none
     expect without_advice(begin("3", large_photo)) == "OK gaps=0-2000"
-    _ = send_part_of("3", large_photo, 0, large_photo)
+    _ = send_part("3", 0, large_photo, meant: large_photo)
     expect ask_about("3", "FINISH", large_photo) == "OK" and published() == large_photo
     move_away(finished_path, "collected.jpg")
     expect ask_about("3", "FINISH", large_photo) == "OK"
@@ -1185,7 +1193,8 @@ test "a caller that follows the advice is cut twice, and then never again" {
     _ = begin("1", contents)
     while sent < contents.size {
       size = min(number(wire.advice, "part"), contents.size - sent)
-      if not wire.carry(gateway, part_request(sent, contents[sent..sent + size])) {
+      body = contents[sent..sent + size]
+      if not wire.carry(gateway, concat([part_line(sent, body), body])) {
         cuts += 1
         expect cuts <= 2
         cut_age_ms = checkpoint().at - wire.opened_at
@@ -1277,9 +1286,9 @@ fn Uplink.upload(self, sizes: [Int]) -> Int {
       }
 
       contents = filler(min(number(reply, "part"), size - sent))
-      request = concat(["PART {name} {sent} {contents.size} {digest_of(contents)}\n", contents])
+      request = part_request(sent, contents, name: name)
       wait(@round_trip)
-      for packet in request.chunks(1_400) {
+      for packet in request.bytes.chunks(1_400) {
         packets += 1
         wait(packet.size * 1s / @speed + if @slow_packets.has(packets) { 1.5s } else { 0s })
         expect Net.write(socket, packet) is :sent
@@ -1371,7 +1380,7 @@ test "a caller is cut for being idle until the advised keepalives stop that" {
 
 const no_limits = "advice part=1048576 keepalive_ms=300000 max_age_ms=none max_bytes=none"
 
-fn filler(size: Size) -> List<u8> { List.filled(size, u8('x')) }
+fn filler(size: Size) -> Text { "x".repeat(size) }
 
 test "quitting an upload with parts sent ahead of their replies isn't blamed on the gateway" {
   with_server(() => {
@@ -1415,10 +1424,6 @@ fn read_reply(socket: net.Conn) -> Text {
   reply.utf8_lossy()
 }
 
-fn begin_request() -> List<u8> {
-  concat(["BEGIN pool.jpg 200000 {digest_of(filler(200_000))}\n"])
-}
-
 fn hang_up(socket: net.Conn) {
   Net.close(socket)
   wait(100ms)
@@ -1441,7 +1446,9 @@ type LossReport = unsaid | before_close | after_close
 
 test "however callers quit, the cuts are just those that the site reports lost" (quits: [Quit; 3]) {
   with_server(() => {
-    requests = begin_request() + part_request(0, filler(5_000)) + part_request(5_000, filler(5_000))
+    requests = begin_request(filler(200_000))
+      + part_request(0, filler(5_000))
+      + part_request(5_000, filler(5_000))
     _ = hello("reporter")
     var lost = List<Int>(), unconfirmed = List<Int>()
     for i, quit in quits {
@@ -1466,7 +1473,7 @@ test "however callers quit, the cuts are just those that the site reports lost" 
 // Has a new connection send one part, read the reply and be reset.
 fn reset_after(size: Size) {
   socket = sign_in()
-  for request in [begin_request(), part_request(0, filler(size))] {
+  for request in [begin_request(filler(200_000)), part_request(0, filler(size))] {
     expect ask(socket, request).starts_with("OK")
   }
 
@@ -1614,7 +1621,7 @@ fn stop_reading(request: Str) -> net.Conn {
 test "a caller that's dropped for not reading leaves no break, and its LOST makes no cut" {
   with_server(() => {
     for id in [1, 3] {
-      socket = stop_reading(begin_of(large_photo))
+      socket = stop_reading(begin_request(large_photo))
       wait(90s)
       expect report_on().contains(" open=0 ") and listed(report_on(), "break") == []
       hang_up(socket)
@@ -1627,7 +1634,7 @@ test "a caller that's dropped for not reading leaves no break, and its LOST make
 
 test "a caller that's reset while it isn't reading leaves a break, which its LOST makes a cut" {
   with_server(() => {
-    socket = stop_reading(begin_of(large_photo))
+    socket = stop_reading(begin_request(large_photo))
     wait(2s)
     reset(socket)
     expect listed(report_on(), "break") == [1]
@@ -1751,9 +1758,9 @@ fn visit(lines: [Str] = []) -> Text {
 
 // Begins a new upload and sends it as one part, whatever the advice. Returns the last reply.
 fn carry(socket: net.Conn, size: Size) -> Text {
-  (name, digest) = ("{checkpoint().at.zero_pad(9)}.jpg", digest_of(filler(size)))
-  expect say(socket, "BEGIN {name} {size} {digest}") == "OK gaps=0-{size}"
-  ask(socket, concat(["PART {name} 0 {size} {digest}\n", filler(size)]))
+  (name, contents) = ("{checkpoint().at.zero_pad(9)}.jpg", filler(size))
+  expect without_advice(ask(socket, begin_request(contents, name))) == "OK gaps=0-{size}"
+  ask(socket, part_request(0, contents, name: name))
 }
 
 // Connections 1 and 2 each carry 100,000 bytes and are reset, and 3 reports them. With no pause,
@@ -2150,7 +2157,7 @@ test "only staff can clear, and only the one site that they name" {
 test "an upload carries on after its connection's break is cleared" {
   with_server(() => {
     (first, whole) = (sign_in(), "01234567")
-    _ = ask(first, begin_of(whole))
+    _ = ask(first, begin_request(whole))
     expect ask(first, part_request(0, whole[..4])).starts_with("OK committed=4 ")
     reset(first)
     expect clear() == "OK cleared=1"

@@ -47,12 +47,14 @@ fn field(reply: Str, name: Str) -> Text {
 
 fn number(reply: Str, name: Str) -> Int { field(reply, name).to_int() else panic("no number") }
 
-fn report_on(site: Str = "seaview") -> Text {
+fn ask_as_staff(line: Str) -> Text {
   expect hello("staff", "staff") == "OK staff"
-  report = send("staff", "REPORT {site}")
+  reply = send("staff", line)
   close("staff")
-  report
+  reply
 }
+
+fn report_on(site: Str = "seaview") -> Text { ask_as_staff("REPORT {site}") }
 
 // ## Signing in
 
@@ -60,8 +62,7 @@ test "each site's connections are numbered, and no number is used again after a 
   with_server(() => {
     expect hello("a").starts_with("OK connection=1")
     expect hello("b", "alpine").starts_with("OK connection=1")
-    power_loss()
-    start([])
+    restart_after(:power_loss)
     expect hello("c").starts_with("OK connection=2")
   })
 }
@@ -129,13 +130,9 @@ test "a close by either side isn't a cut, even if it's then reported as lost" {
       "idle" => wait(31m)
       "shutdown" => {
         _ = write_bytes("old", each("", "PI"), 1s)
-        send_sigterm()
-        start([])
+        restart_after(:shutdown)
       }
-      else => {
-        kill()
-        start([])
-      }
+      else => restart_after(:kill)
     }
 
     _ = hello("new")
@@ -201,8 +198,7 @@ fn cut_at_age(name: Str, age: Duration) {
 }
 
 test "after two cuts at one age, that site alone is told to hand over beforehand" {
-  with_server(() => {
-    for name in ["a", "b"] { cut_at_age(name, 20s) }
+  with_age_limit(20s, () => {
     expect 16_000 < number(hello("c"), "max_age_ms") < 17_000
     expect field(hello("other", "alpine"), "max_age_ms") == "none"
 
@@ -215,8 +211,7 @@ test "after two cuts at one age, that site alone is told to hand over beforehand
 }
 
 test "a reply that's slow in coming says to hand over if that has fallen due meanwhile" {
-  with_server(() => {
-    for name in ["a", "b"] { cut_at_age(name, 20s) }
+  with_age_limit(20s, () => {
     expect number(hello("c"), "max_age_ms") < 17_000
     wait(15s)
     set_disk_fault(:slow(3s))
@@ -263,16 +258,14 @@ test "each reply says to hand over just if its connection has by then reached wh
 }
 
 test "a limit is dropped as soon as it's outlived, even in the middle of a request" {
-  with_server(() => {
-    for name in ["a", "b"] { cut_at_age(name, 20s) }
+  with_age_limit(20s, () => {
     _ = hello("survivor")
     wait(21s)
     expect field(hello("c"), "max_age_ms") != "none"  // An open socket alone proves nothing.
     _ = write_bytes("survivor", "PI", 1s)
     expect field(send("c", "PING"), "max_age_ms") == "none"
 
-    send_sigterm()
-    start([])
+    restart_after(:shutdown)
     expect field(hello("d"), "max_age_ms") == "none"
   })
 }
@@ -353,8 +346,7 @@ test "a wait for a reply isn't a silence if the caller sends meanwhile, or isn't
 }
 
 test "parts are sized by the speed of sending, whatever comes before them" {
-  with_server(() => {
-    for name in ["a", "b"] { cut_at_age(name, 20s) }
+  with_age_limit(20s, () => {
     var wire = open_wire(1)
     for _ in 0..each(1, 60) { _ = begin("1", filler(200_000)) }
     wait(each(0s, 10s))
@@ -376,8 +368,7 @@ test "parts are sized by the speed of sending, whatever comes before them" {
 }
 
 test "a caller that checks on many uploads before it resumes one isn't cut by its next part" {
-  with_server(() => {
-    for name in ["a", "b"] { cut_at_age(name, 20s) }
+  with_age_limit(20s, () => {
     gateway = Gateway { max_age_ms: 20_000 }
     var wire = open_wire(1)
     for _ in 0..60 { _ = begin("1", filler(1_000_000)) }
@@ -388,8 +379,7 @@ test "a caller that checks on many uploads before it resumes one isn't cut by it
 }
 
 test "cuts and survivors both outlast a power loss and a clock that's set back" {
-  with_server(() => {
-    for name in ["a", "b"] { cut_at_age(name, 20s) }
+  with_age_limit(20s, () => {
     power_loss()
     move_clock(-1h)
     start([])
@@ -397,8 +387,7 @@ test "cuts and survivors both outlast a power loss and a clock that's set back" 
     wait(21s)
     expect field(send("survivor", "PING"), "max_age_ms") == "none"
 
-    power_loss()
-    start([])
+    restart_after(:power_loss)
     expect field(hello("c"), "max_age_ms") == "none"
   })
 }
@@ -414,7 +403,7 @@ test "a cut's record has its age, its bytes in both directions and its idle time
     _ = hello("new")
     _ = send("new", "LOST 1")
 
-    cut = report_on().lines().first_where(line => line.starts_with("cut 1 ")) else panic("no cut")
+    cut = line_of(report_on(), "cut 1 ")
     expect number(cut, "age_ms") / 1000 == 20 and number(cut, "idle_ms") / 1000 == 7
     expect number(cut, "bytes") == "HELLO seaview-0123456789abcdef\n{welcome}\nPING\n".size
   })
@@ -614,8 +603,7 @@ test "whatever fails, a confirmed part is kept, and the upload finishes whole" {
   with_upload(() => {
     _ = send_part("old", 0, photo[..5])
     (part_reply, finish_reply) = simulate(() => (send_part("new", 5, photo[5..]), finish("new")))
-    power_loss()
-    start([])
+    restart_after(:power_loss)
     expect published() == photo or (published() is none and not finish_reply.starts_with("OK"))
 
     _ = hello("retry")
@@ -632,13 +620,11 @@ test "a photo whose part was sent again after a failed sync outlasts a power los
     set_disk_fault(:error_after(each(0..6)))  // A first part takes six syncs.
     _ = send_part("old", 0, photo)
     set_disk_fault(:ok)
-    kill()
-    start([])
+    restart_after(:kill)
 
     _ = hello("retry")
     expect upload_whole("retry", photo).starts_with("OK")
-    power_loss()
-    start([])
+    restart_after(:power_loss)
     expect published() == photo
   })
 }
@@ -656,8 +642,7 @@ test "whatever failed in an earlier part, and wherever it lay, a later one is ke
     later = failing + each(0, 5_000)
     _ = hello("retry")
     expect send_part("retry", later, contents[..5_000]).starts_with("OK")
-    power_loss()
-    start([])
+    restart_after(:power_loss)
     kept = read_file_bytes("photos/incoming/seaview/pool.jpg") else panic("no file")
     for offset in [confirmed, later] { expect kept[offset..offset + 5_000] == contents[..5_000] }
   })
@@ -921,10 +906,7 @@ test "while the photos folder is away, nothing is made or discarded" {
     sent = each(0, 5, 10)
     if sent > 0 { _ = send_part("old", 0, photo[..sent]) }
     move_away("photos", "away")
-    if each(false, true) {
-      send_sigterm()
-      start([])
-    }
+    if each(false, true) { restart_after(:shutdown) }
 
     _ = hello("meanwhile")
     reply = if sent < 10 {
@@ -1062,8 +1044,7 @@ test "whatever fails while folders are made again, what's then confirmed outlast
     _ = hello("retry")
     expect send_part("retry", 0, photo).starts_with("OK")
     if is_finishing { expect finish("retry").starts_with("OK") }
-    power_loss()
-    start([])
+    restart_after(:power_loss)
     stage = if is_finishing { "finished" } else { "incoming" }
     expect read_file("photos/{stage}/seaview/pool.jpg") == photo
   })
@@ -1090,7 +1071,7 @@ test "a collected photo starts again if a repeated FINISH finds half of it waiti
     _ = upload_whole("1", large_photo)
     move_away(finished_path, "collected.jpg")
     put_file(waiting_path, large_photo[..1_000])
-    restart()
+    restart_after(:power_loss)
 
     _ = hello("3")
     expect ask_about("3", "FINISH", large_photo) == "ERR digest" and published() is none
@@ -1144,7 +1125,7 @@ test "whatever fails in a repeated FINISH, a stale file doesn't cost the whole p
     _ = upload_whole("old", photo)
     put_version(waiting_path, :short)
     _ = simulate(() => finish("old"))
-    restart()
+    restart_after(:power_loss)
     expect published() == photo
 
     _ = hello("retry")
@@ -1231,7 +1212,7 @@ test "the advice leaves room for a part's whole line, however late before a hand
     cut_together([cut_size, cut_size], :resets)
     _ = hello("reporter")
     for id in 1..=2 { _ = send("reporter", "LOST {id}") }
-    limit = number(report_on().cut_text("\ncut 1 ").1 else panic("no cut"), "bytes")
+    limit = number(line_of(report_on(), "cut 1 "), "bytes")
     (name, digest) = ("n".repeat(each(5, 64, 128)), digest_of(photo))
     _ = send("reporter", "BEGIN {name} 4294967296 {digest}")
 
@@ -1263,9 +1244,10 @@ type Speed = Int where 2_000 <= it <= 70_000  // In bytes a second.
 // Each of the packets with these numbers is held up for 1.5 s.
 data Uplink { speed: Speed, round_trip: Duration = 40ms, slow_packets: List<Int> = [] }
 
-fn with_age_limit(scenario: fn()) {
+// Connections 1 and 3 are each cut at that age, and 2 and 4 report them.
+fn with_age_limit(age: Duration, scenario: fn()) {
   with_server(() => {
-    for name in ["a", "b"] { cut_at_age(name, 8s) }
+    for name in ["a", "b"] { cut_at_age(name, age) }
     scenario()
   })
 }
@@ -1308,7 +1290,7 @@ test "whatever another caller's speed, parts beat the limit and use most of thei
   speeds: [Speed; 2],
   head_start: Tenths,
 ) {
-  with_age_limit(() => {
+  with_age_limit(8s, () => {
     times = tasks.map_index(2, i => {
       wait(i * head_start * 100ms)
       Uplink { speed: speeds[i] }.upload([9 * speeds[i]])
@@ -1319,7 +1301,7 @@ test "whatever another caller's speed, parts beat the limit and use most of thei
 }
 
 test "wherever slow moments fell, the next photo takes at most twice as long as before" {
-  with_age_limit(() => {
+  with_age_limit(8s, () => {
     steady = Uplink { speed: each(20_000, 70_000), round_trip: each(10ms, 40ms, 200ms) }
     slow_packets: List<Int> = each([1], [3], [5], [6], [2, 5], [4, 5, 6])
     size = 3 * steady.speed
@@ -1329,7 +1311,7 @@ test "wherever slow moments fell, the next photo takes at most twice as long as 
 }
 
 test "parts grow to suit a link whose round trip takes longer than a part" {
-  with_age_limit(() => {
+  with_age_limit(8s, () => {
     expect Uplink { speed: 70_000, round_trip: 1s }.upload([100_000]) < 7_000
   })
 }
@@ -1364,8 +1346,7 @@ test "a caller is cut for being idle until the advised keepalives stop that" {
     expect limit_ms / 2 < number(wire.advice, "keepalive_ms") < limit_ms
     report = report_on()
     expect cuts >= 2 and number(report, "cuts") == cuts
-    suspect =
-      report.lines().first_where(it => it.starts_with("suspect idle_ms=")) else panic("{report}")
+    suspect = line_of(report, "suspect idle_ms=")
     bounds = field(suspect, "idle_ms").split_text("..").filter_map(it => it.to_int())
     expect bounds[0] <= limit_ms <= bounds[1] and field(suspect, "cuts").count(",") + 1 == cuts
 
@@ -1470,22 +1451,19 @@ test "however callers quit, the cuts are just those that the site reports lost" 
   })
 }
 
-// Has a new connection send one part, read the reply and be reset.
-fn reset_after(size: Size) {
-  socket = sign_in()
-  for request in [begin_request(filler(200_000)), part_request(0, filler(size))] {
-    expect ask(socket, request).starts_with("OK")
-  }
-
-  reset(socket)
+// Opens that many connections, and after the pause has each carry one part and be reset.
+fn reset_after(size: Size, connections: Size = 1, pause: Duration = 0s) {
+  sockets = List.filled_by(connections, _ => sign_in())
+  wait(pause)
+  for socket in sockets { _ = carry(socket, size) }
+  for socket in sockets { reset(socket) }
 }
 
 // Connections 1 and 2 are each reset after 100,000 bytes, and the server is restarted.
-fn with_two_resets(scenario: fn()) {
+fn with_unreported_resets(scenario: fn()) {
   with_server(() => {
-    for _ in 0..2 { reset_after(100_000) }
-    send_sigterm()
-    start([])
+    reset_after(100_000, connections: 2)
+    restart_after(:shutdown)
     scenario()
   })
 }
@@ -1497,7 +1475,7 @@ fn report_both_lost() {
 }
 
 test "resets make a limit once they're reported lost, even after a restart" {
-  with_two_resets(() => {
+  with_unreported_resets(() => {
     report_both_lost()
     report = report_on()
     expect report.contains(" cuts=2 likeliest=bytes\n") and report.count(" how=reset ") == 2
@@ -1506,7 +1484,7 @@ test "resets make a limit once they're reported lost, even after a restart" {
 }
 
 test "a reset that the caller owns up to can't then be reported lost" {
-  with_two_resets(() => {
+  with_unreported_resets(() => {
     _ = hello("reporter")
     for line in ["CLOSED 2", "LOST 2", "LOST 1"] { expect send("reporter", line).starts_with("OK") }
     report = report_on()
@@ -1560,7 +1538,7 @@ test "a reset that races with its LOST is a cut" {
 }
 
 test "a reset just past a limit doesn't lift the advice while its LOST is on the way" {
-  with_two_resets(() => {
+  with_unreported_resets(() => {
     report_both_lost()
     reset_after(105_000)
     expect 84_000 < number(hello("successor"), "max_bytes") < 85_000
@@ -1571,7 +1549,7 @@ test "a reset just past a limit doesn't lift the advice while its LOST is on the
 }
 
 test "an unconfirmed break that got well past a limit rules it out" {
-  with_two_resets(() => {
+  with_unreported_resets(() => {
     report_both_lost()
     reset_after(150_000)
     report = report_on()
@@ -1583,14 +1561,13 @@ test "an unconfirmed break that got well past a limit rules it out" {
 
 test "staff see unconfirmed resets, and the same after a restart" {
   with_server(() => {
-    for _ in 0..2 { reset_after(100_000) }
+    reset_after(100_000, connections: 2)
     report = report_on()
     expect report.starts_with("OK lines=4\n")
       and report.contains(" cuts=0 likeliest=none\n{no_limits}\n")
     expect listed(report, "break") == [1, 2] and report.count(" how=reset while=quiet ") == 2
 
-    power_loss()
-    start([])
+    restart_after(:power_loss)
     expect report_on() == report
   })
 }
@@ -1650,7 +1627,7 @@ test "a connection that isn't read is a cut just if it's reset or reported befor
     wait(delay)
     if each(false, true) { reset(socket) } else { _ = visit(["LOST 1"]) }
     wait(2m)
-    restart()
+    restart_after(:power_loss)
 
     _ = visit(["LOST 1"])
     report = report_on()
@@ -1760,17 +1737,16 @@ fn visit(lines: [Str] = []) -> Text {
 fn carry(socket: net.Conn, size: Size) -> Text {
   (name, contents) = ("{checkpoint().at.zero_pad(9)}.jpg", filler(size))
   expect without_advice(ask(socket, begin_request(contents, name))) == "OK gaps=0-{size}"
-  ask(socket, part_request(0, contents, name: name))
+  reply = ask(socket, part_request(0, contents, name: name))
+  expect reply.starts_with("OK")
+  reply
 }
 
 // Connections 1 and 2 each carry 100,000 bytes and are reset, and 3 reports them. With no pause,
 // only bytes are suspected. With one of 2 s, so is age.
 fn with_cuts(pause: Duration, scenario: fn()) {
   with_server(() => {
-    sockets = [sign_in(), sign_in()]
-    wait(pause)
-    for socket in sockets { _ = carry(socket, 100_000) }
-    for socket in sockets { reset(socket) }
+    reset_after(100_000, connections: 2, pause: pause)
     _ = visit(["LOST 1", "LOST 2"])
     expect field(report_on(), "likeliest") == if pause == 0s { "bytes" } else { "age,bytes" }
     scenario()
@@ -1789,8 +1765,15 @@ fn break_byte_trial(size: Size) {
   reset(trial)
 }
 
-fn restart() {
-  power_loss()
+type Stop = shutdown | kill | power_loss
+
+fn restart_after(stop: Stop) {
+  match stop {
+    :shutdown => send_sigterm()
+    :kill => kill()
+    :power_loss => power_loss()
+  }
+
   start([])
 }
 
@@ -1903,10 +1886,8 @@ test "a trial that's closed on purpose short of its target has no result, and an
         _ = visit(["CLOSED 4"])
       }
       "bad request" => expect say(trial, "DANCE") == "ERR bad"
-      how => {
-        if how == "crash" { power_loss() } else { send_sigterm() }
-        start([])
-      }
+      "shutdown" => restart_after(:shutdown)
+      else => restart_after(:power_loss)
     }
 
     expect trial_results() == [] and visit().ends_with(" trials=bytes")
@@ -1922,7 +1903,7 @@ test "a kind rests after its trial breaks, until another connection gets well pa
     expect say(socket, "LOST 5") == "OK" and say(socket, "TRIAL bytes") == "ERR undue"
     _ = carry(socket, 30_000)
     expect say(socket, "BYE") == "OK"
-    if each(false, true) { restart() }
+    if each(false, true) { restart_after(:power_loss) }
     expect visit() == "OK connection=7 trials=bytes"
   })
 }
@@ -1940,7 +1921,7 @@ test "only staff can ask for a retest, and only of a known site" {
 test "a rest lasts for 200 connections or until a retest, across restarts" {
   with_cuts(0s, () => {
     break_byte_trial(100_000)
-    restart()
+    restart_after(:power_loss)
     for id in 5..=203 { expect visit() == "OK connection={id}" }
     second = connect()
     expect without_advice(ask(second, hello_request)) == "OK connection=204 trials=bytes"
@@ -1951,7 +1932,7 @@ test "a rest lasts for 200 connections or until a retest, across restarts" {
 
     evidence = report_on()
     expect retest() == "OK"
-    restart()
+    restart_after(:power_loss)
     expect report_on() == evidence
 
     third = take_trial("bytes")
@@ -2000,7 +1981,7 @@ test "whatever fails, a retest that got OK has ended the rest" {
     break_byte_trial(100_000)
     _ = hello("sam", "staff")
     reply = simulate(() => send("sam", "RETEST seaview"))
-    restart()
+    restart_after(:power_loss)
     expect trial_results() == ["4 broke"]
     if reply == "OK" { expect visit().ends_with(" trials=bytes") }
   })
@@ -2044,7 +2025,7 @@ test "a trial is still one after being quiet for long enough to be forgotten" {
   with_cuts(0s, () => {
     trial = take_trial("bytes")
     for _ in 0..500 { _ = visit() }
-    for _ in 0..2 { reset_after(100_000) }
+    reset_after(100_000, connections: 2)
     _ = visit(["LOST 505", "LOST 506"])
     expect field(report_on(), "likeliest") == "bytes"
     expect say(sign_in(), "TRIAL bytes") == "ERR undue" and trial_results() == ["4 running"]
@@ -2052,19 +2033,12 @@ test "a trial is still one after being quiet for long enough to be forgotten" {
     expect Net.write(trial, "PI") is :sent
     wait(1s)
     if each(false, true) { _ = visit(["LOST 4"]) } else { reset(trial) }
-    restart()
+    restart_after(:power_loss)
     expect trial_results() == ["4 broke"]
   })
 }
 
 // ## Clearing breaks
-
-fn ask_as_staff(line: Str) -> Text {
-  _ = hello("staff", "staff")
-  reply = send("staff", line)
-  close("staff")
-  reply
-}
 
 fn clear() -> Text { ask_as_staff("CLEAR seaview") }
 
@@ -2109,13 +2083,7 @@ test "breaks stay cleared after a restart or a crash, and their numbers aren't u
   with_server(() => {
     for _ in 0..2 { _ = quit_once() }
     expect clear() == "OK cleared=2"
-    match each("kill", "power loss", "shutdown") {
-      "kill" => kill()
-      "power loss" => power_loss()
-      else => send_sigterm()
-    }
-
-    start([])
+    restart_after(each(Stop.all))
     report = report_on()
     expect number(report, "connections") == 0 and listed(report, "break") == []
     expect quit_once() == 3 and clear() == "OK cleared=1"
@@ -2177,14 +2145,14 @@ test "a limit that a break ruled out doesn't come back when the break is cleared
     before = report_on()
     expect before.contains(" likeliest=none\n{no_limits}\n") and before.contains(" survivor=4 ")
     expect clear() == "OK cleared=1"
-    restart()
+    restart_after(:power_loss)
     expect lasting_lines(report_on()) == lasting_lines(before)
     expect hello("next") == "OK connection=5 {usual_advice}"
   })
 }
 
 test "a LOST makes a cut of a cleared break, which a further CLEAR leaves alone" {
-  with_two_resets(() => {
+  with_unreported_resets(() => {
     expect clear() == "OK cleared=2"
     report_both_lost()
     expect clear() == "OK cleared=0"
@@ -2195,7 +2163,7 @@ test "a LOST makes a cut of a cleared break, which a further CLEAR leaves alone"
 }
 
 test "a cleared break that the caller owns up to stays cleared, and can't then be reported lost" {
-  with_two_resets(() => {
+  with_unreported_resets(() => {
     expect clear() == "OK cleared=2"
     _ = visit(["CLOSED 1", "LOST 1"])
     expect report_on().contains(" connections=1 open=0 cuts=0 ") and clear() == "OK cleared=0"
@@ -2213,7 +2181,7 @@ test "a trial whose break is cleared keeps its result, and its kind rests until 
 }
 
 test "when staff clear at once as a connection breaks, each break is counted once or still listed" {
-  with_two_resets(() => {
+  with_unreported_resets(() => {
     socket = sign_in()
     for name in ["sam", "pat"] { _ = hello(name, "staff") }
     (_, replies) = simulate(
@@ -2230,7 +2198,7 @@ test "when staff clear at once as a connection breaks, each break is counted onc
 }
 
 test "a LOST that races with a CLEAR makes a cut that's listed and counted" {
-  with_two_resets(() => {
+  with_unreported_resets(() => {
     _ = hello("reporter")
     _ = hello("sam", "staff")
     _ = simulate(
@@ -2248,7 +2216,7 @@ test "whatever fails, a CLEAR clears all of the breaks or none, and all if it go
     for _ in 0..2 { _ = quit_once() }
     _ = hello("sam", "staff")
     reply = simulate(() => send("sam", "CLEAR seaview"))
-    restart()
+    restart_after(:power_loss)
     report = report_on()
     left = listed(report, "break")
     expect left == [] or (left == [4, 5] and not reply.starts_with("OK"))

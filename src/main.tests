@@ -1,32 +1,23 @@
 // These tests run the real main on a simulated network, disk and clock.
-import codec
-import io
 import net
-import sha256
 import tasks
 import server/scenarios {
-  checkpoint, close, kill, main_host, move_clock, power_loss, read_file, read_file_bytes,
-  send_sigterm, set_disk_fault, start, wait, write_bytes, write_bytes_until,
+  checkpoint, close, move_clock, power_loss, read_file, read_file_bytes, set_disk_fault, start,
+  wait, write_bytes, write_bytes_until,
+}
+import ./scenes/support/replies {
+  field, line_of, listed, no_limits, number, usual_advice, without_advice,
+}
+import ./scenes/support/requests {
+  Step, begin_request, digest_of, filler, hello_request, large_photo, new_photo, old_photo,
+  part_line, part_request, photo, upload_requests,
+}
+import ./scenes/support/server {
+  Stop, clear_away, finished_path, is_on_disk, move_away, published, put_file, restart_after,
+  waiting_path, with_server,
 }
 
 with scenarios
-
-const usual_advice = "part=1048576 keepalive_ms=300000 max_age_ms=none max_bytes=none handover=no"
-
-fn with_server(scenario: fn()) {
-  scenarios.run(
-    main,
-    settings: [
-      "--listen",
-      "127.0.0.1:8090",
-      "--photos",
-      "photos",
-      "SITE_TOKENS=seaview:seaview-0123456789abcdef,alpine:alpine-0123456789abcdef",
-      "STAFF_TOKENS=sam:staff-0123456789abcdef",
-    ],
-    scenario,
-  )
-}
 
 // Sends a request on the named connection. Returns the reply, which is empty if there wasn't one.
 fn send_request(connection: Str, request: Str) -> Text {
@@ -38,14 +29,6 @@ fn send(connection: Str, line: Str) -> Text { send_request(connection, "{line}\n
 fn hello(connection: Str, caller: Str = "seaview") -> Text {
   send(connection, "HELLO {caller}-0123456789abcdef")
 }
-
-// Returns the value of a `name=value` word.
-fn field(reply: Str, name: Str) -> Text {
-  values = reply.words().filter_map(word => word.strip_prefix("{name}="))
-  values.first() else panic("no {name} in {reply}")
-}
-
-fn number(reply: Str, name: Str) -> Int { field(reply, name).to_int() else panic("no number") }
 
 fn ask_as_staff(line: Str) -> Text {
   expect hello("staff", "staff") == "OK staff"
@@ -427,26 +410,8 @@ test "only staff see reports" {
 
 // ## Uploads
 
-const photo = "0123456789"
-
-fn digest_of(contents: [u8]) -> Text { codec.hex(sha256.sha256(contents)) }
-
-fn begin_request(contents: [u8], name: Str = "pool.jpg") -> Text {
-  "BEGIN {name} {contents.size} {digest_of(contents)}\n"
-}
-
 fn begin(connection: Str, contents: [u8] = photo) -> Text {
   send_request(connection, begin_request(contents))
-}
-
-// `meant` is the whole photo, if the request is to give its digest.
-fn part_line(offset: Int, contents: [u8], meant: Str? = none, name: Str = "pool.jpg") -> Text {
-  photo_digest = if meant is some(whole) { " {digest_of(whole)}" } else { "" }
-  "PART {name} {offset} {contents.size} {digest_of(contents)}{photo_digest}\n"
-}
-
-fn part_request(offset: Int, contents: Str, meant: Str? = none, name: Str = "pool.jpg") -> Text {
-  part_line(offset, contents, meant, name) + contents
 }
 
 fn send_part(connection: Str, offset: Int, contents: Str, meant: Str? = none) -> Text {
@@ -474,7 +439,7 @@ test "when two connections carry the same bytes at once, they're committed once"
     )
     expect number(first, "committed") + number(second, "committed") == 10
     expect field(begin("new"), "gaps") == "none"
-    expect read_file("photos/incoming/seaview/pool.jpg") == photo
+    expect read_file(waiting_path) == photo
   })
 }
 
@@ -485,7 +450,7 @@ test "a stalled part doesn't hold up the successor, or overwrite it when it turn
     expect field(begin("new"), "gaps") == "0-10"
     expect send_part("new", 0, photo[..5]).starts_with("OK committed=5 missing=5 ")
     expect write_bytes("old", "xx", 1s).bytes().starts_with("OK committed=0 missing=5 ")
-    expect read_file("photos/incoming/seaview/pool.jpg") == "01234"
+    expect read_file(waiting_path) == "01234"
   })
 }
 
@@ -513,8 +478,6 @@ test "an upload can have only so many gaps, and they can always be filled" {
 
 fn finish(connection: Str) -> Text { send(connection, "FINISH pool.jpg") }
 
-fn published() -> Text? { read_file("photos/finished/seaview/pool.jpg") }
-
 test "an upload is published only once it's whole, and either connection may ask" {
   with_upload(() => {
     _ = send_part("new", 5, photo[5..])
@@ -525,7 +488,7 @@ test "an upload is published only once it's whole, and either connection may ask
     replies = simulate(only: [], () => tasks.map(["old", "new"], name => finish(name)))
     expect replies.all(reply => reply == "OK {usual_advice}")
     expect send_part("old", 0, "xxxxx").starts_with("OK committed=0 missing=0 ")
-    expect published() == photo and read_file("photos/incoming/seaview/pool.jpg") is none
+    expect published() == photo and read_file(waiting_path) is none
   })
 }
 
@@ -643,7 +606,7 @@ test "whatever failed in an earlier part, and wherever it lay, a later one is ke
     _ = hello("retry")
     expect send_part("retry", later, contents[..5_000]).starts_with("OK")
     restart_after(:power_loss)
-    kept = read_file_bytes("photos/incoming/seaview/pool.jpg") else panic("no file")
+    kept = read_file_bytes(waiting_path) else panic("no file")
     for offset in [confirmed, later] { expect kept[offset..offset + 5_000] == contents[..5_000] }
   })
 }
@@ -661,11 +624,6 @@ test "whatever fails in a deletion, the name can then be used for another photo"
 }
 
 // ## Requests that say which photo they mean
-
-const old_photo = "AAAAAAAA"
-const new_photo = "BBBBBBBB"
-
-fn without_advice(reply: Str) -> Text { reply.cut_text(" part=").0.trim_end() }
 
 // Sends a FINISH or a DELETE that's meant for that photo.
 fn ask_about(connection: Str, command: Str, meant: Str) -> Text {
@@ -727,17 +685,6 @@ test "a conflict comes after what's wrong with a request, and before the upload'
   })
 }
 
-type Step = first_half | second_half | finish | delete
-
-fn Step.request(self, meant: Str) -> Text {
-  match self {
-    :first_half => part_request(0, meant[..4], meant)
-    :second_half => part_request(4, meant[4..], meant)
-    :finish => "FINISH pool.jpg {digest_of(meant)}\n"
-    :delete => "DELETE pool.jpg {digest_of(meant)}\n"
-  }
-}
-
 // Sends all of the requests at once, and then reads their replies.
 fn ask_ahead(socket: net.Conn, requests: [Text]) -> List<Text> {
   expect Net.write(socket, requests.join("")) is :sent
@@ -791,15 +738,6 @@ test "a request that waits its turn doesn't land on a photo that was begun meanw
 }
 
 // ## Requests on a connection that was reported
-
-// The BEGIN, PART and FINISH of a photo, each of which gives its digest.
-fn upload_requests(contents: Str) -> List<Text> {
-  [
-    begin_request(contents),
-    part_request(0, contents, meant: contents),
-    Step.finish.request(contents),
-  ]
-}
 
 test "an upload that turns up late on an abandoned connection doesn't bring back a deleted photo" {
   with_server(() => {
@@ -862,12 +800,6 @@ test "a connection is still abandoned after being quiet for long enough to be fo
 }
 
 // ## Files and folders that go missing
-
-fn move_away(from: Path, to: Path) { main_host().run_function(() => io.rename(from, to)) }
-
-fn clear_away(path: Path) { main_host().run_function(() => io.remove_tree(path)) }
-
-fn is_on_disk(path: Path) -> Bool { main_host().run_function(() => io.exists(path)) }
 
 test "uploads carry on after the booking site has collected a site's folder" {
   with_upload(() => {
@@ -969,7 +901,7 @@ test "whenever the photos folder goes, a DELETE or a FINISH only gets OK for wor
       expect reply == "ERR down" and ask_about("new", command, photo) == "OK"
     }
 
-    expect not is_on_disk("photos/incoming/seaview/pool.jpg")
+    expect not is_on_disk(waiting_path)
     expect published() == if command == "FINISH" { some(photo) } else { none }
   })
 }
@@ -1051,12 +983,6 @@ test "whatever fails while folders are made again, what's then confirmed outlast
 }
 
 // ## Files that come back
-
-const waiting_path = "photos/incoming/seaview/pool.jpg"
-const finished_path = "photos/finished/seaview/pool.jpg"
-const large_photo: Text = photo.repeat(200)
-
-fn put_file(path: Path, contents: Str) { main_host().run_function(() => io.save(path, contents)) }
 
 test "a repeated FINISH doesn't replace a photo with the half that a backup had" {
   with_two_connections(() => {
@@ -1196,7 +1122,7 @@ test "a caller that follows the advice is cut twice, and then never again" {
     }
 
     expect finish("{wire.id}").starts_with("OK")
-    expect read_file_bytes("photos/finished/seaview/pool.jpg") == contents
+    expect read_file_bytes(finished_path) == contents
     expect cuts == 2
     report = report_on()
     expect number(report, "cuts") == 2
@@ -1359,10 +1285,6 @@ test "a caller is cut for being idle until the advised keepalives stop that" {
 
 // ## Breaks that the site has to confirm
 
-const no_limits = "advice part=1048576 keepalive_ms=300000 max_age_ms=none max_bytes=none"
-
-fn filler(size: Size) -> Text { "x".repeat(size) }
-
 test "quitting an upload with parts sent ahead of their replies isn't blamed on the gateway" {
   with_server(() => {
     for name in ["a", "b"] {
@@ -1385,8 +1307,6 @@ fn connect() -> net.Conn {
   :ok(socket) = Net.connect("127.0.0.1", 8090) else panic("can't connect")
   socket
 }
-
-const hello_request = "HELLO seaview-0123456789abcdef\n"
 
 fn sign_in() -> net.Conn {
   socket = connect()
@@ -1415,13 +1335,9 @@ fn reset(socket: net.Conn) {
   hang_up(socket)
 }
 
-// Returns the numbers of the connections that have this kind of line in a report.
-fn listed(report: Str, kind: Str) -> List<Int> {
-  report.lines().filter_map(line => line.strip_prefix("{kind} ")?.cut(' ').0.to_int())
-}
-
 // A caller sends some of an upload without reading any replies, and then its socket closes.
 data Quit { eighths_sent: Eighths, lingers: Bool, is_reset: Bool, report: LossReport }
+
 type Eighths = Int where 0 <= it <= 8
 type LossReport = unsaid | before_close | after_close
 
@@ -1763,22 +1679,6 @@ fn break_byte_trial(size: Size) {
   trial = take_trial("bytes")
   _ = carry(trial, size)
   reset(trial)
-}
-
-type Stop = shutdown | kill | power_loss
-
-fn restart_after(stop: Stop) {
-  match stop {
-    :shutdown => send_sigterm()
-    :kill => kill()
-    :power_loss => power_loss()
-  }
-
-  start([])
-}
-
-fn line_of(report: Str, start: Str) -> Text {
-  report.lines().first_where(line => line.starts_with(start)) else panic("no {start} in {report}")
 }
 
 fn trial_results() -> List<Text> {

@@ -5,6 +5,9 @@ import server/scenarios {
   checkpoint, close, move_clock, power_loss, read_file, read_file_bytes, set_disk_fault, start,
   wait, write_bytes, write_bytes_until,
 }
+import ./scenes/support/callers {
+  ask_about, begin, finish, hello, send, send_part, upload_whole, with_two_connections, with_upload,
+}
 import ./scenes/support/replies {
   field, line_of, listed, no_limits, number, usual_advice, without_advice,
 }
@@ -16,28 +19,12 @@ import ./scenes/support/server {
   Stop, clear_away, finished_path, is_on_disk, move_away, published, put_file, restart_after,
   waiting_path, with_server,
 }
+import ./scenes/support/sockets {
+  ask, ask_ahead, carry, connect, hang_up, read_reply, reset, say, sign_in, visit,
+}
+import ./scenes/support/staff { ask_as_staff, report_on, retest, trial_results }
 
 with scenarios
-
-// Sends a request on the named connection. Returns the reply, which is empty if there wasn't one.
-fn send_request(connection: Str, request: Str) -> Text {
-  write_bytes(connection, request, 10s).bytes().utf8_lossy().trim_end()
-}
-
-fn send(connection: Str, line: Str) -> Text { send_request(connection, "{line}\n") }
-
-fn hello(connection: Str, caller: Str = "seaview") -> Text {
-  send(connection, "HELLO {caller}-0123456789abcdef")
-}
-
-fn ask_as_staff(line: Str) -> Text {
-  expect hello("staff", "staff") == "OK staff"
-  reply = send("staff", line)
-  close("staff")
-  reply
-}
-
-fn report_on(site: Str = "seaview") -> Text { ask_as_staff("REPORT {site}") }
 
 // ## Signing in
 
@@ -410,23 +397,6 @@ test "only staff see reports" {
 
 // ## Uploads
 
-fn begin(connection: Str, contents: [u8] = photo) -> Text {
-  send_request(connection, begin_request(contents))
-}
-
-fn send_part(connection: Str, offset: Int, contents: Str, meant: Str? = none) -> Text {
-  send_request(connection, part_request(offset, contents, meant))
-}
-
-// Opens the connections "old" and "new", and begins the upload of `photo`.
-fn with_upload(scenario: fn()) {
-  with_server(() => {
-    for name in ["old", "new"] { _ = hello(name) }
-    expect field(begin("old"), "gaps") == "0-10"
-    scenario()
-  })
-}
-
 test "when two connections carry the same bytes at once, they're committed once" {
   with_upload(() => {
     offset = each(0, 4)
@@ -476,8 +446,6 @@ test "an upload can have only so many gaps, and they can always be filled" {
   })
 }
 
-fn finish(connection: Str) -> Text { send(connection, "FINISH pool.jpg") }
-
 test "an upload is published only once it's whole, and either connection may ask" {
   with_upload(() => {
     _ = send_part("new", 5, photo[5..])
@@ -513,13 +481,6 @@ test "an upload that doesn't match its digest starts again" {
     _ = send_part("old", 0, photo)
     expect finish("old").starts_with("OK") and published() == photo
   })
-}
-
-// Does all of an upload on one connection, and returns the reply to its FINISH.
-fn upload_whole(connection: Str, contents: Str) -> Text {
-  _ = begin(connection, contents)
-  _ = send_part(connection, 0, contents)
-  finish(connection)
 }
 
 test "a site can delete its own upload, and no other's" {
@@ -625,18 +586,6 @@ test "whatever fails in a deletion, the name can then be used for another photo"
 
 // ## Requests that say which photo they mean
 
-// Sends a FINISH or a DELETE that's meant for that photo.
-fn ask_about(connection: Str, command: Str, meant: Str) -> Text {
-  without_advice(send(connection, "{command} pool.jpg {digest_of(meant)}"))
-}
-
-fn with_two_connections(scenario: fn()) {
-  with_server(() => {
-    for name in ["1", "2"] { _ = hello(name) }
-    scenario()
-  })
-}
-
 test "a late DELETE or FINISH of the old photo leaves its replacement alone" {
   with_two_connections(() => {
     expect upload_whole("1", old_photo).starts_with("OK")
@@ -683,12 +632,6 @@ test "a conflict comes after what's wrong with a request, and before the upload'
     expect send("1", damaged).starts_with("ERR digest ")
     expect send("1", "FINISH pool.jpg {digest_of(new_photo)[..63]}") == "ERR bad"
   })
-}
-
-// Sends all of the requests at once, and then reads their replies.
-fn ask_ahead(socket: net.Conn, requests: [Text]) -> List<Text> {
-  expect Net.write(socket, requests.join("")) is :sent
-  requests.map(_ => without_advice(read_reply(socket)))
 }
 
 test "however the old photo's requests overlap with its replacement, they change none of it" (
@@ -1302,39 +1245,6 @@ test "quitting an upload with parts sent ahead of their replies isn't blamed on 
   })
 }
 
-// A scene can't reset one of its named connections, so the tests below hold sockets of their own.
-fn connect() -> net.Conn {
-  :ok(socket) = Net.connect("127.0.0.1", 8090) else panic("can't connect")
-  socket
-}
-
-fn sign_in() -> net.Conn {
-  socket = connect()
-  expect ask(socket, hello_request).starts_with("OK connection=")
-  socket
-}
-
-fn ask(socket: net.Conn, request: [u8]) -> Text {
-  expect Net.write(socket, request) is :sent
-  read_reply(socket)
-}
-
-fn read_reply(socket: net.Conn) -> Text {
-  var reply = List<u8>()
-  while not reply.ends_with("\n") { expect Net.read(socket, edit reply, 1) is :ok(_) }
-  reply.utf8_lossy()
-}
-
-fn hang_up(socket: net.Conn) {
-  Net.close(socket)
-  wait(100ms)
-}
-
-fn reset(socket: net.Conn) {
-  Net.reset_on_close(socket)
-  hang_up(socket)
-}
-
 // A caller sends some of an upload without reading any replies, and then its socket closes.
 data Quit { eighths_sent: Eighths, lingers: Bool, is_reset: Bool, report: LossReport }
 
@@ -1637,27 +1547,6 @@ test "a close or a silence past the other cuts lifts the advice until its LOST a
 
 // ## Trials
 
-// Sends a line, and returns the reply without its advice.
-fn say(socket: net.Conn, line: Str) -> Text { without_advice(ask(socket, "{line}\n")) }
-
-// Has a new connection say HELLO and these lines, and leave. Returns the reply to its HELLO.
-fn visit(lines: [Str] = []) -> Text {
-  socket = connect()
-  welcome = without_advice(ask(socket, hello_request))
-  for line in lines { expect say(socket, line) == "OK" }
-  expect say(socket, "BYE") == "OK"
-  welcome
-}
-
-// Begins a new upload and sends it as one part, whatever the advice. Returns the last reply.
-fn carry(socket: net.Conn, size: Size) -> Text {
-  (name, contents) = ("{checkpoint().at.zero_pad(9)}.jpg", filler(size))
-  expect without_advice(ask(socket, begin_request(contents, name))) == "OK gaps=0-{size}"
-  reply = ask(socket, part_request(0, contents, name: name))
-  expect reply.starts_with("OK")
-  reply
-}
-
 // Connections 1 and 2 each carry 100,000 bytes and are reset, and 3 reports them. With no pause,
 // only bytes are suspected. With one of 2 s, so is age.
 fn with_cuts(pause: Duration, scenario: fn()) {
@@ -1679,11 +1568,6 @@ fn break_byte_trial(size: Size) {
   trial = take_trial("bytes")
   _ = carry(trial, size)
   reset(trial)
-}
-
-fn trial_results() -> List<Text> {
-  report = report_on()
-  listed(report, "trial").map(id => "{id} {field(line_of(report, "trial {id} "), "result")}")
 }
 
 fn top_of_range(label: Str) -> Int {
@@ -1807,8 +1691,6 @@ test "a kind rests after its trial breaks, until another connection gets well pa
     expect visit() == "OK connection=7 trials=bytes"
   })
 }
-
-fn retest(site: Str = "seaview") -> Text { ask_as_staff("RETEST {site}") }
 
 test "only staff can ask for a retest, and only of a known site" {
   with_server(() => {

@@ -8,6 +8,12 @@ import server/scenarios {
 import ./scenes/support/callers {
   ask_about, begin, finish, hello, send, send_part, upload_whole, with_two_connections, with_upload,
 }
+import ./scenes/support/draws { SmallId, Tenths }
+import ./scenes/support/gateway { Gateway, open_wire }
+import ./scenes/support/histories {
+  Manner, break_byte_trial, cut_together, report_both_lost, reset_after, take_trial, with_age_limit,
+  with_cuts, with_unreported_resets,
+}
 import ./scenes/support/replies {
   field, line_of, listed, no_limits, number, usual_advice, without_advice,
 }
@@ -157,16 +163,6 @@ test "a BYE wins a race with a report that its connection was lost" {
 
 // ## Advice
 
-// Has a connection go silent in the middle of a request at that age, and reports it as lost.
-fn cut_at_age(name: Str, age: Duration) {
-  id = number(hello(name), "connection")
-  wait(age)
-  _ = write_bytes(name, "PI", 1s)
-  _ = hello("{name}-successor")
-  expect send("{name}-successor", "LOST {id}").starts_with("OK")
-  expect send("{name}-successor", "BYE") == "OK"
-}
-
 test "after two cuts at one age, that site alone is told to hand over beforehand" {
   with_age_limit(20s, () => {
     expect 16_000 < number(hello("c"), "max_age_ms") < 17_000
@@ -189,7 +185,6 @@ test "a reply that's slow in coming says to hand over if that has fallen due mea
   })
 }
 
-type Tenths = Int where 0 <= it <= 80
 type Burst = Int where 1 <= it <= 60
 
 test "each reply says to hand over just if its connection has by then reached what it advises" (
@@ -1004,33 +999,6 @@ test "whatever fails in a repeated FINISH, a stale file doesn't cost the whole p
 
 // ## A whole upload through a gateway
 
-// It silently drops whatever a connection sends past either limit.
-data Gateway { max_age_ms: Int = 1 << 40, max_bytes: Int = 1 << 40 }
-
-// One connection, which has the name "{id}" in the scene.
-data Wire { id: Int, opened_at: Int, advice: Text, bytes: Int }
-
-fn open_wire(id: Int) -> Wire {
-  opened_at = checkpoint().at
-  advice = hello("{id}")
-  Wire { id, opened_at, advice, bytes: advice.size }
-}
-
-// Sends a request a packet at a time, and returns false if the gateway cut it off.
-fn Wire.carry(edit self, gateway: Gateway, request: [u8]) -> Bool {
-  for packet in request.chunks(1_000) {
-    @bytes += packet.size
-    if @bytes > gateway.max_bytes or checkpoint().at - @opened_at > gateway.max_age_ms {
-      return false
-    }
-
-    @advice = write_bytes("{@id}", packet, 100ms).bytes().utf8_lossy()
-  }
-
-  @bytes += @advice.size
-  true
-}
-
 test "a caller that follows the advice is cut twice, and then never again" {
   with_server(() => {
     (gateway, kind) = each(
@@ -1112,14 +1080,6 @@ type Speed = Int where 2_000 <= it <= 70_000  // In bytes a second.
 
 // Each of the packets with these numbers is held up for 1.5 s.
 data Uplink { speed: Speed, round_trip: Duration = 40ms, slow_packets: List<Int> = [] }
-
-// Connections 1 and 3 are each cut at that age, and 2 and 4 report them.
-fn with_age_limit(age: Duration, scenario: fn()) {
-  with_server(() => {
-    for name in ["a", "b"] { cut_at_age(name, age) }
-    scenario()
-  })
-}
 
 // Sends these photos' parts as advised, and expects each part to beat the limit. Returns how many
 // milliseconds the last photo took.
@@ -1275,29 +1235,6 @@ test "however callers quit, the cuts are just those that the site reports lost" 
     expect listed(report, "break") == unconfirmed
     if lost.size < 2 { expect report.lines()[2] == no_limits }
   })
-}
-
-// Opens that many connections, and after the pause has each carry one part and be reset.
-fn reset_after(size: Size, connections: Size = 1, pause: Duration = 0s) {
-  sockets = List.filled_by(connections, _ => sign_in())
-  wait(pause)
-  for socket in sockets { _ = carry(socket, size) }
-  for socket in sockets { reset(socket) }
-}
-
-// Connections 1 and 2 are each reset after 100,000 bytes, and the server is restarted.
-fn with_unreported_resets(scenario: fn()) {
-  with_server(() => {
-    reset_after(100_000, connections: 2)
-    restart_after(:shutdown)
-    scenario()
-  })
-}
-
-fn report_both_lost() {
-  _ = hello("reporter")
-  expect field(send("reporter", "LOST 1"), "max_bytes") == "none"
-  expect 80_000 < number(send("reporter", "LOST 2"), "max_bytes") < 81_000
 }
 
 test "resets make a limit once they're reported lost, even after a restart" {
@@ -1464,26 +1401,6 @@ test "a connection that isn't read is a cut just if it's reset or reported befor
 
 // ## Several connections, whose losses are reported at different times
 
-type Manner = resets | closes | goes_silent
-
-// Opens a connection for each size, and has a gateway cut each once it has sent that much of a
-// part.
-fn cut_together(sizes: [Int], manner: Manner) {
-  sockets = sizes.map(_ => sign_in())
-  for i, socket in sockets {
-    expect Net.write(socket, part_request(0, filler(200_000))[..sizes[i]]) is :sent
-    wait(10ms)
-  }
-
-  for socket in sockets {
-    match manner {
-      :resets => reset(socket)
-      :closes => hang_up(socket)
-      :goes_silent => {}
-    }
-  }
-}
-
 // Sends some of an upload as the advice says, and expects never to be cut.
 fn send_as_advised(first_id: Int, gateway: Gateway, start: Int, end: Int) {
   var wire = open_wire(first_id), sent = start
@@ -1546,29 +1463,6 @@ test "a close or a silence past the other cuts lifts the advice until its LOST a
 }
 
 // ## Trials
-
-// Connections 1 and 2 each carry 100,000 bytes and are reset, and 3 reports them. With no pause,
-// only bytes are suspected. With one of 2 s, so is age.
-fn with_cuts(pause: Duration, scenario: fn()) {
-  with_server(() => {
-    reset_after(100_000, connections: 2, pause: pause)
-    _ = visit(["LOST 1", "LOST 2"])
-    expect field(report_on(), "likeliest") == if pause == 0s { "bytes" } else { "age,bytes" }
-    scenario()
-  })
-}
-
-fn take_trial(kind: Str) -> net.Conn {
-  socket = sign_in()
-  expect say(socket, "TRIAL {kind}").starts_with("OK target=")
-  socket
-}
-
-fn break_byte_trial(size: Size) {
-  trial = take_trial("bytes")
-  _ = carry(trial, size)
-  reset(trial)
-}
 
 fn top_of_range(label: Str) -> Int {
   range = field(line_of(report_on(), "suspect {label}="), label)
@@ -2008,7 +1902,6 @@ test "whatever fails, a CLEAR clears all of the breaks or none, and all if it go
 
 // ## Sites are kept apart
 
-type SmallId = Int where 1 <= it <= 4
 type Move = begin | part | finish | delete | lost(SmallId) | closed(SmallId) | quit | cut
 type Moves = List<Move> where it.size <= 6
 

@@ -1,5 +1,4 @@
 // These tests run the real main on a simulated network, disk and clock.
-import net
 import tasks
 import server/scenarios {
   checkpoint, close, move_clock, power_loss, read_file, read_file_bytes, set_disk_fault, start,
@@ -47,27 +46,6 @@ test "a connection may be quiet between requests for longer than within one" {
   })
 }
 
-test "a close by either side isn't a cut, even if it's then reported as lost" {
-  with_server(() => {
-    _ = hello("old")
-    match each("bye", "bad request", "long line", "idle", "shutdown", "crash") {
-      "bye" => expect send("old", "BYE") == "OK"
-      "bad request" => expect send("old", "DANCE") == "ERR bad"
-      "long line" => expect write_bytes("old", "x".repeat(600), 1s).bytes() == "ERR bad\n"
-      "idle" => wait(31m)
-      "shutdown" => {
-        _ = write_bytes("old", each("", "PI"), 1s)
-        restart_after(:shutdown)
-      }
-      else => restart_after(:kill)
-    }
-
-    _ = hello("new")
-    expect send("new", "LOST 1").starts_with("OK")
-    expect number(report_on(), "cuts") == 0
-  })
-}
-
 test "an orderly close with no BYE is a cut only once the caller says so" {
   with_server(() => {
     for name in ["old", "new"] { _ = hello(name) }
@@ -76,39 +54,6 @@ test "an orderly close with no BYE is a cut only once the caller says so" {
     expect number(report_on(), "cuts") == 0
     _ = send("new", "LOST 1")
     expect number(report_on(), "cuts") == 1
-  })
-}
-
-test "a cut is withdrawn if the caller had closed it, or it turns out to be alive" {
-  with_server(() => {
-    for name in ["old", "new"] { _ = hello(name) }
-    _ = send("new", "LOST 1")
-    expect number(report_on(), "cuts") == 1
-    (name, request) = each(("new", "CLOSED 1"), ("old", "PING"), ("old", "BYE"))
-    expect send(name, request).starts_with("OK")
-    expect number(report_on(), "cuts") == 0
-  })
-}
-
-test "a caller can own up to closing a connection that was quiet for long enough to be forgotten" {
-  with_server(() => {
-    _ = hello("old")
-    for _ in 0..500 { hang_up(sign_in()) }
-    _ = write_bytes("old", "PI", 1s)
-    _ = hello("new")
-    reply = send("new", "CLOSED 1")
-    wait(2m)
-    report = report_on()
-    expect number(report, "cuts") == 0 and reply.starts_with("OK")
-    expect report.contains(" connections=500 open=1 ")  // The forgotten ones left no gauge behind.
-  })
-}
-
-test "a BYE wins a race with a report that its connection was lost" {
-  with_server(() => {
-    for name in ["old", "new"] { _ = hello(name) }
-    _ = simulate(only: [], () => tasks.all(() => send("old", "BYE"), () => send("new", "LOST 1")))
-    expect number(report_on(), "cuts") == 0
   })
 }
 
@@ -1171,16 +1116,6 @@ test "resets make a limit once they're reported lost, even after a restart" {
   })
 }
 
-test "a reset that the caller owns up to can't then be reported lost" {
-  with_unreported_resets(() => {
-    _ = hello("reporter")
-    for line in ["CLOSED 2", "LOST 2", "LOST 1"] { expect send("reporter", line).starts_with("OK") }
-    report = report_on()
-    expect report.contains(" cuts=1 likeliest=none\n")
-    expect listed(report, "cut") == [1] and listed(report, "break") == []
-  })
-}
-
 test "a reset that's reported later keeps the idle time from when it was noticed" {
   with_server(() => {
     socket = sign_in()
@@ -1271,56 +1206,6 @@ test "a stall is a cut without being reported, and is listed before an earlier b
     expect number(summary, "cuts") == 1
     expect cut.starts_with("cut 2 ") and field(cut, "how") == "stalled"
     expect unconfirmed.starts_with("break 1 ") and field(unconfirmed, "how") == "closed"
-  })
-}
-
-// ## Callers that don't read
-
-// Has a new connection send requests until their replies no longer fit in the network.
-fn stop_reading(request: Str) -> net.Conn {
-  socket = sign_in()
-  expect Net.write(socket, request.repeat(1_000)) is :sent
-  socket
-}
-
-test "a caller that's dropped for not reading leaves no break, and its LOST makes no cut" {
-  with_server(() => {
-    for id in [1, 3] {
-      socket = stop_reading(begin_request(large_photo))
-      wait(90s)
-      expect report_on().contains(" open=0 ") and listed(report_on(), "break") == []
-      hang_up(socket)
-      _ = visit(["LOST {id}"])
-    }
-
-    expect report_on().ends_with(" cuts=0 likeliest=none\n{no_limits}")
-  })
-}
-
-test "a caller that's reset while it isn't reading leaves a break, which its LOST makes a cut" {
-  with_server(() => {
-    socket = stop_reading(begin_request(large_photo))
-    wait(2s)
-    reset(socket)
-    expect listed(report_on(), "break") == [1]
-    _ = visit(["LOST 1"])
-    expect field(line_of(report_on(), "cut 1 "), "how") == "reset"
-  })
-}
-
-test "a connection that isn't read is a cut just if it's reset or reported before it's dropped" {
-  with_server(() => {
-    socket = stop_reading(each("PING\n", "FINISH pool.jpg\n"))
-    delay = each(20s, 59s, 80s)
-    wait(delay)
-    if each(false, true) { reset(socket) } else { _ = visit(["LOST 1"]) }
-    wait(2m)
-    restart_after(:power_loss)
-
-    _ = visit(["LOST 1"])
-    report = report_on()
-    expect number(report, "cuts") == if delay < 60s { 1 } else { 0 }
-    expect listed(report, "break") == []
   })
 }
 

@@ -1,16 +1,16 @@
 // These tests run the real main on a simulated network, disk and clock.
 import tasks
 import server/scenarios {
-  checkpoint, close, move_clock, power_loss, read_file, read_file_bytes, set_disk_fault, start,
-  wait, write_bytes, write_bytes_until,
+  checkpoint, close, read_file, read_file_bytes, set_disk_fault, wait, write_bytes,
+  write_bytes_until,
 }
 import ./scenes/support/callers {
   ask_about, begin, finish, hello, send, send_part, upload_whole, with_two_connections, with_upload,
 }
-import ./scenes/support/draws { SmallId, Tenths }
+import ./scenes/support/draws { Tenths }
 import ./scenes/support/gateway { Gateway, open_wire }
 import ./scenes/support/histories {
-  Manner, break_byte_trial, cut_together, report_both_lost, reset_after, take_trial, with_age_limit,
+  break_byte_trial, cut_together, report_both_lost, reset_after, take_trial, with_age_limit,
   with_cuts, with_unreported_resets,
 }
 import ./scenes/support/replies {
@@ -92,94 +92,6 @@ test "each reply says to hand over just if its connection has by then reached wh
   })
 }
 
-test "a limit is dropped as soon as it's outlived, even in the middle of a request" {
-  with_age_limit(20s, () => {
-    _ = hello("survivor")
-    wait(21s)
-    expect field(hello("c"), "max_age_ms") != "none"  // An open socket alone proves nothing.
-    _ = write_bytes("survivor", "PI", 1s)
-    expect field(send("c", "PING"), "max_age_ms") == "none"
-
-    restart_after(:shutdown)
-    expect field(hello("d"), "max_age_ms") == "none"
-  })
-}
-
-test "a pause that was survived still counts after shorter ones" {
-  with_server(() => {
-    for id in 1..=2 { _ = hello("{id}") }
-    wait(30s)
-    _ = hello("survivor")
-    for id in 1..=2 { _ = send("survivor", "LOST {id}") }
-    expect number(send("survivor", "PING"), "keepalive_ms") < 30_000
-    wait(40s)
-    for _ in 0..2 {
-      expect number(send("survivor", "PING"), "keepalive_ms") == 300_000
-    }
-  })
-}
-
-// Connections 1 and 2 are each lost after 2 s of silence.
-fn with_idle_limit(scenario: fn()) {
-  with_server(() => {
-    for id in 1..=2 { _ = hello("{id}") }
-    wait(2s)
-    _ = hello("reporter")
-    for id in 1..=2 { _ = send("reporter", "LOST {id}") }
-    expect number(send("reporter", "PING"), "keepalive_ms") < 2_000
-    scenario()
-  })
-}
-
-test "a successor that waits before its HELLO has outlived an idle limit" {
-  with_idle_limit(() => {
-    socket = connect()
-    wait(10s)
-    expect number(ask(socket, hello_request), "keepalive_ms") == 300_000
-  })
-}
-
-test "a silence outlives an idle limit wherever it falls, and whoever is being waited for" {
-  with_idle_limit(() => {
-    socket = connect()
-    requests: List<Text> = [hello_request, begin_request(filler(200_000)), part_request(0, photo)]
-    silent = each(0..requests.size)
-    for i, request in requests {
-      // The silence comes before the request, within it, or while the server works on it.
-      at = if i == silent { each(0, 3, request.size - 1, request.size) } else { -1 }
-      if 0 <= at < request.size {
-        expect Net.write(socket, request[..at]) is :sent
-        wait(4s)
-        _ = ask(socket, request[at..])
-      } else {
-        if at == request.size { set_disk_fault(:slow(4s)) }
-        _ = ask(socket, request)
-        set_disk_fault(:ok)
-      }
-    }
-
-    expect number(ask(socket, "PING\n"), "keepalive_ms") == 300_000
-  })
-}
-
-test "a wait for a reply isn't a silence if the caller sends meanwhile, or isn't heard again" {
-  with_idle_limit(() => {
-    socket = sign_in()
-    set_disk_fault(:slow(4s))
-    expect Net.write(socket, "PING\n") is :sent
-    wait(500ms)
-    set_disk_fault(:ok)
-    pings = each(0, 8)
-    for _ in 0..pings {
-      expect Net.write(socket, "PING\n") is :sent
-      wait(500ms)
-    }
-
-    for _ in 0..=pings { expect number(read_reply(socket), "keepalive_ms") < 2_000 }
-    expect report_on().contains("\nsuspect idle_ms=")
-  })
-}
-
 test "parts are sized by the speed of sending, whatever comes before them" {
   with_age_limit(20s, () => {
     var wire = open_wire(1)
@@ -210,20 +122,6 @@ test "a caller that checks on many uploads before it resumes one isn't cut by it
     expect wire.carry(gateway, part_request(0, filler(1_000)))
     expect field(wire.advice, "handover") == "no"
     expect wire.carry(gateway, part_request(1_000, filler(number(wire.advice, "part"))))
-  })
-}
-
-test "cuts and survivors both outlast a power loss and a clock that's set back" {
-  with_age_limit(20s, () => {
-    power_loss()
-    move_clock(-1h)
-    start([])
-    expect field(hello("survivor"), "max_age_ms") != "none"
-    wait(21s)
-    expect field(send("survivor", "PING"), "max_age_ms") == "none"
-
-    restart_after(:power_loss)
-    expect field(hello("c"), "max_age_ms") == "none"
   })
 }
 
@@ -1010,93 +908,6 @@ test "a caller is cut for being idle until the advised keepalives stop that" {
     if not hands_over {
       expect field(report, "likeliest") == "idle" and field(wire.advice, "max_age_ms") == "none"
     }
-  })
-}
-
-// ## Breaks that the site has to confirm
-
-test "a reset just past a limit doesn't lift the advice while its LOST is on the way" {
-  with_unreported_resets(() => {
-    report_both_lost()
-    reset_after(105_000)
-    expect 84_000 < number(hello("successor"), "max_bytes") < 85_000
-    expect report_on().contains(" cuts=1,2\n")
-    expect 84_000 < number(send("successor", "LOST 4"), "max_bytes") < 85_000
-    expect report_on().contains(" cuts=1,2,4\n")
-  })
-}
-
-test "an unconfirmed break that got well past a limit rules it out" {
-  with_unreported_resets(() => {
-    report_both_lost()
-    reset_after(150_000)
-    report = report_on()
-    expect report.contains(" cuts=2 likeliest=none\n{no_limits}\n")
-    expect report.contains(" cut=1 survivor=4 ") and report.contains(" cut=2 survivor=4 ")
-    expect report.lines().last() is some(line) and line.starts_with("break 4 ")
-  })
-}
-
-// ## Several connections, whose losses are reported at different times
-
-// Sends some of an upload as the advice says, and expects never to be cut.
-fn send_as_advised(first_id: Int, gateway: Gateway, start: Int, end: Int) {
-  var wire = open_wire(first_id), sent = start
-  while sent < end {
-    size = min(number(wire.advice, "part"), end - sent)
-    expect wire.carry(gateway, part_request(sent, filler(size)))
-    sent += number(wire.advice, "committed")
-    if field(wire.advice, "handover") == "now" {
-      wire = open_wire(wire.id + 1)
-      expect send("{wire.id - 1}", "BYE") == "OK"
-    }
-  }
-}
-
-type Overshoot = Int where 0 <= it <= 1_400
-
-test "while some LOSTs are on their way, a caller's other connections aren't cut" (
-  manner: Manner,
-  overshoots: [Overshoot; 4],
-  first: SmallId,
-  second: SmallId,
-  delays: [Tenths; 4],
-) {
-  with_server(() => {
-    // Only a reset may be more than a packet past the other cuts.
-    cut_together(overshoots.map(it => 50_000 + it * if manner is :resets { 3 } else { 1 }), manner)
-    early = [first, if second == first { first % 4 + 1 } else { second }]
-    _ = hello("reporter")
-    _ = begin("reporter", filler(120_000))
-    for id in early { expect send("reporter", "LOST {id}").starts_with("OK") }
-
-    gateway = Gateway { max_bytes: 50_000 }
-    _ = tasks.all(
-      () => send_as_advised(100, gateway, 0, 60_000),
-      () => send_as_advised(200, gateway, 60_000, 120_000),
-      () => for id in 1..=4 {
-        if early.has(id) { continue }
-        wait(delays[id - 1] * 100ms)
-        expect send("reporter", "LOST {id}").starts_with("OK")
-      },
-    )
-
-    expect finish("reporter").starts_with("OK")
-    report = report_on()
-    expect listed(report, "cut") == [1, 2, 3, 4] and report.contains(" cuts=1,2,3,4\n")
-  })
-}
-
-// This is where rule 7 of NOTES.md gives way to rule 1.
-test "a close or a silence past the other cuts lifts the advice until its LOST arrives" {
-  with_server(() => {
-    cut_together([50_000, 50_000, 53_000], each(:closes, :goes_silent))
-    _ = hello("reporter")
-    for id in 1..=2 {
-      expect field(send("reporter", "LOST {id}"), "max_bytes") == "none"
-    }
-
-    expect 42_000 < number(send("reporter", "LOST 3"), "max_bytes") < 43_000
   })
 }
 

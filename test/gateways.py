@@ -39,7 +39,7 @@ def check_byte_limit(manner):
 
 
 def check_age_limit(site):
-    # Real timing depends on the machine's load, so src/main.tests counts these cuts instead.
+    # Real timing depends on the machine's load, so src/scenes/handovers.tests counts these cuts.
     upload_until_handed_over(site, Gateway("silent", max_age=2))
 
 

@@ -1,21 +1,16 @@
-// These tests run the real main on a simulated network, disk and clock.
+// Staff can clear a site's unconfirmed breaks, which removes no cut or other evidence (rules 6 and
+// 12 of NOTES.md).
 import tasks
 import server/scenarios { close, wait }
-import ./scenes/support/callers { begin, finish, hello, send, send_part }
-import ./scenes/support/histories {
-  break_byte_trial, report_both_lost, with_cuts, with_unreported_resets,
-}
-import ./scenes/support/replies {
-  field, line_of, listed, no_limits, number, usual_advice, without_advice,
-}
-import ./scenes/support/requests { begin_request, part_request }
-import ./scenes/support/server { Stop, published, restart_after, with_server }
-import ./scenes/support/sockets { ask, carry, hang_up, reset, say, sign_in, visit }
-import ./scenes/support/staff { ask_as_staff, report_on, retest, trial_results }
+import ./support/callers { begin, finish, hello, send, send_part }
+import ./support/histories { break_byte_trial, report_both_lost, with_cuts, with_unreported_resets }
+import ./support/replies { field, line_of, listed, no_limits, number, usual_advice, without_advice }
+import ./support/requests { begin_request, part_request }
+import ./support/server { Stop, published, restart_after, with_server }
+import ./support/sockets { ask, carry, hang_up, reset, say, sign_in, visit }
+import ./support/staff { ask_as_staff, report_on, retest, trial_results }
 
 with scenarios
-
-// ## Clearing breaks
 
 fn clear() -> Text { ask_as_staff("CLEAR seaview") }
 
@@ -67,25 +62,6 @@ test "breaks stay cleared after a restart or a crash, and their numbers aren't u
   })
 }
 
-// Returns a report without its breaks, or its counts of lines and connections.
-fn lasting_lines(report: Str) -> List<Text> {
-  [_, summary, ..] = report.lines()[..] else panic("{report}")
-  lines = report.lines()[2..].filter(line => not line.starts_with("break "))
-  [summary.replace(" connections={field(summary, "connections")} ", " ")] + lines.map(it => "{it}")
-}
-
-test "a CLEAR leaves cuts and their limit as they were" {
-  with_cuts(0s, () => {
-    _ = quit_once()
-    before = report_on()
-    expect before.contains(" connections=4 open=0 cuts=2 likeliest=bytes\n")
-    expect clear() == "OK cleared=1"
-    after = report_on()
-    expect number(after, "connections") == 3 and listed(after, "break") == []
-    expect lasting_lines(after) == lasting_lines(before)
-  })
-}
-
 test "only staff can clear, and only the one site that they name" {
   with_server(() => {
     for site in ["seaview", "alpine"] { _ = quit_once(site) }
@@ -111,6 +87,27 @@ test "an upload carries on after its connection's break is cleared" {
     expect without_advice(begin("second", whole)) == "OK gaps=4-8"
     _ = send_part("second", 4, whole[4..])
     expect without_advice(finish("second")) == "OK" and published() == whole
+  })
+}
+
+// ## What's still evidence
+
+// Returns a report without its breaks, or its counts of lines and connections.
+fn lasting_lines(report: Str) -> List<Text> {
+  [_, summary, ..] = report.lines()[..] else panic("{report}")
+  lines = report.lines()[2..].filter(line => not line.starts_with("break "))
+  [summary.replace(" connections={field(summary, "connections")} ", " ")] + lines.map(it => "{it}")
+}
+
+test "a CLEAR leaves cuts and their limit as they were" {
+  with_cuts(0s, () => {
+    _ = quit_once()
+    before = report_on()
+    expect before.contains(" connections=4 open=0 cuts=2 likeliest=bytes\n")
+    expect clear() == "OK cleared=1"
+    after = report_on()
+    expect number(after, "connections") == 3 and listed(after, "break") == []
+    expect lasting_lines(after) == lasting_lines(before)
   })
 }
 
@@ -156,6 +153,8 @@ test "a trial whose break is cleared keeps its result, and its kind rests until 
     expect say(socket, "TRIAL bytes").starts_with("OK target=")
   })
 }
+
+// ## Races and faults
 
 test "when staff clear at once as a connection breaks, each break is counted once or still listed" {
   with_unreported_resets(() => {

@@ -1,11 +1,12 @@
 // Signing in, and who may do what (rule 6 of NOTES.md).
 import tasks
-import server/scenarios { close, write_bytes }
+import server/scenarios { close, run_command, write_bytes }
+import /src/main
 import ./support/callers { begin, finish, hello, send, send_part, upload_whole, with_upload }
 import ./support/draws { SmallId }
-import ./support/replies { number, usual_advice }
-import ./support/requests { filler, part_request, photo }
-import ./support/server { published, restart_after, with_server }
+import ./support/replies { number, usual_advice, without_advice }
+import ./support/requests { filler, large_photo, part_request, photo }
+import ./support/server { is_on_disk, published, restart_after, with_server }
 import ./support/staff { report_on, retest }
 
 with scenarios
@@ -48,6 +49,23 @@ test "a stranger has 30 s to say HELLO, however it spreads out its bytes" {
   })
 }
 
+test "the server won't start with a token that staff share, or a site that can't name a folder" {
+  (site, message) = each(
+    ("seaview:staff-0123456789abcdef", "a site and staff have the same token"),
+    (".h:seaview-0123456789abcdef", "a name in SITE_TOKENS can't be used as a folder's name"),
+  )
+  scenarios.run(
+    main.main,
+    autostart: false,
+    settings: ["SITE_TOKENS={site}", "STAFF_TOKENS=sam:staff-0123456789abcdef"],
+    () => {
+      run = run_command("--listen 127.0.0.1:8090 --photos photos")
+      expect run.exit_code == 2 and run.stderr.contains(message)
+      expect run.stdout == "" and not is_on_disk("photos")
+    },
+  )
+}
+
 // ## Staff
 
 test "only staff see reports" {
@@ -84,6 +102,17 @@ test "a site can speak only of its own earlier connections" {
     expect send("other", "{command} 2") == "ERR missing {usual_advice}"
     expect send("b", "{command} 1").starts_with("OK")
     expect send("b", "{command} 2") == "ERR bad"
+  })
+}
+
+test "a LOST doesn't abandon another site's connection of the same number" {
+  with_server(() => {
+    _ = hello("seaview-1")
+    for name in ["alpine-1", "alpine-2"] { _ = hello(name, "alpine") }
+    expect without_advice(send("alpine-2", "LOST 1")) == "OK"
+    expect without_advice(begin("seaview-1", large_photo)) == "OK gaps=0-2000"
+    expect without_advice(begin("alpine-1", large_photo)) == "ERR abandoned"
+    for site in ["seaview", "alpine"] { expect number(report_on(site), "cuts") == 0 }
   })
 }
 

@@ -4,10 +4,10 @@ import tasks
 import server/scenarios { wait, write_bytes }
 import ./support/callers { hello, send }
 import ./support/histories { with_unreported_resets }
-import ./support/replies { field, line_of, listed, no_limits, number }
+import ./support/replies { field, line_of, listed, no_limits, number, without_advice }
 import ./support/requests { begin_request, large_photo }
 import ./support/server { restart_after, with_server }
-import ./support/sockets { hang_up, reset, sign_in, visit }
+import ./support/sockets { ask_ahead, hang_up, reset, say, sign_in, visit }
 import ./support/staff { report_on }
 
 with scenarios
@@ -62,6 +62,21 @@ test "a reset that the caller owns up to can't then be reported lost" {
   })
 }
 
+test "a connection that's reported lost and then closed stays abandoned, and never becomes a cut" {
+  with_server(() => {
+    (first, second) = (sign_in(), sign_in())
+    for line in ["LOST 1", "CLOSED 1"] { expect say(second, line) == "OK" }
+    expect say(first, "PING") == "OK"
+    expect ask_ahead(first, [begin_request(large_photo)]) == ["ERR abandoned"]
+
+    reset(first)
+    expect say(second, "LOST 1") == "OK"
+    report = report_on()
+    expect report.contains(" connections=2 open=1 cuts=0 likeliest=none\n")
+    expect listed(report, "cut") == [] and listed(report, "break") == []
+  })
+}
+
 test "a caller can own up to closing a connection that was quiet for long enough to be forgotten" {
   with_server(() => {
     _ = hello("old")
@@ -73,6 +88,16 @@ test "a caller can own up to closing a connection that was quiet for long enough
     report = report_on()
     expect number(report, "cuts") == 0 and reply.starts_with("OK")
     expect report.contains(" connections=500 open=1 ")  // The forgotten ones left no gauge behind.
+  })
+}
+
+test "a line may have 512 bytes, and closing the connection for a longer one leaves no break" {
+  with_server(() => {
+    _ = hello("a")
+    expect without_advice(send("a", "PING".pad_end(512))) == "OK"
+    reply = write_bytes("a", "{"PING".pad_end(513)}\n", 1s)
+    expect reply.bytes() == "ERR bad\n" and reply.is_closed()
+    expect listed(report_on(), "break") == []
   })
 }
 

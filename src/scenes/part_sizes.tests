@@ -1,15 +1,42 @@
 // Behind an age limit, a caller's parts suit its own link (rule 14 of NOTES.md).
 import tasks
 import server/scenarios { checkpoint, set_disk_fault, wait, write_bytes }
-import ./support/callers { begin }
+import ./support/callers { begin, hello }
 import ./support/draws { Tenths }
 import ./support/gateway { Gateway, open_wire }
 import ./support/histories { with_age_limit }
 import ./support/replies { field, number }
-import ./support/requests { digest_of, filler, hello_request, part_request, photo }
-import ./support/sockets { ask, connect, read_reply, say, sign_in }
+import ./support/requests {
+  begin_request, digest_of, filler, hello_request, large_photo, part_request, photo,
+}
+import ./support/server { with_server }
+import ./support/sockets { ask, connect, read_reply, reset, say, sign_in, visit }
+import ./support/staff { report_on }
 
 with scenarios
+
+test "a new connection is advised the smallest part, until it has sent one of its own" {
+  with_server(() => {
+    sockets = [sign_in(), sign_in()]
+    for _ in 0..20 {
+      wait(100ms)
+      for socket in sockets { _ = say(socket, "PING") }
+    }
+
+    for socket in sockets { reset(socket) }
+    _ = visit(["LOST 1", "LOST 2"])
+
+    socket = connect()
+    for request in [hello_request, begin_request(large_photo), "PING\n"] {
+      expect number(ask(socket, request), "part") == 256
+    }
+
+    wait(100ms)
+    reply = ask(socket, part_request(0, large_photo[..256], meant: large_photo))
+    expect reply.starts_with("OK committed=256 missing=1744 part=2048 ")
+    expect number(hello("other"), "part") == 256 and number(report_on(), "part") == 256
+  })
+}
 
 test "parts are sized by the speed of sending, whatever comes before them" {
   with_age_limit(20s, () => {

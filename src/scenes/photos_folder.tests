@@ -49,6 +49,17 @@ test "an upload whose whole file was cleared away starts again" {
   })
 }
 
+test "a finished upload is still on record after incoming/ and finished/ are both removed" {
+  with_two_connections(() => {
+    _ = upload_whole("1", large_photo)
+    for stage in ["incoming", "finished"] { clear_away("photos/{stage}") }
+    expect ask_about("1", "FINISH", large_photo) == "OK"
+    expect without_advice(begin("1", large_photo)) == "OK gaps=none"
+    expect ask_about("1", "DELETE", large_photo) == "OK"
+    expect ask_about("1", "FINISH", large_photo) == "ERR missing"
+  })
+}
+
 table Place     | path: Path                         | holds_parts: Bool {
   incoming      | "photos/incoming"                  | true
   site_incoming | "photos/incoming/seaview"          | true
@@ -224,6 +235,22 @@ test "a collected photo starts again if a repeated FINISH finds half of it waiti
     expect ask_about("3", "FINISH", large_photo) == "OK" and published() == large_photo
     move_away(finished_path, "collected.jpg")
     expect ask_about("3", "FINISH", large_photo) == "OK"
+  })
+}
+
+test "once finished/ is removed, a repeated FINISH publishes a waiting file just if it's whole" {
+  with_two_connections(() => {
+    _ = upload_whole("1", large_photo)
+    clear_away("photos/finished")
+    put_file(waiting_path, large_photo)
+    expect ask_about("1", "FINISH", large_photo) == "OK"
+    expect published() == large_photo and not is_on_disk(waiting_path)
+
+    clear_away("photos/finished")
+    put_file(waiting_path, large_photo[..1_000])
+    expect ask_about("1", "FINISH", large_photo) == "ERR digest"
+    expect published() is none and not is_on_disk(waiting_path)
+    expect without_advice(begin("1", large_photo)) == "OK gaps=0-2000"
   })
 }
 

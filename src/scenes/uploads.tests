@@ -4,14 +4,25 @@ import tasks
 import server/scenarios {
   read_file, read_file_bytes, set_disk_fault, write_bytes, write_bytes_until,
 }
-import ./support/callers { begin, finish, hello, send, send_part, upload_whole, with_upload }
-import ./support/replies { field, number, usual_advice }
-import ./support/requests { digest_of, filler, part_request, photo }
+import ./support/callers {
+  begin, finish, hello, send, send_part, upload_whole, with_two_connections, with_upload,
+}
+import ./support/replies { field, number, usual_advice, without_advice }
+import ./support/requests { digest_of, filler, large_photo, part_request, photo }
 import ./support/server { published, restart_after, waiting_path, with_server }
 
 with scenarios
 
 // ## Parts
+
+test "a digest is the same in capitals as in small letters" {
+  with_two_connections(() => {
+    digest = digest_of(large_photo)
+    for spelling in [digest.upper_ascii(), digest] {
+      expect without_advice(send("1", "BEGIN pool.jpg 2000 {spelling}")) == "OK gaps=0-2000"
+    }
+  })
+}
 
 test "when two connections carry the same bytes at once, they're committed once" {
   with_upload(() => {

@@ -1,4 +1,5 @@
 // What's recorded about one connection: how far it got, and whether it ended in a cut.
+import bytes { Bytes }
 import server/store
 
 // Each site's connections are numbered from 1.
@@ -11,10 +12,10 @@ pub data Meter {
   age_ms: Size = 0,
   bytes: Size = 0,  // In both directions.
   longest_idle_ms: Size = 0,
-  // These give its speed: the bytes whose arrival could be timed, and how long they took.
-  sending_us: Size = 0,
-  sending_bytes: Size = 0,
 }
+
+// Older records also have a speed, which is skipped when they're read.
+pub Meter is Bytes { removed = ["sending_us", "sending_bytes"] }
 
 // The moment when a connection was found to be gone.
 pub data Break {

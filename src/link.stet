@@ -4,7 +4,7 @@ import server/listener { Connection, EndReason }
 import ./history { Break, ConnectionId, Meter, Status, Trial }
 import ./live { Gauge, Live }
 import ./names { Name }
-import ./pace { Pace, Transfer }
+import ./pace { Arrival, Pace, Transfer }
 import ./protocol { Skimmer }
 
 // A caller that reads none of its replies for this long is dropped.
@@ -15,9 +15,7 @@ pub unique type Link {
   pub readonly id: ConnectionId,
   pub readonly gauge: Gauge,
   pub readonly pace: Pace = Pace {},
-  // The gauge before the request that's being read, and whether that request came with no pause.
-  before_request: Gauge,
-  was_sent_ahead: Bool = true,
+  arrival: Arrival = Arrival {},  // Of the request that's being read.
   opened_at: MonotonicTime,
   replied_at: MonotonicTime,
   // These count once the caller is heard from again: what it has been sent, and the longest silence
@@ -31,11 +29,11 @@ pub unique type Link {
 pub fn Link.new(site: Name, id: ConnectionId, opened_at: MonotonicTime, meter: Meter) -> Link {
   gauge = Gauge { meter, heard_at: opened_at + Duration.from_ms(meter.age_ms) }
   Live.put(site, id, gauge)
-  Link { site, id, gauge, before_request: gauge, opened_at, replied_at: opened_at }
+  Link { site, id, gauge, opened_at, replied_at: opened_at }
 }
 
 pub fn Link.read_line(edit self, edit connection: Connection) -> List<u8> {
-  (@before_request, @was_sent_ahead) = (@gauge, true)
+  @arrival = Arrival {}
   while not has_line(connection) {
     @wait_for_input(edit connection, is_mid_request: connection.buffered_size() > 0)
   }
@@ -59,19 +57,8 @@ pub fn Link.read_body(edit self, edit connection: Connection, size: Size) -> Lis
     @body_left = size - body.size
   }
 
-  @pace.add(@pace_of_part(size), @was_sent_ahead)
+  @pace.add_part(size, @arrival)
   body
-}
-
-fn Link.pace_of_part(self, size: Size) -> Pace {
-  (start, end) = (@before_request, @gauge)
-  Pace {
-    overall: Transfer { bytes: size, time: end.heard_at - start.heard_at },
-    timed: Transfer {
-      bytes: end.meter.sending_bytes - start.meter.sending_bytes,
-      time: (end.meter.sending_us - start.meter.sending_us) * 1us,
-    },
-  }
 }
 
 pub fn Link.send_line(edit self, edit connection: Connection, line: Str) {
@@ -115,25 +102,20 @@ fn Link.wait_for_input(edit self, edit connection: Connection, is_mid_request: B
 
   @set_gauge(Gauge { ..@gauge, is_mid_request })
   size_before = connection.buffered_size()
-
-  // The input that ends a pause can't be timed, since there's no telling when it was sent.
-  is_sending = is_mid_request or Net.peek(connection.socket) is :has_input
-  if not is_sending { @was_sent_ahead = false }
+  is_pause = not is_mid_request and Net.peek(connection.socket) is not :has_input
 
   waiting_since = Clock.monotonic()
   connection.fill_buffer()
   now = Clock.monotonic()
   idle = max(now - waiting_since, @unconfirmed_idle)
   arrived = connection.buffered_size() - size_before
+  @arrival.add(Transfer { bytes: arrived, time: now - @gauge.heard_at }, ends_pause: is_pause)
 
   meter = Meter {
     stamp: Live.next_stamp(),
     age_ms: (now - @opened_at).ms(),
     bytes: @gauge.meter.bytes + @unconfirmed_bytes + arrived,
     longest_idle_ms: max(@gauge.meter.longest_idle_ms, idle.ms()),
-    sending_us: @gauge.meter.sending_us
-      + if is_sending { (now - @gauge.heard_at).micros() } else { 0 },
-    sending_bytes: @gauge.meter.sending_bytes + if is_sending { arrived } else { 0 },
   }
 
   (@unconfirmed_bytes, @unconfirmed_idle) = (0, 0s)

@@ -19,6 +19,21 @@ fn Transfer.halved(self) -> Transfer { Transfer { bytes: @bytes / 2, time: @time
 
 fn Transfer.bytes_in(self, ms: Size) -> Int { @bytes * ms / max(@time.micros().ceil_div(1000), 1) }
 
+// How one request arrived.
+pub data Arrival {
+  time: Duration = 0s,  // All of the time since the request before it.
+  timed: Transfer = Transfer {},
+  was_sent_ahead: Bool = true,  // It came with no pause.
+}
+
+// Takes in more of the request. The input that ends a pause can't be timed, since there's no
+// telling when it was sent.
+pub fn Arrival.add(edit self, input: Transfer, ends_pause: Bool) {
+  @time += input.time
+  if ends_pause { @was_sent_ahead = false } else { @timed = @timed.plus(input) }
+}
+
+// The running estimate, from all of a connection's parts so far.
 pub data Pace {
   // The parts, each with all of the time since the request before it. That includes a round trip,
   // so the link is at least this fast, however small they were.
@@ -29,14 +44,14 @@ pub data Pace {
 
 // What came before counts for half as much after each part, so a slow moment is soon forgotten.
 // Parts that were sent ahead count as one, since they may have piled up while the server was busy.
-pub fn Pace.add(edit self, part: Pace, was_sent_ahead: Bool) {
-  if not was_sent_ahead {
+pub fn Pace.add_part(edit self, size: Size, arrival: Arrival) {
+  if not arrival.was_sent_ahead {
     @overall = @overall.halved()
-    if part.timed.bytes > 0 { @timed = @timed.halved() }
+    if arrival.timed.bytes > 0 { @timed = @timed.halved() }
   }
 
-  @overall = @overall.plus(part.overall)
-  @timed = @timed.plus(part.timed)
+  @overall = @overall.plus(Transfer { bytes: size, time: arrival.time })
+  @timed = @timed.plus(arrival.timed)
 }
 
 // How much the connection can be expected to send in that time. That's nothing until it has sent a

@@ -21,8 +21,8 @@ const part_overhead = 520
 
 pub data Advice { part_size: Size, keepalive_ms: Size, max_age_ms: Size?, max_bytes: Size? }
 
-// Without a pace, this is the advice for a new connection.
-pub fn for_site(records: [Record], pace: Pace = Pace {}) -> Advice {
+// The advice for a connection that isn't a trial. Without a pace, that's a new connection.
+pub fn without_trial(records: [Record], pace: Pace = Pace {}) -> Advice {
   // **No false alarm.** A caller is only held to four fifths of a limit that explains two cuts, and
   // that no connection has outlived since.
   claim if result.max_age_ms is some(age) { is_warranted(age, records, :age) }
@@ -72,18 +72,18 @@ pub fn for_site(records: [Record], pace: Pace = Pace {}) -> Advice {
   advise(suspects, pace)
 }
 
-// A connection gets its site's advice, except that a trial is sent on to its target.
+// A trial is advised as any other connection would be, except that it's sent on to its target.
 pub fn for_connection(records: [Record], trial: Trial?, pace: Pace) -> Advice {
-  spec site = for_site(records, pace)
-  claim result.part_size == site.part_size
+  spec other = without_trial(records, pace)
+  claim result.part_size == other.part_size
   claim match trial {
-    none => result == site
+    none => result == other
     some(Trial { kind: :age, target }) => result.max_age_ms == target
-      and result.max_bytes == site.max_bytes
-      and result.keepalive_ms == min(site.keepalive_ms, target / 20)
+      and result.max_bytes == other.max_bytes
+      and result.keepalive_ms == min(other.keepalive_ms, target / 20)
     some(Trial { kind: :bytes, target }) => result.max_bytes == target
-      and result.max_age_ms == site.max_age_ms
-      and result.keepalive_ms == site.keepalive_ms
+      and result.max_age_ms == other.max_age_ms
+      and result.keepalive_ms == other.keepalive_ms
   }
 
   // **Handing over.** Only a trial is sent past a suspected limit, and only one of its own kind.
@@ -91,7 +91,7 @@ pub fn for_connection(records: [Record], trial: Trial?, pace: Pace) -> Advice {
     result.stays_short_of(suspect) or is_trial_of(trial, suspect.kind)
   }
 
-  usual = for_site(records, pace)
+  usual = without_trial(records, pace)
   Trial { kind, target } = trial else return usual
   match kind {
     :age => Advice {

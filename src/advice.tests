@@ -1,7 +1,7 @@
 import ./logbook { Logbook }
 import ./samples { busy_cut, cut_by, quiet_cut, records_of, Sample }
 
-fn advice_after(connections: [Sample]) -> Text { "{for_site(records_of(connections))}" }
+fn advice_after(connections: [Sample]) -> Text { "{without_trial(records_of(connections))}" }
 
 test "each kind of limit has its own remedy" {
   expect advice_after([]) == "part=1048576 keepalive_ms=300000 max_age_ms=none max_bytes=none"
@@ -16,7 +16,7 @@ test "each kind of limit has its own remedy" {
 test "behind an age limit, a part is an eighth of what its own connection can carry" {
   records = records_of([busy_cut(60s, 9_000_000), busy_cut(60s, 600_000)])
   sent = pace.Transfer { bytes: 600_000, time: 60s }
-  expect for_site(records, Pace { overall: sent, timed: sent }).part_size == 63_000
+  expect without_trial(records, Pace { overall: sent, timed: sent }).part_size == 63_000
 }
 
 test "keepalives get under an idle limit, even if each cut is noticed late" {
@@ -24,7 +24,7 @@ test "keepalives get under an idle limit, even if each cut is noticed late" {
   delay = each(1s, 10s, 30s)
   var connections = List<Sample>(), cuts = 0
   for _ in 0..60 {
-    pause = Duration.from_ms(for_site(records_of(connections)).keepalive_ms)
+    pause = Duration.from_ms(without_trial(records_of(connections)).keepalive_ms)
     if pause > limit {
       cuts += 1
       connections.push(quiet_cut(1h, pause + delay))
@@ -41,7 +41,7 @@ test "keepalives get under an idle limit, even if each cut is noticed late" {
 test "keepalives get under a new idle limit, though an older cut's pause was survived" {
   var connections: List<Sample> = [quiet_cut(2h, 360s), Sample { age: 3h, longest_idle: 300s }]
   for _ in 0..60 {
-    pause = Duration.from_ms(for_site(records_of(connections)).keepalive_ms)
+    pause = Duration.from_ms(without_trial(records_of(connections)).keepalive_ms)
     connections.push(
       if pause > 60s { quiet_cut(1h, pause + 60s) } else { Sample { age: 2h, longest_idle: pause } }
     )
@@ -52,8 +52,8 @@ test "keepalives get under a new idle limit, though an older cut's pause was sur
 
 test "two cuts at a slightly tighter limit on bytes move the advice under it" {
   earlier = [busy_cut(90s, 100_000), busy_cut(20s, 100_000)]
-  expect for_site(records_of(earlier + [busy_cut(5s, 89_500)])).max_bytes == 80_000
-  advised = for_site(records_of(earlier + [busy_cut(5s, 89_500), busy_cut(2s, 89_500)]))
+  expect without_trial(records_of(earlier + [busy_cut(5s, 89_500)])).max_bytes == 80_000
+  advised = without_trial(records_of(earlier + [busy_cut(5s, 89_500), busy_cut(2s, 89_500)]))
   expect advised.max_bytes is some(bytes) and bytes + advised.part_size < 89_500
 }
 
@@ -122,7 +122,7 @@ test "whatever came before, a caller that obeys is cut only so often" (
   allowed = most_cuts(kind, limit, delay * 1s)
   var connections = past.map(it => it.sample()), cuts = 0, since_cut = 0
   while since_cut < 30 {
-    connection = obey(for_site(records_of(connections)), kind, limit, delay * 1s)
+    connection = obey(without_trial(records_of(connections)), kind, limit, delay * 1s)
     connections.push(connection)
     (cuts, since_cut) = if connection.status is :cut(_, _) {
       (cuts + 1, 0)
@@ -138,7 +138,7 @@ test "a limit that's forgotten and learned again costs only so many cuts each ti
   (kind, limit) = each((Kind.age, 600_000), (Kind.bytes, 300_000), (Kind.idle, 60_000))
   var saved = Logbook(), was_cut = List<Bool>()
   for stamp in 0..1_100 {
-    connection = obey(for_site(saved.history("seaview", Map())), kind, limit, 60s)
+    connection = obey(without_trial(saved.history("seaview", Map())), kind, limit, 60s)
     meter = connection.meter(stamp)
     saved.note("seaview", saved.open("seaview", meter), meter, connection.status)
     was_cut.push(connection.status is :cut(_, _))

@@ -6,8 +6,8 @@ import ./names { Name }
 import ./rejection { Rejection }
 import ./trials { RestEnds }
 
-// A caller that follows its advice never outlives a limit, so forgetting old cuts is also what
-// gets a limit tested again.
+// Forgetting old cuts also lifts their advice. So a limit that has gone is dropped in the end, even
+// at a site whose callers take no trials.
 pub const max_records_per_site = 500
 
 pub type Logbook {

@@ -29,7 +29,7 @@ pub fn evidence(site: Str, records: [Record]) -> List<Text> {
   claim every suspect in limits.all_suspects(records) { result.has(suspect_line(suspect)) }
   claim before suspect_line(suspect) { blame.is_fair(suspect, records) }
 
-  var lines: List<Text> = [summary(site, records), "advice {advice.for_site(records)}"]
+  var lines: List<Text> = [summary(site, records), "advice {advice.without_trial(records)}"]
   lines += limits.all_suspects(records).map(suspect => suspect_line(suspect))
   for kind in Kind.all {
     lines += records.filter_map(cut => ruled_out_line(cut, records, kind))

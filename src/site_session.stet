@@ -5,13 +5,14 @@ import server/rules
 import server/saved_state
 import ./advice { Advice }
 import ./catalog { Catalog, UploadKey }
-import ./history { ConnectionId, Meter, Status, TrialKind }
+import ./history { Meter, Status, TrialKind }
 import ./link { Link }
 import ./live { Live }
 import ./logbook { Logbook }
 import ./names { Name }
 import ./photos { Photos }
 import ./protocol { Request }
+import ./recorder
 import ./rejection { Rejection }
 import ./state { database, due_trial, history_of }
 import ./upload { Digest, Upload, UploadSize }
@@ -28,16 +29,17 @@ pub fn serve(
 ) {
   // **Reporting.** A connection is only reported lost or closed if this caller has said so of that
   // very connection, which is one of its own site's.
-  claim before report_lost(owner, id) { owner == site and has_asked(:lost(id)) }
-  claim before report_closed(owner, id) { owner == site and has_asked(:closed(id)) }
+  claim before recorder.report(owner, id, word) {
+    owner == site and has_asked(if word is :lost { :lost(id) } else { :closed(id) })
+  }
 
   // **Trials.** A connection only becomes one if its caller has asked for that kind.
   claim before begin_trial(_, kind) { has_asked(:trial(kind)) }
   claim never uses Link.begin_trial except [begin_trial]
 
   // **Its own site.** Whatever a caller sends, all that's read or changed for it is its site's.
-  claim before open_record(owner, _) { owner == site }
-  claim before save(link, _) { link.site == site }
+  claim before recorder.open_record(owner, _) { owner == site }
+  claim before recorder.save(link, _) { link.site == site }
   claim before history_of(owner) { owner == site }
   claim before due_trial(owner, _) { owner == site }
   claim before Live.put(owner, _, _) { owner == site }
@@ -48,10 +50,9 @@ pub fn serve(
   claim before Photos.finish(_, key, _) { key.site == site }
   claim before Photos.delete(_, key, _) { key.site == site }
   claim never uses saved_state.Store except [
-    open_record,
-    report_lost,
-    report_closed,
-    save,
+    recorder.open_record,
+    recorder.report,
+    recorder.save,
     history_of,
     due_trial,
     begin_upload,
@@ -59,7 +60,7 @@ pub fn serve(
     Photos.finish,
     Photos.delete,
   ]
-  claim never uses Logbook.note except [open_record, report_lost, report_closed, save]
+  claim never uses Logbook.note except [recorder.open_record, recorder.report, recorder.save]
 
   meter = Meter {
     stamp: Live.next_stamp(),
@@ -68,19 +69,19 @@ pub fn serve(
     longest_idle_ms: longest_idle.ms(),
   }
 
-  id = open_record(site, meter)
+  id = recorder.open_record(site, meter)
   var link = Link(site, id, opened_at, meter)
   answer_until_bye(edit link, edit connection, photos) catch e {
     ending: Status = match e {
-      EndReason(reason) => link.ending(connection, reason, is_reported_lost(link))
+      EndReason(reason) => link.ending(connection, reason, recorder.has_lost_on_record(link))
       else => :closed_by_server
     }
 
-    as_cleanup(() => save(link, ending))
+    as_cleanup(() => recorder.save(link, ending))
     fail e
   }
 
-  save(link, :closed_by_caller)
+  recorder.save(link, :closed_by_caller)
   connection.send("OK\n")
 }
 
@@ -107,7 +108,7 @@ fn answer_until_bye(edit link: Link, edit connection: Connection, photos: Photos
     }
 
     // Saving first means that a crash can't bring back a limit that this request outlived.
-    save(link, :open)
+    recorder.save(link, :open)
     send_reply(edit link, edit connection, reply)
   }
 }
@@ -118,8 +119,10 @@ fn greeting(link: Link) -> Text {
 }
 
 fn answer(edit link: Link, photos: Photos, request: Request, body: [u8]) -> Text {
-  claim if succeeds and request is :lost(id) { report_lost(site: link.site, id: id) returned _ }
-  claim if succeeds and request is :closed(id) { report_closed(site: link.site, id: id) returned _ }
+  claim if succeeds and request is :lost(id) { recorder.report(link.site, id, :lost) returned _ }
+  claim if succeeds and request is :closed(id) {
+    recorder.report(link.site, id, :closed) returned _
+  }
 
   // The digest that a request gives is the one that its upload has to have.
   claim before Photos.commit_part(_, _, meant, _, _) {
@@ -130,13 +133,13 @@ fn answer(edit link: Link, photos: Photos, request: Request, body: [u8]) -> Text
   claim before Photos.delete(_, _, meant) { request is :delete(_, given) and meant == given }
 
   // **Late requests.** An abandoned connection can't make an upload, or remove one.
-  claim before begin_upload(_, _, _) { last is_abandoned returned false }
-  claim before Photos.delete(_, _, _) { last is_abandoned returned false }
+  claim before begin_upload(_, _, _) { last recorder.is_abandoned returned false }
+  claim before Photos.delete(_, _, _) { last recorder.is_abandoned returned false }
   claim never uses Catalog.begin except [begin_upload]
 
   site = link.site
   match request {
-    :begin(_, _, _) | :delete(_, _) if is_abandoned(link) => fail Rejection.abandoned
+    :begin(_, _, _) | :delete(_, _) if recorder.is_abandoned(link) => fail Rejection.abandoned
     :begin(name, size, digest) => {
       upload = begin_upload(UploadKey { site, name }, size, digest)
       gaps = upload.gaps.map(gap => "{gap.start}-{gap.end}")
@@ -151,8 +154,8 @@ fn answer(edit link: Link, photos: Photos, request: Request, body: [u8]) -> Text
     :delete(name, meant) => photos.delete(UploadKey { site, name }, meant)
     :ping => {}
     :lost(id) | :closed(id) if id == link.id => fail Rejection.bad
-    :lost(id) => report_lost(site, id)
-    :closed(id) => report_closed(site, id)
+    :lost(id) => recorder.report(site, id, :lost)
+    :closed(id) => recorder.report(site, id, :closed)
     :trial(kind) => return "OK target={begin_trial(edit link, kind)}"
   }
 
@@ -173,18 +176,10 @@ fn begin_trial(edit link: Link, kind: TrialKind) -> Size uses Live, saved_state.
 
   claim if fails { link.gauge.trial == old link.gauge.trial }
 
-  if link.gauge.trial is not none or is_abandoned(link) { fail Rejection.undue }
+  if link.gauge.trial is not none or recorder.is_abandoned(link) { fail Rejection.undue }
   trial = due_trial(link.site, kind) else fail Rejection.undue
   link.begin_trial(trial)
   trial.target
-}
-
-// Whether the site has said LOST or CLOSED of this connection. A request that was held up on it may
-// have been repeated on a successor, and its name used again since.
-fn is_abandoned(link: Link) -> Bool { Live.is_abandoned(link.site, link.id) }
-
-fn is_reported_lost(link: Link) -> Bool {
-  history_of(link.site).any(record => record.id == link.id and record.is_reported_lost)
 }
 
 fn begin_upload(key: UploadKey, size: UploadSize, digest: Digest) -> Upload {
@@ -214,76 +209,4 @@ fn send_reply(edit link: Link, edit connection: Connection, reply: Str) {
 
 fn with_advice(reply: Str, advised: Advice, meter: Meter) -> Text {
   "{reply} {advised} handover={if advised.is_handover_due(meter) { "now" } else { "no" }}"
-}
-
-fn open_record(site: Name, meter: Meter) -> ConnectionId {
-  claim before Logbook.note(_, owner, _, _, status, _) { owner == site and status is :open }
-
-  database.change(rules.no_caller(), (state, _) => state.logbook.open(site, meter))
-}
-
-// After a silent cut the old socket still looks open here. It's left to time out, since anything
-// that still arrives on it shows that it wasn't cut.
-fn report_lost(site: Name, id: ConnectionId) {
-  claim before Live.abandon(owner, noted) { owner == site and noted == id }
-  claim before Logbook.note(_, owner, noted, _, status, _) {
-    owner == site and noted == id and status is :cut(:reported, _)
-  }
-
-  claim if succeeds {
-    Logbook.note(site: site, id: id) returned _ or Logbook.note_lost(site: site, id: id) returned _
-  }
-
-  if Live.of_site(site).get(id) is some(gauge) {
-    Live.abandon(site, id)
-    cut = Status.cut(:reported, gauge.break_now())
-    database.change(
-      rules.no_caller(),
-      (state, _) => state.logbook.note(site, id, gauge.meter, cut, gauge.trial),
-    )
-  } else {
-    database.change(rules.no_caller(), (state, _) => state.logbook.note_lost(site, id))
-  }
-}
-
-fn report_closed(site: Name, id: ConnectionId) {
-  claim before Live.abandon(owner, noted) { owner == site and noted == id }
-  claim before Logbook.note(_, owner, noted, _, status, _) {
-    owner == site and noted == id and status is :closed_by_caller
-  }
-
-  claim if succeeds {
-    Logbook.note(site: site, id: id) returned _
-      or Logbook.note_closed(site: site, id: id) returned _
-  }
-
-  if Live.of_site(site).get(id) is some(gauge) {
-    Live.abandon(site, id)
-
-    // Its record may have been forgotten, and would come back as a cut if it then stalled.
-    database.change(
-      rules.no_caller(),
-      (state, _) => state.logbook.note(site, id, gauge.meter, :closed_by_caller, gauge.trial),
-    )
-  } else {
-    database.change(rules.no_caller(), (state, _) => state.logbook.note_closed(site, id))
-  }
-}
-
-fn save(link: Link, status: Status) {
-  proved require status is not :cut(:reset | :reported, _)  // Those take the site's LOST.
-  claim before Logbook.note(_, owner, noted, meter, saved, trial) {
-    owner == link.site
-      and noted == link.id
-      and meter == link.gauge.meter
-      and saved == status
-      and trial == link.gauge.trial
-  }
-
-  database.change(
-    rules.no_caller(),
-    (state, _) => state.logbook.note(
-      link.site, link.id, link.gauge.meter, status, link.gauge.trial,
-    ),
-  )
 }

@@ -150,3 +150,15 @@ test "a connection that isn't read is a cut just if it's reset or reported befor
     expect listed(report, "break") == []
   })
 }
+
+test "dropping a caller leaves no break even if it was reported, once that has been forgotten" {
+  with_server(() => {
+    socket = sign_in()
+    _ = visit([each("LOST 1", "CLOSED 1")])
+    for _ in 0..500 { _ = visit() }
+    expect Net.write(socket, "PING\n".repeat(1_000)) is :sent
+    wait(2m)
+    expect report_on().contains(" open=0 cuts=0 ") and listed(report_on(), "break") == []
+    hang_up(socket)
+  })
+}

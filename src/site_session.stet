@@ -1,11 +1,8 @@
-// Serves a site's requests on one connection, and records how that connection fares.
-import sha256
+// Runs one of a site's connections: reads each request, and sends its answer with the advice.
 import server/listener { Connection, EndReason }
-import server/rules
 import server/saved_state
 import ./advice { Advice }
-import ./catalog { Catalog, UploadKey }
-import ./history { Meter, Status, TrialKind }
+import ./history { Meter, Status }
 import ./link { Link }
 import ./live { Live }
 import ./logbook { Logbook }
@@ -14,8 +11,9 @@ import ./photos { Photos }
 import ./protocol { Request }
 import ./recorder
 import ./rejection { Rejection }
-import ./state { database, due_trial, history_of }
-import ./upload { Digest, Upload, UploadSize }
+import ./site_requests
+import ./state { due_trial, history_of }
+import ./trial_grants
 
 // Takes over a connection whose HELLO has just been read. `bytes` and `longest_idle` are what it
 // has carried and survived so far.
@@ -34,8 +32,8 @@ pub fn serve(
   }
 
   // **Trials.** A connection only becomes one if its caller has asked for that kind.
-  claim before begin_trial(_, kind) { has_asked(:trial(kind)) }
-  claim never uses Link.begin_trial except [begin_trial]
+  claim before trial_grants.grant(_, kind) { has_asked(:trial(kind)) }
+  claim never uses Link.begin_trial except [trial_grants.grant]
 
   // **Its own site.** Whatever a caller sends, all that's read or changed for it is its site's.
   claim before recorder.open_record(owner, _) { owner == site }
@@ -45,7 +43,7 @@ pub fn serve(
   claim before Live.put(owner, _, _) { owner == site }
   claim before Live.of_site(owner) { owner == site }
   claim before Live.abandon(owner, _) { owner == site }
-  claim before begin_upload(key, _, _) { key.site == site }
+  claim before site_requests.begin_upload(key, _, _) { key.site == site }
   claim before Photos.commit_part(_, key, _, _, _) { key.site == site }
   claim before Photos.finish(_, key, _) { key.site == site }
   claim before Photos.delete(_, key, _) { key.site == site }
@@ -55,7 +53,7 @@ pub fn serve(
     recorder.save,
     history_of,
     due_trial,
-    begin_upload,
+    site_requests.begin_upload,
     Photos.commit_part,
     Photos.finish,
     Photos.delete,
@@ -102,7 +100,7 @@ fn answer_until_bye(edit link: Link, edit connection: Connection, photos: Photos
       []
     }
 
-    reply = answer(edit link, photos, request, body) catch Rejection(reason) {
+    reply = site_requests.answer(edit link, photos, request, body) catch Rejection(reason) {
       if reason.ends_connection { fail reason }
       "ERR {reason.name}"
     }
@@ -114,78 +112,8 @@ fn answer_until_bye(edit link: Link, edit connection: Connection, photos: Photos
 }
 
 fn greeting(link: Link) -> Text {
-  kinds = TrialKind.all.filter_map(kind => due_trial(link.site, kind)?.kind.name)
+  kinds = trial_grants.due_kinds(link.site).map(kind => kind.name)
   "OK connection={link.id}" + if kinds.is_empty() { "" } else { " trials={kinds.join(",")}" }
-}
-
-fn answer(edit link: Link, photos: Photos, request: Request, body: [u8]) -> Text {
-  claim if succeeds and request is :lost(id) { recorder.report(link.site, id, :lost) returned _ }
-  claim if succeeds and request is :closed(id) {
-    recorder.report(link.site, id, :closed) returned _
-  }
-
-  // The digest that a request gives is the one that its upload has to have.
-  claim before Photos.commit_part(_, _, meant, _, _) {
-    request is :part(_, _, _, given) and meant == given
-  }
-
-  claim before Photos.finish(_, _, meant) { request is :finish(_, given) and meant == given }
-  claim before Photos.delete(_, _, meant) { request is :delete(_, given) and meant == given }
-
-  // **Late requests.** An abandoned connection can't make an upload, or remove one.
-  claim before begin_upload(_, _, _) { last recorder.is_abandoned returned false }
-  claim before Photos.delete(_, _, _) { last recorder.is_abandoned returned false }
-  claim never uses Catalog.begin except [begin_upload]
-
-  site = link.site
-  match request {
-    :begin(_, _, _) | :delete(_, _) if recorder.is_abandoned(link) => fail Rejection.abandoned
-    :begin(name, size, digest) => {
-      upload = begin_upload(UploadKey { site, name }, size, digest)
-      gaps = upload.gaps.map(gap => "{gap.start}-{gap.end}")
-      return "OK gaps={if gaps.is_empty() { "none" } else { gaps.join(",") }}"
-    }
-    :part(name, span, digest, meant) => {
-      if sha256.sha256(body) != digest { fail Rejection.digest }
-      receipt = photos.commit_part(UploadKey { site, name }, meant, span, body)
-      return "OK committed={receipt.committed} missing={receipt.missing}"
-    }
-    :finish(name, meant) => photos.finish(UploadKey { site, name }, meant)
-    :delete(name, meant) => photos.delete(UploadKey { site, name }, meant)
-    :ping => {}
-    :lost(id) | :closed(id) if id == link.id => fail Rejection.bad
-    :lost(id) => recorder.report(site, id, :lost)
-    :closed(id) => recorder.report(site, id, :closed)
-    :trial(kind) => return "OK target={begin_trial(edit link, kind)}"
-  }
-
-  "OK"
-}
-
-// Returns the target. It may only use ports that don't wait, so the next request to ask finds this
-// trial in its gauge. It's saved with the connection's progress, before the reply.
-fn begin_trial(edit link: Link, kind: TrialKind) -> Size uses Live, saved_state.Store.state {
-  claim if succeeds {
-    (old link.gauge.trial) is none and any due_trial(site, asked) returned offered {
-      site == old link.site
-        and asked == kind
-        and link.gauge.trial == offered
-        and offered?.target == result
-    }
-  }
-
-  claim if fails { link.gauge.trial == old link.gauge.trial }
-
-  if link.gauge.trial is not none or recorder.is_abandoned(link) { fail Rejection.undue }
-  trial = due_trial(link.site, kind) else fail Rejection.undue
-  link.begin_trial(trial)
-  trial.target
-}
-
-fn begin_upload(key: UploadKey, size: UploadSize, digest: Digest) -> Upload {
-  claim before Catalog.begin(_, begun, _, _) { begun == key }
-
-  database.change(rules.no_caller(), (state, _) => state.catalog.begin(key, size, digest))
 }
 
 fn send_reply(edit link: Link, edit connection: Connection, reply: Str) {

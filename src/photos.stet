@@ -121,9 +121,9 @@ pub fn Photos.finish(self, key: UploadKey, meant: Digest?) {
   // It's the assembled file whose digest is checked.
   claim before Upload.verify(_, actual) { digest_of_file(@incoming(key)) returned actual }
   claim if succeeds {
-    Photos.publish returned _
+    io.rename(@incoming(key), @finished(key)) returned _
       or (io.sync_parent(@finished(key)) returned _
-        and any Catalog.get returned found { found.is_verified })
+        and (Photos.publish returned _ or any Catalog.get returned found { found.is_verified }))
   }
 
   claim before Catalog.get(_, used) { used == key }
@@ -132,22 +132,57 @@ pub fn Photos.finish(self, key: UploadKey, meant: Digest?) {
   claim before Photos.finished(_, used) { may_change(used, key, meant) }
 
   while_locked(key, meant, found => {
-    var draft = found
-    if not draft.gaps.is_empty() { fail Rejection.incomplete }
+    if not found.gaps.is_empty() { fail Rejection.incomplete }
 
-    // Hashing can take seconds, so the file is looked for afterwards too.
-    is_waiting = @has_incoming(key)
-    if is_waiting and draft.verify(digest_of_file(@incoming(key))) and @has_incoming(key) {
-      if not found.is_verified { save(key, draft) }
-      @publish(key, draft)
-    } else if found.is_verified and (not is_waiting or @has_finished(key, found.digest)) {
-      io.sync_parent(@finished(key))  // An earlier try may have stopped just after the rename.
-      if is_waiting { io.remove(@incoming(key)) }
-    } else {
-      @start_again(key, draft)
-      fail Rejection.digest
+    waiting = @check_waiting(key, found)
+    match waiting {
+      :whole(verified) => {
+        if not found.is_verified { save(key, verified) }
+        if @publish(key, verified) is :moved { return }
+      }
+      // An earlier FINISH has published it.
+      :absent if found.is_verified => {}
+      :unfit if found.is_verified and @has_finished(key, found.digest) => {}
+      :absent | :unfit => {
+        @start_again(key, found)
+        fail Rejection.digest
+      }
     }
+
+    // There's nothing to move, but an earlier try may have stopped just after its rename.
+    io.sync_parent(@finished(key))
+    if waiting is :unfit { io.remove(@incoming(key)) }
   })
+}
+
+// What a FINISH finds in incoming/.
+type Waiting =
+  | absent
+  | whole(verified: Upload)
+  | unfit  // It doesn't match its digest, or it was removed while it was being read.
+
+fn Photos.check_waiting(self, key: UploadKey, upload: Upload) -> Waiting {
+  if not @find_incoming_or_make_folder(key) { return :absent }
+
+  var draft = upload
+  if not draft.verify(digest_of_file(@incoming(key))) { return :unfit }
+
+  // Hashing can take seconds. A file that went meanwhile mustn't be saved as verified, or it would
+  // seem to have been collected.
+  if @find_incoming_or_make_folder(key) { :whole(draft) } else { :unfit }
+}
+
+type Move = moved | already_gone
+
+fn Photos.publish(self, key: UploadKey, checked: Upload) -> Move {
+  proved require checked.is_verified
+  claim before io.rename(from, _) { from == @incoming(key) }
+  claim if succeeds and result is :moved { io.rename(@incoming(key), @finished(key)) returned _ }
+
+  // It may have gone while its record was being saved, which is taken for its being collected.
+  if not @find_incoming_or_make_folder(key) { return :already_gone }
+  with_folders("{@folder}/finished", key.site, () => io.rename(@incoming(key), @finished(key)))
+  :moved
 }
 
 // Whether the whole photo has yet to be collected. Fails if the photos folder is gone.
@@ -160,32 +195,16 @@ fn Photos.has_finished(self, key: UploadKey, digest: Digest) -> Bool {
   is_whole
 }
 
-// Fails if the photos folder is gone. It asks an open folder, since a path is also missing while
-// the disk is away.
-fn Photos.has_incoming(self, key: UploadKey) -> Bool {
+// Returns whether the file is there. A path is also missing while the disk is away, so only the
+// site's open folder can say that it isn't. That's made again if need be, which fails if the photos
+// folder itself is gone.
+fn Photos.find_incoming_or_make_folder(self, key: UploadKey) -> Bool {
   if io.exists(@incoming(key)) { return true }
   with_folders(
     "{@folder}/incoming",
     key.site,
     () => io.Folder.open_to_read("{@folder}/incoming/{key.site}").exists(key.name),
   )
-}
-
-fn Photos.publish(self, key: UploadKey, checked: Upload) {
-  proved require checked.is_verified
-  claim before io.rename(from, _) { from == @incoming(key) }
-
-  // Either call makes the move outlast a power loss.
-  claim if succeeds {
-    io.rename(@incoming(key), @finished(key)) returned _
-      or io.sync_parent(@finished(key)) returned _
-  }
-
-  if @has_incoming(key) {
-    with_folders("{@folder}/finished", key.site, () => io.rename(@incoming(key), @finished(key)))
-  } else {
-    io.sync_parent(@finished(key))  // It has gone since it was checked, as if collected.
-  }
 }
 
 // Runs `work`, which needs a site's folder under `stage`. The booking site may move that away at

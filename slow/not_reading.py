@@ -10,13 +10,7 @@ import sys
 import time
 
 sys.path.insert(0, str(pathlib.Path(__file__).resolve().parent.parent / "test"))
-from support import SERVER, Connection, report, reset_on_close, server, token
-
-
-def report_lost(site):
-    reporter = Connection(SERVER, token(site))
-    reporter.ask("LOST 1")
-    reporter.leave()
+from support import SERVER, Connection, report, report_lost, reset, server, token
 
 
 def endings(site):
@@ -36,17 +30,16 @@ def endings_around_lost(site):
         time.sleep(30)
     if site in ["reset", "slowly-read"]:
         assert " open=1 " in report(site)[0], report(site)
-        reset_on_close(connection.socket)
-        connection.close()
+        reset(connection)
     if site == "reported":
-        report_lost(site)
+        report_lost(site, [connection])
 
     deadline = time.monotonic() + 120
     while " open=0 " not in report(site)[0]:
         assert time.monotonic() < deadline, report(site)
         time.sleep(1)
     before = endings(site)
-    report_lost(site)
+    report_lost(site, [connection])
     return before, endings(site)
 
 

@@ -1,16 +1,13 @@
 #!/usr/bin/env python3
 """Changes things under the sample caller while it uploads."""
 import hashlib
-import inspect
 import itertools
 import os
 import pathlib
 import shutil
 import socket
-import subprocess
-import sys
 
-from support import SERVER, Connection, Rejected, Uploader, server, token, wait_until_closed
+from support import SERVER, Connection, Rejected, Uploader, make_cuts, run_caller, server, token
 
 
 def digest_of(contents):
@@ -71,9 +68,8 @@ def check_cleared_file(site):
     earlier.leave()
     os.remove(f"photos/incoming/{site}/a.jpg")
 
-    command = [sys.executable, inspect.getfile(Uploader), "%s:%d" % SERVER, "a.jpg"]
-    output = subprocess.check_output(command, env=os.environ | {"TOKEN": token(site)}, text=True)
-    assert output == "done, with 0 cuts and 0 handovers\n", output
+    caller = run_caller(site, SERVER, "a.jpg")
+    assert (caller.returncode, caller.stdout) == (0, "done, with 0 cuts and 0 handovers\n"), caller
     assert pathlib.Path(f"photos/finished/{site}/a.jpg").read_bytes() == contents
 
 
@@ -106,11 +102,7 @@ def check_prompt_handovers(site):
             lost.ask("TRIAL bytes")
         for _ in range(9):
             lost.ask("PING" + " " * 400)
-        lost.close()
-        wait_until_closed(site)
-        reporter = Connection(SERVER, token(site))
-        reporter.ask(f"LOST {lost.fields['connection']}")
-        reporter.leave()
+        make_cuts(site, [lost], end=Connection.close)
 
     def expect_no_handover(connection, command):
         assert command == "BYE" or connection.fields["handover"] == "no", command

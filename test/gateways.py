@@ -1,22 +1,20 @@
 #!/usr/bin/env python3
 """Uploads through real gateways that cut connections, and closes real sockets in several ways."""
 import concurrent.futures
-import filecmp
-import os
 import socket
 import time
 
-from support import SERVER, Connection, Gateway, Uploader, report, server, token, wait_until_closed
+from support import (
+    SERVER, Connection, Gateway, Uploader, photo_to_upload, report, report_lost, server, token,
+    wait_until_closed,
+)
 
 
 def upload_until_handed_over(site, gateway):
     uploader = Uploader(gateway.address, token(site))
-    for number in range(30):
-        name = f"{site}-{number}.jpg"
-        with open(name, "wb") as file:
-            file.write(os.urandom(1_500_000))
-        uploader.upload(name)
-        assert filecmp.cmp(name, f"photos/finished/{site}/{name}", shallow=False)
+    for _ in range(30):
+        with photo_to_upload(site, 1_500_000) as name:
+            uploader.upload(name)
         if uploader.handovers >= 3:
             uploader.leave()
             print(f"{site}: {uploader.cuts} cuts, {uploader.handovers} handovers")
@@ -49,9 +47,7 @@ def check_idle_limit(site):
         connection = Connection(gateway.address, token(site))
         wait_until_closed(site)
         connection.close()
-        successor = Connection(SERVER, token(site))
-        successor.ask(f"LOST {connection.fields['connection']}")
-        successor.leave()
+        report_lost(site, [connection])
     low, high = suspected_range(site, "idle_ms")
     assert low <= 3000 <= high
 

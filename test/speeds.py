@@ -2,17 +2,12 @@
 """Has sample callers upload over links of several speeds, behind a known age limit of 2 s."""
 import concurrent.futures
 import contextlib
-import filecmp
-import os
-import pathlib
 import select
 import socket
 import sys
 import time
 
-from support import (
-    SERVER, Connection, Gateway, Uploader, reset_on_close, server, token, wait_until_closed,
-)
+from support import SERVER, Connection, Gateway, Uploader, make_cuts, photo_to_upload, server, token
 
 
 class Link(Gateway):
@@ -56,15 +51,7 @@ def teach_limit(site, max_age=2):
         time.sleep(min(left, 0.1))
         for connection in connections:
             connection.ask("PING")
-    for connection in connections:
-        reset_on_close(connection.socket)
-        connection.close()
-    wait_until_closed(site)
-    reporter = Connection(SERVER, token(site))
-    for connection in connections:
-        reporter.ask(f"LOST {connection.fields['connection']}")
-    assert reporter.fields["max_age_ms"] != "none"
-    reporter.leave()
+    assert make_cuts(site, connections)["max_age_ms"] != "none"
 
 
 @contextlib.contextmanager
@@ -75,13 +62,10 @@ def caller_on(link, site):
 
 
 def seconds_to_upload(uploader, site, size):
-    name = f"{os.urandom(4).hex()}.jpg"
-    pathlib.Path(name).write_bytes(os.urandom(size))
-    started = time.monotonic()
-    uploader.upload(name)
-    seconds = time.monotonic() - started
-    assert filecmp.cmp(name, f"photos/finished/{site}/{name}", shallow=False)
-    return seconds
+    with photo_to_upload(site, size) as name:
+        started = time.monotonic()
+        uploader.upload(name)
+        return time.monotonic() - started
 
 
 def check_slow_moment(site):

@@ -1,5 +1,7 @@
 """What the scripts in this folder share."""
 import contextlib
+import filecmp
+import inspect
 import math
 import os
 import pathlib
@@ -57,6 +59,44 @@ def wait_until_closed(site):
 
 def reset_on_close(sock):
     sock.setsockopt(socket.SOL_SOCKET, socket.SO_LINGER, struct.pack("ii", 1, 0))
+
+
+def reset(connection):
+    reset_on_close(connection.socket)
+    connection.close()
+
+
+def report_lost(site, connections):
+    """Says LOST of each on a new connection, and returns the advice that it was left with."""
+    reporter = Connection(SERVER, token(site))
+    for connection in connections:
+        reporter.ask(f"LOST {connection.fields['connection']}")
+    reporter.leave()
+    return reporter.fields
+
+
+def make_cuts(site, connections, end=reset):
+    """Ends each, waits until the server has noticed, and then reports them as report_lost does."""
+    for connection in connections:
+        end(connection)
+    wait_until_closed(site)
+    return report_lost(site, connections)
+
+
+@contextlib.contextmanager
+def photo_to_upload(site, size):
+    """Writes a new photo and yields its name, and then checks that it was published whole."""
+    name = f"{os.urandom(4).hex()}.jpg"
+    pathlib.Path(name).write_bytes(os.urandom(size))
+    yield name
+    assert filecmp.cmp(name, f"photos/finished/{site}/{name}", shallow=False)
+
+
+def run_caller(site, address, *paths):
+    command = [sys.executable, inspect.getfile(Uploader), "%s:%d" % address, *paths]
+    return subprocess.run(
+        command, env=os.environ | {"TOKEN": token(site)}, text=True, capture_output=True
+    )
 
 
 class Gateway:

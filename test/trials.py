@@ -1,20 +1,16 @@
 #!/usr/bin/env python3
 """Has the sample caller take trials, through real gateways."""
-import filecmp
 import hashlib
-import inspect
-import os
 import pathlib
-import subprocess
-import sys
 import time
 
 from support import (
-    SERVER, Connection, Gateway, Uploader, report, reset_on_close, server, token, wait_until_closed,
+    SERVER, Connection, Gateway, Uploader, make_cuts, photo_to_upload, report, run_caller, server,
+    token, wait_until_closed,
 )
 
 
-def make_cuts(site, pause):
+def suggest_limits(site, pause):
     """Has two connections wait, carry 100,000 bytes each and be reset, and reports them lost."""
     connections = [Connection(SERVER, token(site)) for _ in range(2)]
     time.sleep(pause)
@@ -22,30 +18,14 @@ def make_cuts(site, pause):
         connection.ask(f"BEGIN {number}.jpg 100000 {hashlib.sha256(bytes(100_000)).hexdigest()}")
         connection.send_part(f"{number}.jpg", 0, bytes(100_000))
         connection.receive()
-    for connection in connections:
-        reset_on_close(connection.socket)
-        connection.close()
-    wait_until_closed(site)
-    reporter = Connection(SERVER, token(site))
-    for number in [1, 2]:
-        reporter.ask(f"LOST {number}")
-    reporter.leave()
-
-
-def run_caller(site, address, *paths):
-    command = [sys.executable, inspect.getfile(Uploader), "%s:%d" % address, *paths]
-    return subprocess.run(
-        command, env=os.environ | {"TOKEN": token(site)}, text=True, capture_output=True
-    )
+    make_cuts(site, connections)
 
 
 def upload(site, address, size):
     """Sends a photo, and returns the lines that the caller printed."""
-    name = f"{site}.jpg"
-    pathlib.Path(name).write_bytes(os.urandom(size))
-    caller = run_caller(site, address, name)
-    assert (caller.returncode, caller.stderr) == (0, ""), caller
-    assert filecmp.cmp(name, f"photos/finished/{site}/{name}", shallow=False)
+    with photo_to_upload(site, size) as name:
+        caller = run_caller(site, address, name)
+        assert (caller.returncode, caller.stderr) == (0, ""), caller
     return caller.stdout.splitlines()
 
 
@@ -55,14 +35,14 @@ def results(site):
 
 
 def check_false_byte_limit(site):
-    make_cuts(site, pause=0)
+    suggest_limits(site, pause=0)
     assert upload(site, SERVER, 1_000_000) == ["done, with 0 cuts and 1 handovers"]
     assert results(site) == ["kind=bytes result=passed"], report(site)
     assert report(site)[0].endswith(" cuts=2 likeliest=none"), report(site)
 
 
 def check_true_byte_limit(site):
-    make_cuts(site, pause=0)
+    suggest_limits(site, pause=0)
     trial, done = upload(site, Gateway("reset", max_bytes=100_000).address, 500_000)
     assert trial == "trial cut" and done.startswith("done, with 0 cuts "), (trial, done)
     assert results(site) == ["kind=bytes result=broke"], report(site)
@@ -70,7 +50,7 @@ def check_true_byte_limit(site):
 
 
 def check_true_age_limit(site):
-    make_cuts(site, pause=2)
+    suggest_limits(site, pause=2)
     trial, done = upload(site, Gateway("reset", max_age=2, speed=1_000_000).address, 3_000_000)
     assert trial == "trial cut" and done.startswith("done, with 0 cuts and "), (trial, done)
     assert int(done.split()[-2]) <= 5, done
@@ -80,7 +60,7 @@ def check_true_age_limit(site):
 
 
 def check_false_age_limit(site):
-    make_cuts(site, pause=2)
+    suggest_limits(site, pause=2)
     [done] = upload(site, Gateway("reset", speed=1_000_000).address, 3_500_000)
     assert done.startswith("done, with 0 cuts and "), done
     assert results(site) == ["kind=age result=passed", "kind=bytes result=passed"], report(site)
@@ -88,7 +68,7 @@ def check_false_age_limit(site):
 
 
 def check_unfinished_age_trial(site):
-    make_cuts(site, pause=4)
+    suggest_limits(site, pause=4)
     [done] = upload(site, Gateway("reset", speed=1_000_000).address, 500_000)
     assert done.startswith("done, with 0 cuts and "), done
     assert results(site) == ["kind=bytes result=passed"], report(site)
@@ -97,7 +77,7 @@ def check_unfinished_age_trial(site):
 
 def check_unanswered_age_trial(site):
     # The uploads end while a ping is unanswered, so no BYE gets through and it's reported CLOSED.
-    make_cuts(site, pause=2)
+    suggest_limits(site, pause=2)
     started = time.monotonic()
     [done] = upload(site, Gateway("mute", speed=1_000_000, cut_at=b"PING\n").address, 1_000_000)
     assert done.startswith("done, with 0 cuts and ") and time.monotonic() - started < 30, done
@@ -106,7 +86,7 @@ def check_unanswered_age_trial(site):
 
 
 def check_offer_taken_meanwhile(site):
-    make_cuts(site, pause=0)
+    suggest_limits(site, pause=0)
     uploader = Uploader(SERVER, token(site))
     rival = Connection(SERVER, token(site))
     rival.ask("TRIAL bytes")
@@ -118,7 +98,7 @@ def check_offer_taken_meanwhile(site):
 
 
 def check_giving_up(site):
-    make_cuts(site, pause=0)
+    suggest_limits(site, pause=0)
     pathlib.Path("small.jpg").write_bytes(b"small")
     assert run_caller(site, SERVER, "small.jpg", "absent.jpg").returncode == 1
     wait_until_closed(site)

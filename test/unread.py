@@ -9,7 +9,7 @@ import random
 import signal
 import socket
 
-from support import SERVER, Connection, report, reset_on_close, server, token, wait_until_closed
+from support import SERVER, Connection, report, report_lost, reset, server, token, wait_until_closed
 
 
 def part(offset, body):
@@ -26,14 +26,11 @@ def reset_and_report(process, site, requests):
     process.send_signal(signal.SIGSTOP)
     os.waitpid(process.pid, os.WUNTRACED)
     connection.socket.sendall(requests)
-    reset_on_close(connection.socket)
-    connection.close()
+    reset(connection)
     process.send_signal(signal.SIGCONT)
     wait_until_closed(site)
+    report_lost(site, [connection])
 
-    successor = Connection(SERVER, token(site))
-    successor.ask(f"LOST {connection.fields['connection']}")
-    successor.leave()
     welcome = " ".join(f"{name}={value}" for name, value in connection.fields.items())
     return connection.fields["connection"], len(f"HELLO {token(site)}\nOK {welcome}\n")
 

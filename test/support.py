@@ -99,6 +99,57 @@ def run_caller(site, address, *paths):
     )
 
 
+def deliver(packet, end):
+    if not packet:
+        raise EOFError
+    end.sendall(packet)
+
+
+class Bursty:
+    """One connection's timing: a packet is passed on at once, and the next one waits for it."""
+
+    def __init__(self, speed, _caller, _upstream):
+        self.speed, self.free_at = speed, time.monotonic()
+
+    def carry(self, packet, end):
+        deliver(packet, end)
+        now = time.monotonic()
+        if self.speed:
+            self.free_at = max(self.free_at, now - 0.01) + len(packet) / self.speed
+        time.sleep(max(self.free_at - now, 0) if self.speed else 0.001)
+
+    def deliver_due(self):
+        return math.inf
+
+
+class Steady:
+    """One connection's timing: a packet is delivered once it has been carried, and then delayed.
+
+    `pauses` is shared by a gateway's connections. One is used up when 4,500 bytes have been sent.
+    """
+
+    def __init__(self, speed, caller, upstream, delay, pauses):
+        self.speed, self.upstream, self.delay, self.pauses = speed, upstream, delay, pauses
+        self.free_at, self.in_flight, self.sent = {caller: 0, upstream: 0}, [], 0
+        for end in [caller, upstream]:
+            end.setsockopt(socket.IPPROTO_TCP, socket.TCP_NODELAY, 1)
+
+    def carry(self, packet, end):
+        self.free_at[end] = max(self.free_at[end], time.monotonic()) + len(packet) / self.speed
+        self.sent += len(packet) if end is self.upstream else 0
+        if self.sent > 4_500 and self.pauses:
+            self.free_at[end] += self.pauses.pop()
+        self.in_flight.append((self.free_at[end] + self.delay, packet, end))
+        self.in_flight.sort(key=lambda delivery: delivery[0])
+
+    def deliver_due(self):
+        """Returns when the next packet is due."""
+        while self.in_flight and self.in_flight[0][0] <= time.monotonic():
+            _, packet, end = self.in_flight.pop(0)
+            deliver(packet, end)
+        return self.in_flight[0][0] if self.in_flight else math.inf
+
+
 class Gateway:
     """Forwards each connection up to a limit, and then resets it, closes it or goes silent.
 
@@ -107,9 +158,9 @@ class Gateway:
 
     def __init__(
         self, manner, max_age=math.inf, max_bytes=math.inf, max_idle=math.inf,
-        speed=None, cut_at=None,
+        speed=None, timing=Bursty, cut_at=None,
     ):
-        self.manner = manner
+        self.manner, self.timing = manner, timing
         self.speed = speed  # In bytes a second.
         self.cut_at = cut_at  # A packet that never gets through.
         self.max_age, self.max_bytes, self.max_idle = max_age, max_bytes, max_idle
@@ -123,9 +174,12 @@ class Gateway:
             threading.Thread(target=self.serve, args=(caller,), daemon=True).start()
 
     def serve(self, caller):
-        with contextlib.suppress(OSError), caller, socket.create_connection(SERVER) as upstream:
-            if not self.forward_until_limit({caller: upstream, upstream: caller}):
-                return
+        with (
+            contextlib.suppress(OSError, EOFError),
+            caller,
+            socket.create_connection(SERVER) as upstream,
+        ):
+            self.forward_until_limit(caller, upstream)
             if self.manner == "reset":
                 reset_on_close(caller)
                 reset_on_close(upstream)
@@ -135,20 +189,24 @@ class Gateway:
             elif self.manner == "mute":
                 time.sleep(600)
 
-    def forward_until_limit(self, other_end):
-        opened = active = free_at = time.monotonic()
+    def forward_until_limit(self, caller, upstream):
+        """Raises EOFError if a close by either end gets through first."""
+        timing = self.timing(self.speed, caller, upstream)
+        other_end = {caller: upstream, upstream: caller}
+        opened = active = time.monotonic()
         carried = 0
         while True:
-            ready, _, _ = select.select(list(other_end), [], [], 0.01)
-            if time.monotonic() > min(opened + self.max_age, active + self.max_idle):
-                return True
+            deadline = min(opened + self.max_age, active + self.max_idle)
+            wait = min(timing.deliver_due(), deadline) - time.monotonic()
+            ready, _, _ = select.select(list(other_end), [], [], min(max(wait, 0), 0.01))
+            if time.monotonic() > deadline:
+                return
             for end in ready:
                 packet = end.recv(1400)
                 carried += len(packet)
-                if not packet or carried > self.max_bytes or packet == self.cut_at:
-                    return bool(packet)
-                other_end[end].sendall(packet)
+                if carried > self.max_bytes or packet == self.cut_at:
+                    return
                 active = time.monotonic()
-                if self.speed:
-                    free_at = max(free_at, active - 0.01) + len(packet) / self.speed
-                time.sleep(max(free_at - active, 0) if self.speed else 0.001)
+                timing.carry(packet, other_end[end])
+                if not packet:
+                    del other_end[end]

@@ -101,48 +101,79 @@ The sample caller takes the trials that it's offered. A byte trial carries parts
 
 ## What's proved
 
-The proofs take the store's own code on trust. These jobs, which many of the rules below rely on, are only tested:
-- Reading requests, checking tokens, and wording replies and reports.
-- Measuring connections, and recognizing how each one ended. So a *cut* below is one that's on record, whether or not a gateway made it.
-- Keeping the rules when requests overlap, as when two ask for a trial, or a photo is replaced during a request.
-- Keeping confirmed parts, evidence, rests and cleared breaks through restarts, crashes and disk faults. A part isn't assured if a sync fails and the server can't note that, as when it's killed in the same instant.
+`stet prove` proves the statements in this section for every input. The proofs take the store's own code on trust, and they rely on the jobs in the next section, which are only tested. So a *cut* here is one that's on record, whether or not a gateway made it.
 
 A limit *explains* a cut if the connection could have broken there, to within a tenth, and no connection has since outlived the limit or ruled that cut out. Limits under a second or 4 KiB explain nothing, and a trial's cut is only explained by a limit of its own kind. src/blame.stet says that exactly.
 
-**Limits and advice**
-- A limit is only blamed for two or more cuts that it explains, so never if a connection has outlived it since any of them. And whenever a limit does explain two cuts, it or a tighter one is suspected.
-- Each reply's advice, and each `REPORT`, is worked out from all of that site's saved and open connections, each counted once with its latest reading. Every suspect gets a line in the report.
+**Blaming a limit**
+- A limit is only blamed for two or more cuts that it explains. So it's never blamed if a connection has outlived it since any of them.
+- Whenever a limit explains two cuts, it or a tighter one is suspected, and every suspect gets a line in the report.
+- Advice and reports are worked out from all of the site's saved and open connections. Each counts once, with its latest reading.
 - A site's records are forgotten stalest first, so a cut never outlasts the survivor that rules it out.
-- Apart from a trial, a caller is only moved on, or told to ping more often, for a limit that explains two cuts, and then at four fifths of it. It's never advised an age or keepalive under 800 ms, or a part under 256 bytes.
-- The advice stays short of every suspected limit, except on a trial of that limit's kind. For bytes, it leaves room for one more part, and 520 bytes for its line and the replies around it. That those fit in 520 is only tested. For age and idleness, it's under the whole suspected range if the top is at most a quarter above the bottom, and otherwise at most four fifths of the top.
-- The advice gets under a limit once that limit explains enough cuts, whatever other cuts the site has had. For bytes, two are enough. For age and idleness, it depends on the cut that was noticed soonest. Two are enough if that was within a third past the limit, five if it was by twice the limit, and four or five more for each further multiple.
-- Behind an age limit, a connection with no measured part is advised 256 bytes. A larger part is at most what that connection's own measured speed carries in an eighth of the advised age. Unless bytes are suspected too, it's within 260 bytes of that, or is 1 MiB.
-- An unconfirmed reset that stayed within a limit doesn't stop that limit from explaining any cut, so the advice stays under it while the `LOST` is on its way. NOTES.md has the cases where waiting can still cost a cut.
+- An unconfirmed reset that stayed within a limit takes none of that limit's cuts away. So the advice stays under the limit while the `LOST` is on its way.
 
-**It isn't proved that a part can be sent before an age limit.** Measuring a connection's speed is only tested, and so is how soon its parts grow again after a slow moment.
-
-What a whole run costs is only tested too. In random runs, a caller that obeys and takes no trials is cut at most twice by a limit on bytes. By a limit on time, it's cut at most 8 times, plus 5 for each multiple of the limit that it takes to notice a cut. That starts again when the cuts are forgotten, after 500 connections.
+**Advice**
+- Apart from a trial, a caller is only moved on, or told to ping more often, for a limit that explains two cuts. It's then held to four fifths of that limit.
+- Apart from a trial, a caller is never advised an age or a keepalive under 800 ms. No part is advised to be under 256 bytes.
+- The advice stays short of every suspected limit, except on a trial of that limit's kind.
+  - For bytes, it leaves room for one more part and a further 520 bytes.
+  - For age and idleness, it's at most four fifths of the top of the suspected range. If the top is at most a quarter above the bottom, it's under the whole range.
+- The advice gets under a limit once that limit explains enough cuts, whatever other cuts the site has had.
+  - For bytes, two cuts are enough.
+  - For age and idleness, two are enough if one of them was noticed within a third past the limit. Five are enough if one was noticed by twice the limit, and each further multiple takes four or five more.
+- Behind an age limit, a connection with no measured part is advised 256 bytes. A larger part is at most what its own measured speed carries in an eighth of the advised age. Unless bytes are suspected too, it's within 260 bytes of that, or is 1 MiB.
 
 **Trials**
-- A kind is due exactly when it's suspected and no trial of it is running or resting. A connection only becomes a trial by asking for a kind that's due, and its target is just past the tightest suspect. Refusing a connection that was reported `LOST` or `CLOSED` is only tested.
-- A trial's advice is its site's, except for its own limit and an age trial's keepalives.
-- A cut that's on record as a trial's is never among the cuts behind a limit of another kind. That a connection stays marked as a trial from its grant to its cut is only tested.
-- Only staff can ask for a `RETEST`, and it changes no connection's record. Which rests it ends is only tested.
+- A kind is due exactly when it's suspected and no trial of it is running or resting.
+- A connection only becomes a trial by asking for a kind that's due, and its target is just past the tightest suspect.
+- A trial gets the usual advice, except for its own limit and an age trial's keepalives.
+- A cut that's on record as a trial's is never among the cuts behind a limit of another kind.
+- Only staff can ask for a `RETEST`, and it changes no connection's record.
 
 **Cuts and closes**
-- While a close is on record as deliberate, nothing makes it a cut, and the caller's word that it closed a connection withdraws one. Telling a reset from the server's dropping a caller that doesn't read is only tested.
-- A connection is newly saved as a cut only if it stalled or was reported lost, so a reset, an orderly close or a shutdown is never one by itself. That report turns an unconfirmed break into a cut, as it was first noticed.
-- A connection is only reported lost when a caller of its own site has sent `LOST` with its number. A `LOST` that gets `OK` has been applied to that record, and changes no other, though the stalest may be forgotten.
-- Only staff can clear, and only the site that their `CLEAR` names. Clearing marks each of its unconfirmed breaks, never marks a cut, and changes nothing else in any record. The rules above hold for a cleared break too. That every `CLEAR` is carried out, its count, and what the report then leaves out are only tested.
+- While a close is on record as deliberate, nothing makes it a cut. The caller's word that it closed a connection withdraws a cut.
+- A connection is newly saved as a cut only if it stalled or was reported lost. So a reset, an orderly close or a shutdown is never one by itself.
+- A connection is only reported lost when a caller of its own site has sent `LOST` with its number.
+- A `LOST` that gets `OK` has been applied to that record, and turns an unconfirmed break into a cut as it was first noticed. It changes no other record, though the stalest may be forgotten.
+- Only staff can clear, and only the site that their `CLEAR` names. Clearing marks each of its unconfirmed breaks, never marks a cut, and changes nothing else in any record. All of these statements hold for a cleared break too.
 
 **Uploads**
-- In an upload's record, each byte is committed once however parts overlap, and a part commits all that's new in it. Only those new pieces are written, each at its own offset, and a part is saved as committed only after a sync. That no piece is left unwritten or unrecorded is only tested.
+- In an upload's record, each byte is committed once however parts overlap, and a part commits all that's new in it.
+- Only those new pieces are written, each at its own offset. A part is saved as committed only after a sync.
 - A `PART`, `FINISH` or `DELETE` that gives a photo's digest only touches an upload's record or file after finding that digest in the record.
-- A connection that's marked as abandoned never begins or deletes an upload. That a `LOST` or `CLOSED` marks it, for as long as it's open, is only tested.
-- `FINISH` only publishes a file if its record has no gaps and that same request has found the file to match its digest. A file that's altered during the request can still get through, and a repeated `FINISH` can succeed with no file at all. The hashing itself is only tested, and so are keeping a whole photo when a stale file turns up, and carrying on after a file or folder goes missing.
+- A connection that's marked as abandoned never begins or deletes an upload.
+- `FINISH` only publishes a file if its record has no gaps and that same request has found the file to match its digest. That doesn't stop a file that's altered during the request, and a repeated `FINISH` can succeed with no file at all.
 
 **Who may do what**
-- A caller is served as the site that its token was found to belong to. Its history and its uploads are looked up and changed under that site's name, and such a change leaves every other site's records, uploads and quota alone. Only staff get reports.
-- That each site's files have folders of their own is only tested, and so is that a site's replies are the same whatever another site does. Sites do share the disk, the memory and the server's time.
+- A caller is served as the site that its token was found to belong to, and only staff get reports.
+- A caller's history and uploads are looked up and changed under its own site's name. Such a change leaves every other site's records, uploads and quota alone.
 
-The scripts in test/ use real sockets and gateways, slow/largest.py sends 4 GiB, and slow/not_reading.py waits for callers to be dropped. They and the demo need Python 3.11.
+## What's only tested
+
+`stet test --scripts` runs the tests. Those in src/scenes/ run the whole server on a simulated network, disk and clock, and the scripts in test/ use real sockets and gateways. Two more scripts are run by hand: slow/largest.py sends 4 GiB, and slow/not_reading.py waits for callers to be dropped.
+
+Nothing in this list is proved.
+
+**Throughout**
+- Requests are read, tokens are checked, and replies and reports are worded as this page says.
+- The rules hold when requests overlap, as when two ask for a trial, or a photo is replaced during a request.
+- Confirmed parts, evidence, rests and cleared breaks are kept through restarts, crashes and disk faults. A part isn't assured if a sync fails and the server can't note that, as when it's killed in the same instant.
+
+**Connections and advice**
+- Connections are measured correctly, and the server recognizes how each one ended. That includes telling a reset from its own dropping of a caller that doesn't read.
+- A part can be sent before an age limit. That depends on measuring the connection's speed, and so does how soon its parts grow again after a slow moment.
+- A part's line and the replies around it fit in the 520 bytes that the advice leaves for them.
+- In random runs, a caller that obeys and takes no trials is cut at most twice by a limit on bytes. By a limit on time, it's cut at most 8 times, plus 5 for each multiple of the limit that it takes to notice a cut. That starts again when the cuts are forgotten, after 500 connections.
+- Waiting for a `LOST` costs a caller no extra cuts, apart from the cases in rule 7 of NOTES.md.
+
+**Trials and clearing**
+- A connection that was reported `LOST` or `CLOSED` can't become a trial.
+- A connection stays marked as a trial from its grant to its cut.
+- A `RETEST` ends just the rests that have begun.
+- Every `CLEAR` is carried out and counted correctly, and the report then leaves those breaks out.
+
+**Uploads and sites**
+- No new piece of a part is left unwritten or unrecorded, and files are hashed correctly.
+- A `LOST` or `CLOSED` marks its connection as abandoned for as long as it's open.
+- A whole photo is kept when a stale file turns up, and uploads carry on after a file or folder goes missing.
+- Each site's files have folders of their own, and its replies are the same whatever another site does. Sites do share the disk, the memory and the server's time.

@@ -1,21 +1,28 @@
 # Reconnecting Before the Cut
 
-A TCP server that takes photo uploads from hotels whose guest networks silently cut connections. It works out whether each site's gateway cuts by age, by byte count or by idleness, and tells callers to move to a fresh connection just beforehand. Support staff can see the evidence.
+This is a TCP server that takes photo uploads from hotels, for a booking site. A hotel's guest network may silently cut a connection that's too old, has carried too much or has been idle for too long. The server works out which of those limits each hotel has, and tells its callers to move to a fresh connection just beforehand. Uploads finish whole, and support staff can see the evidence for each suspected limit.
+
+Below, a *site* is one hotel, and a *caller* is a program that uploads for it. demo/upload.py is a sample caller.
 
 **The connection isn't encrypted.** Tokens and photos cross the guest network in the clear, so anyone who can watch it can read them. A TLS proxy in front of the server would hide how connections end.
 
 ## Running it
 
+You need Stet, bash and Python 3.11 or later. Run this from the project's folder. It builds and starts the server, uploads SPEC.md in place of a photo, prints the site's report and stops the server.
+
     stet build
     export TOKEN=$(od -An -N16 -tx1 /dev/urandom | tr -d ' ')
     STAFF=$(od -An -N16 -tx1 /dev/urandom | tr -d ' ')
-    SITE_TOKENS=seaview:$TOKEN STAFF_TOKENS=sam:$STAFF tmp/main --listen 127.0.0.1:7070 --photos photos &
-
-Each of the two settings is a list of `name:token` pairs, separated by commas. The records go in the folder that `DATA` names, or else in `data`. Back that up together with the photos. A build from before `CLEAR` can't read it once this one has run. Then, in bash:
+    export SITE_TOKENS=seaview:$TOKEN STAFF_TOKENS=sam:$STAFF
+    coproc tmp/main --listen 127.0.0.1:7070 --photos photos
+    head -n 1 <&"${COPROC[0]}"  # Waits until the server says that it's listening.
 
     demo/upload.py 127.0.0.1:7070 SPEC.md
     cmp SPEC.md photos/finished/seaview/SPEC.md
     (printf 'HELLO %s\nREPORT seaview\nBYE\n' $STAFF >&3; cat <&3) 3<>/dev/tcp/127.0.0.1/7070
+    kill $COPROC_PID
+
+`SITE_TOKENS` and `STAFF_TOKENS` are each a list of `name:token` pairs, separated by commas. The server keeps its records in the folder that `DATA` names, or else in `data`. Back that up together with the photos.
 
 ## The photos folder
 
@@ -31,14 +38,14 @@ If the photos folder itself is gone, as when its disk is away, it isn't made aga
 
 A request is one line, and gets a line that begins with `OK` or `ERR`. Requests may be sent ahead of their replies.
 
-| A site sends | And gets | |
+| A site sends | And gets | What it does |
 |-|-|-|
 | `HELLO token` | `OK connection=7` | This comes first. It adds `trials=age,bytes` for any that are due. |
 | `BEGIN name size sha256` | `OK gaps=0-500,900-1000` | Starts or resumes an upload. A gap doesn't include its end, and there may be `none`. It gets `ERR abandoned` on a connection that was reported `LOST` or `CLOSED`. |
-| `PART name offset size sha256 [photo]`, then the bytes | `OK committed=500 missing=100` | In any order, on any of the site's connections. `committed` counts only the new bytes. |
+| `PART name offset size sha256 [photo]`, then the bytes | `OK committed=500 missing=100` | Parts may come in any order, on any of the site's connections. `committed` counts only the new bytes. |
 | `FINISH name [photo]` | `OK` | Checks the whole file's digest, and moves it to `finished/SITE/NAME`. It's safe to repeat. |
 | `DELETE name [photo]` | `OK` | Removes an upload, finished or not. It gets `ERR abandoned` where `BEGIN` does. |
-| `PING` | `OK` | A keepalive. |
+| `PING` | `OK` | Keeps the connection alive. |
 | `LOST 6` | `OK` | Connection 6 broke. Send this after each break, since only a stall is a cut without it. |
 | `CLOSED 6` | `OK` | Connection 6 was closed on purpose, though no `BYE` got through. |
 | `TRIAL kind` | `OK target=66001` | Offers this connection to go past the suspected limit on `age` or `bytes`. |
@@ -61,6 +68,8 @@ The slowest link that this serves carries about 1,000 bytes within the age limit
 The server can't tell a gateway's reset from a caller that quit. So a reset, or an orderly close with no `BYE`, is a cut only if the site reports that connection `LOST`, before or after the server notices. Until then it's an unconfirmed break, which supports no limit, though how far it got can rule one out. **A caller that never says `LOST` teaches the server only by its stalls,** which are a minute's silence within a request.
 
 src/rejection.stet explains each `ERR`. The server closes the connection after `ERR bad`, `ERR denied` and `ERR down`, and after sending `BYE full`, `BYE silent` or `BYE shutdown`. It also drops a caller whose unread replies have held it up for a minute. That gives no `break` line, and a later `LOST` makes no cut.
+
+## The report
 
 Staff also begin with `HELLO`, and then send `SITES`, `REPORT site`, `CLEAR site`, `RETEST site` or `BYE`. A report looks like this:
 
@@ -86,7 +95,7 @@ Unconfirmed breaks come last, in order of connection number, and aren't in `cuts
 
 At a steady speed, age and bytes are both suspected, and a caller that obeys both never finds out which is real. A trial is a connection that's sent past one of them.
 
-A kind is due if it has a `suspect` line, no trial of it is running, and it isn't resting. `TRIAL` gets `ERR undue` otherwise, and also on a connection that's already a trial or was reported `LOST` or `CLOSED`. The target is one more than the top of that kind's tightest range. From then on it's that connection's `max_age_ms` or `max_bytes`, and an age trial's `keepalive_ms` is at most a twentieth of it. The rest of its advice is the site's, and it may send any request.
+A kind is due if it has a `suspect` line, no trial of it is running, and it isn't resting. `TRIAL` gets `ERR undue` otherwise, and also on a connection that's already a trial or was reported `LOST` or `CLOSED`. The target is one more than the top of that kind's tightest range. From then on it's that connection's `max_age_ms` or `max_bytes`, and an age trial's `keepalive_ms` is at most a twentieth of it. The rest of its advice is as usual, and it may send any request.
 
 A trial has `passed` once it's heard from at or past its target. Short of that, it's `running` while open, it `broke` if it's a cut or an unconfirmed break, and it has no result if it was closed on purpose. How far it got rules limits out as usual, but its cut supports only its own kind. Each trial with a result has a line in the report, just before the cuts:
 
@@ -98,6 +107,24 @@ While a trial's result is `broke`, its kind rests until one of these:
 - Staff send `RETEST site`, as when a gateway has been replaced. That ends the rests that have begun, and keeps all evidence.
 
 The sample caller takes the trials that it's offered. A byte trial carries parts as usual, and an age trial is a spare connection that only pings. When one breaks, the caller reports it `LOST` and prints `trial cut`, and doesn't count it as a cut. Once the uploads are done the spare says `BYE`, and it's reported `CLOSED` if that isn't answered within 2 seconds.
+
+## Known limits
+
+**Long round trips cost time, and can cost cuts.** Behind an age limit, each connection spends its first few round trips growing its parts. With a round trip of 200 ms and an age limit of 4 s, one run had 2 cuts in 25 connections. With 600 ms and 30 s, it had none.
+
+The server has these other limits:
+- A silence within a part suggests no idle limit if the connection then ends in an orderly close.
+- A `DELETE`, or a `FINISH` that gets `ERR digest`, removes whatever has that name in `finished/SITE`, even if that upload didn't put it there.
+- If the server starts with an empty data folder, a finished photo can be replaced by another of the same name.
+- If `finished/` is a link to somewhere outside the photos folder, `FINISH` gets `ERR down`.
+- Photos have mode 0600, so the booking site has to run as the server's user to read them.
+- One site can hold every connection. Other sites and staff then get `BYE full`.
+
+The sample caller has some of its own:
+- **It doesn't check file names.** A name with a space stops the whole collection, and one with line breaks can send other requests, even a `DELETE`.
+- It gives up if the server has forgotten the connection that it lost.
+- It doesn't ping while it hashes a file or waits for `FINISH`, so it can be cut then.
+- It counts a shutdown of the server in its own tally of cuts, though the server's report doesn't.
 
 ## What's proved
 
